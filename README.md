@@ -1,0 +1,3 @@
+# drain
+
+Finds out which code drains a battery. SPEC.md says what it's for, and NOTES.md has its rules.

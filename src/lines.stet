@@ -1,0 +1,94 @@
+// Reads a text file a line at a time, without copying the lines, and says where a mistake is.
+import io
+
+// What a parser found wrong with a line.
+pub data Problem { message: Text }
+
+// A Problem and its place.
+pub data Invalid { file: Text, line_number: Int, message: Text }
+
+pub type Positive = Int where 1 <= it <= 0xffff_ffff
+
+const byte_order_mark: [u8; 3] = [0xef, 0xbb, 0xbf]
+
+pub unique type Lines { reader: io.Reader, lines_read: Int = 0 }
+
+pub fn Lines.new(take reader: io.Reader) -> Lines { Lines { reader } }
+
+// Parses the next line that isn't blank or a comment, or returns none at the end of the file.
+pub inline fn Lines.parse_next<T: Owned>(edit self, parse: fn([u8]) -> T fails Problem) -> T? {
+  loop {
+    size = @buffer_line()
+    if size == 0 { return none }
+
+    @lines_read += 1
+    var line = @reader.buffered()[..size]
+    if @lines_read == 1 { line = line.strip_prefix(byte_order_mark) else line }
+    line = line.trim()
+    if line.is_empty() or line[0] == '#' {
+      @reader.skip(size)
+      continue
+    }
+
+    parsed = parse(line) catch Problem(problem) { fail @invalid(problem.message) }
+    @reader.skip(size)
+    return parsed
+  }
+}
+
+// Parses the first line, which every file has to have.
+pub fn Lines.parse_header<T: Owned>(edit self, parse: fn([u8]) -> T fails Problem) -> T {
+  @parse_next(parse) else fail Invalid {
+    file: @reader.name,
+    line_number: @lines_read + 1,
+    message: "the file is empty",
+  }
+}
+
+fn Lines.invalid(self, message: Str) -> Invalid {
+  Invalid { file: @reader.name, line_number: @lines_read, message }
+}
+
+// Reads until a whole line is buffered, and returns its size with its line ending.
+fn Lines.buffer_line(edit self) -> Int {
+  var searched = 0
+  loop {
+    if @reader.buffered()[searched..].find('\n') is some(at) { return searched + at + 1 }
+    searched = @reader.buffered().size
+    if @reader.fill(searched + 1) == searched { return searched }
+  }
+}
+
+pub fn problem(message: Str) -> Problem { Problem { message } }
+
+const separators = ascii_set(" \t")
+
+// Splits a trimmed line into its first word and the rest.
+pub fn first_word(line: [u8]) -> ([u8], [u8]) {
+  end = line.find_in_or_end(separators)
+  (line[..end], line[line.skip(end, separators)..])
+}
+
+// Parses a word such as rate_hz=1000.
+pub fn parse_setting(word: [u8], name: Str, least: u32) -> u32 {
+  if word.strip_prefix("{name}=") is some(digits)
+      and digits.parse_digits(10) is some(number)
+      and least <= number <= 0xffff_ffff {
+    return u32(number)
+  }
+
+  fail problem("expected {name}=N, with N from {least} to 4294967295")
+}
+
+pub fn parse_positive(word: [u8], name: Str) -> Positive { Positive(parse_setting(word, name, 1)) }
+
+// Parses a marker's number. Both files number their markers in rising order, which is what lets one
+// pass pair them up.
+pub fn parse_marker(digits: [u8], previous: Int?) -> Int {
+  number = digits.parse_digits(10) else fail problem("expected a marker's number after mark")
+  if previous is some(last) and number <= last {
+    fail problem("marker {number} comes after marker {last}, but the numbers have to rise")
+  }
+
+  number
+}

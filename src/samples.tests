@@ -1,0 +1,65 @@
+import system { FakeDisk }
+
+with Fs, Disk, FileInfo, FileControl = FakeDisk.new()
+
+fn open(text: Str) -> Samples {
+  io.save("samples", text)
+  Samples.open(io.reader("samples"))
+}
+
+fn read_all(text: Str) -> Samples {
+  var readings = open(text)
+  while readings.next_marker() is not none {}
+  readings
+}
+
+// Returns the line and the message with which a file is refused.
+fn refusal(text: Str) -> Text {
+  _ = read_all(text) catch lines.Invalid(bad) { return "{bad.line_number}: {bad.message}" }
+  "accepted"
+}
+
+const header = "samples rate_hz=1000 supply_mv=3000\n"
+
+test "a milliamp at 3 V for a millisecond is 3 microjoules" {
+  expect read_all("{header}1000\n").energy() == 3_000_000
+}
+
+test "the total is rounded once, and not for each sample" {
+  expect read_all("samples rate_hz=3000 supply_mv=1\n1\n1\n1\n1\n").energy() == 1
+}
+
+test "reading stops at each marker" {
+  var readings = open("{header}1\n2\nmark 4\nmark 9\n3\n")
+  expect readings.next_marker() == 4 and readings.count == 2 and readings.sum == 3
+  expect readings.next_marker() == 9 and readings.count == 2
+  expect readings.next_marker() is none and readings.count == 3 and readings.sum == 6
+}
+
+test "comments, blank lines, spaces, CR LF and a byte-order mark are allowed" {
+  readings = read_all("\u{feff}# bench 2\r\n{header}\n  5 \r\n#6\nmark\t 1\r\n007")
+  expect readings.count == 2 and readings.sum == 12
+}
+
+test "a line may be longer than the reader's buffer" {
+  expect read_all("{header}#{"x".repeat(200_000)}\n5\n").sum == 5
+}
+
+test "a mistake is refused with its line" {
+  bad_reading = "expected mark N, or a current from 0 to 4294967295 microamps"
+  expect refusal("") == "1: the file is empty"
+  expect refusal("12\n") == "1: expected the header: samples rate_hz=N supply_mv=N"
+  expect refusal("samples rate_hz=0 supply_mv=1")
+    == "1: expected rate_hz=N, with N from 1 to 4294967295"
+  expect refusal("{header}1\n\n{each("-1", "1.5", "4294967296", "1 2", "marker 1")}\n")
+    == "4: {bad_reading}"
+  expect refusal("{header}mark\n") == "2: expected a marker's number after mark"
+  expect refusal("{header}mark 2\nmark 2\n")
+    == "3: marker 2 comes after marker 2, but the numbers have to rise"
+}
+
+test "energy is counted up to the largest integer, and refused beyond it" {
+  huge = "samples rate_hz=1 supply_mv=1000000000\n9223372\n"
+  expect read_all(huge).energy() == 9_223_372_000_000_000_000
+  expect refusal("{huge}0\n1\n0\n0\n0\n0\n") == "4: the readings add up to more than can be counted"
+}
