@@ -1,0 +1,122 @@
+// Reads the board's file. Each event begins with its time, in ticks of the board's clock.
+//
+//   trace clock_hz=32768 awake_ua=4000 asleep_ua=8
+//   device radio on_ua=120000 tail_ua=15000 tail_ms=2000
+//   100 mark 7
+//   110 wake timer
+//   112 enter send
+//   120 on radio
+//   900 off radio
+//   905 exit send
+//   910 sleep
+import io
+import ./lines { Lines, Positive, problem }
+import ./processor { Owner, Processor }
+
+pub type Ticks = Int where it >= 0
+
+// The currents here and in a Device are the usual ones, in microamps. They only say how to divide
+// what was measured.
+pub data Header { clock_hz: Positive, awake_ua: Positive, asleep_ua: Positive }
+
+pub data Device { on_ua: u32, tail_ua: u32, tail: Ticks }
+
+// A device is known by its position among the declarations.
+pub type Change = runs(Owner) | declares(Device) | on(Size) | off(Size)
+
+pub data Event { time: Ticks, change: Change }
+pub data Marker { time: Ticks, number: Int }
+type Entry = event(Event) | marker(Marker)
+
+fn parse_header(line: [u8]) -> Header {
+  ["trace", clock, awake, asleep] = line.words().list()
+    else fail problem("expected the header: trace clock_hz=N awake_ua=N asleep_ua=N")
+
+  Header {
+    clock_hz: lines.parse_positive(clock, "clock_hz"),
+    awake_ua: lines.parse_positive(awake, "awake_ua"),
+    asleep_ua: lines.parse_positive(asleep, "asleep_ua"),
+  }
+}
+
+// What the lines so far have established.
+type Parser {
+  clock_hz: Positive,
+  processor: Processor = Processor(),
+  devices: Map<List<u8>, Size> = Map(),
+  time: Ticks = 0,
+  last_marker: Int? = none,
+}
+
+fn Parser.parse(edit self, line: [u8]) -> Entry {
+  (first, rest) = lines.first_word(line)
+  if first == "device" { return :event(Event { time: @time, change: @declare(rest) }) }
+
+  time = first.parse_digits(10) else fail problem("expected a time in ticks, or a device")
+  if time < @time { fail problem("time goes back from {@time} to {time}") }
+  @time = time
+
+  (verb, operand) = lines.first_word(rest)
+  if verb == "mark" {
+    number = lines.parse_marker(operand, @last_marker)
+    @last_marker = number
+    return :marker(Marker { time, number })
+  }
+
+  :event(Event { time, change: @parse_change(verb, operand) })
+}
+
+fn Parser.parse_change(edit self, verb: [u8], name: [u8]) -> Change {
+  match (verb, name.is_empty()) {
+    ("enter", false) => @processor.enter(name)
+    ("exit", false) => @processor.exit(name)
+    ("wake", false) => @processor.wake(name)
+    ("sleep", true) => @processor.sleep()
+    ("on", false) => return :on(@find_device(name))
+    ("off", false) => return :off(@find_device(name))
+    else => fail problem("expected enter, exit, wake, on or off with a name, mark N, or sleep")
+  }
+
+  :runs(@processor.owner())
+}
+
+fn Parser.declare(edit self, declaration: [u8]) -> Change {
+  [name, on, tail, tail_time] = declaration.words().list()
+    else fail problem("expected: device NAME on_ua=N tail_ua=N tail_ms=N")
+
+  if @devices.has(name) {
+    fail problem("the device {name.utf8_lossy()} is declared twice")
+  }
+
+  @devices[copy name] = @devices.size
+  :declares(Device {
+    on_ua: lines.parse_setting(on, "on_ua", 0),
+    tail_ua: lines.parse_setting(tail, "tail_ua", 0),
+    tail: Ticks(i128(lines.parse_setting(tail_time, "tail_ms", 0)) * @clock_hz / 1000),
+  })
+}
+
+fn Parser.find_device(self, name: [u8]) -> Size {
+  @devices.get(name) else fail problem("the device {name.utf8_lossy()} hasn't been declared")
+}
+
+pub unique type Trace { input: Lines, pub readonly header: Header, parser: Parser }
+
+pub fn Trace.open(take reader: io.Reader) -> Trace {
+  var input = Lines(reader)
+  header = input.parse_header(parse_header)
+  Trace { input, header, parser: Parser { clock_hz: header.clock_hz } }
+}
+
+// The routines, call paths and causes that the events so far refer to.
+pub fn Trace.processor(self) -> read Processor { @parser.processor }
+
+// Passes on the events up to the next marker and returns that, or none at the end of the file.
+pub fn Trace.next_marker(edit self, handle: fn(Event)) -> Marker? {
+  loop {
+    match try @input.parse_next(line => @parser.parse(line)) {
+      :event(event) => handle(event)
+      :marker(marker) => return marker
+    }
+  }
+}

@@ -1,0 +1,94 @@
+import system { FakeDisk }
+
+with Fs, Disk, FileInfo, FileControl = FakeDisk.new()
+
+const header = "trace clock_hz=32768 awake_ua=4000 asleep_ua=8\n"
+const radio = "device radio on_ua=900 tail_ua=70 tail_ms=500\n"
+
+fn open(text: [u8]) -> Trace {
+  io.save("trace", text)
+  Trace.open(io.reader("trace"))
+}
+
+// Returns the line and the message with which a file is refused.
+fn refusal(text: [u8]) -> Text {
+  {
+    var file = open(text)
+    while file.next_marker(_ => {}) is not none {}
+  } catch lines.Invalid(bad) {
+    return "{bad.line_number}: {bad.message}"
+  }
+
+  "accepted"
+}
+
+// Returns who is running after each event, as in "outer/inner for timer".
+fn owners(events: Str) -> List<Text> {
+  var file = open("{header}{events}"), found = List<Owner>()
+  _ = file.next_marker(event => if event.change is :runs(owner) { found.push(owner) })
+  cpu = file.processor()
+  found.map(owner => "{path_name(cpu, owner.path)} for {cpu.causes.items[owner.cause].name}")
+}
+
+fn path_name(cpu: Processor, index: Size) -> Text {
+  path = cpu.paths[index]
+  name = cpu.routines.items[path.routine].name
+  if path.parent is some(parent) and parent != 0 { "{path_name(cpu, parent)}/{name}" } else { name }
+}
+
+test "events are passed on up to each marker" {
+  var file = open("{header}{radio}5 on radio\n6 mark 3\n7 off radio\n"), events = List<Event>()
+  expect file.next_marker(event => events.push(event)) == Marker { time: 6, number: 3 }
+  expect events == [
+    Event { time: 0, change: :declares(Device { on_ua: 900, tail_ua: 70, tail: 16384 }) },
+    Event { time: 5, change: :on(0) },
+  ]
+
+  expect file.next_marker(event => events.push(event)) is none
+  expect events[2..] == [Event { time: 7, change: :off(0) }]
+}
+
+test "the stack is kept through a sleep, and the cause changes" {
+  expect owners("1 enter main\n2 enter wait\n3 sleep\n4 wake timer\n5 exit wait\n6 wake key") == [
+    "main for (unknown)",
+    "main/wait for (unknown)",
+    "(asleep) for (asleep)",
+    "main/wait for timer",
+    "main for timer",
+    "main for key",
+  ]
+}
+
+test "a trace may begin inside a call, and a name may have spaces" {
+  expect owners("1 exit boot\n1 enter operator new\n")
+    == ["(no routine) for (unknown)", "operator new for (unknown)"]
+}
+
+test "a call path is recorded once, however often it's taken" {
+  var file = open("{header}{"1 enter a\n1 enter a\n1 exit a\n1 exit a\n".repeat(3)}")
+  _ = file.next_marker(_ => {})
+  expect file.processor().paths[2..].map(path => path.is_recursive) == [false, true]
+  expect file.processor().routines.items[2].count == 6
+}
+
+test "a malformed line is refused" {
+  expect refusal("samples rate_hz=1 supply_mv=1")
+    == "1: expected the header: trace clock_hz=N awake_ua=N asleep_ua=N"
+  expect refusal("{header}enter a") == "2: expected a time in ticks, or a device"
+  expect refusal("{header}1 {each("", "enter", "sleep now", "on", "jump a")}")
+    == "2: expected enter, exit, wake, on or off with a name, mark N, or sleep"
+  expect refusal("{header}device radio") == "2: expected: device NAME on_ua=N tail_ua=N tail_ms=N"
+  expect refusal(concat([header, "1 enter ", [0xff]])) == "2: the name isn't UTF-8"
+  expect refusal("{header}1 enter (asleep)") == "2: the name (asleep) is reserved"
+}
+
+test "a trace that contradicts itself is refused" {
+  expect refusal("{header}5 sleep\n4 wake a") == "3: time goes back from 5 to 4"
+  expect refusal("{header}1 enter a\n2 enter b\n3 exit a") == "4: a can't exit while b is running"
+  expect refusal("{header}1 sleep\n2 {each("enter a", "exit a", "sleep")}")
+    == "3: the board is asleep, so a wake has to come first"
+  expect refusal("{header}1 on radio") == "2: the device radio hasn't been declared"
+  expect refusal("{header}{radio}{radio}") == "3: the device radio is declared twice"
+  expect refusal("{header}1 mark 2\n1 mark 1")
+    == "3: marker 1 comes after marker 2, but the numbers have to rise"
+}
