@@ -1,0 +1,81 @@
+// Replays a trace, and divides energy between the running code and the devices that are awake.
+import ./device { DeviceState }
+import ./ledger { Ledger }
+import ./processor { Owner }
+import ./samples { Energy }
+import ./trace { Event, Header, Ticks }
+
+pub type Board {
+  header: Header,
+  running: Owner = processor.unknown,
+  devices: List<DeviceState> = [],
+  accounts: Ledger = Ledger(),
+}
+
+pub fn Board.new(header: Header) -> Board {
+  claim result.charged() == 0
+
+  Board { header }
+}
+
+// All the energy that has been passed to `charge`.
+pub spec fn Board.charged(self) -> Int { @accounts.total + @devices.sum(state => state.unbilled) }
+
+pub fn Board.apply(edit self, event: Event) {
+  claim @charged() == (old self).charged()
+
+  @end_tails(event.time)
+  match event.change {
+    :runs(owner) => @running = owner
+    :declares(declared) => @devices.push(DeviceState(declared))
+    :on(index) => @devices[index].switch_on(@running, edit @accounts)
+    :off(index) => @devices[index].switch_off(event.time, edit @accounts)
+  }
+}
+
+// Returns when the next tail ends, or `limit` if that's sooner.
+pub fn Board.next_tail_end(self, limit: Ticks) -> Ticks {
+  var earliest = limit
+  for state in @devices { earliest = state.next_tail_end(earliest) }
+  earliest
+}
+
+pub fn Board.end_tails(edit self, now: Ticks) {
+  claim @charged() == (old self).charged()
+
+  for edit state in @devices { state.end_tails(now, edit @accounts) }
+}
+
+// Charges energy that was used while nothing on the board changed.
+//
+// The parts share it in proportion to their usual currents. Subtracting the devices' usual currents
+// instead would leave the code with the whole error of a radio that draws 30 times as much.
+pub fn Board.charge(edit self, energy: Energy) {
+  claim @charged() == (old self).charged() + energy
+
+  var usual_total: Int = if @running == processor.asleep {
+    @header.asleep_ua
+  } else {
+    @header.awake_ua
+  }
+
+  for state in @devices { usual_total += state.usual_ua() }
+
+  var left = energy
+  for edit state in @devices {
+    usual = state.usual_ua()
+    if usual == 0 { continue }
+    share = Energy(i128(energy) * usual / usual_total)
+    state.collect(share)
+    left -= share
+  }
+
+  @accounts.charge(@running, :code, left)
+}
+
+pub fn Board.finish(edit self) -> Ledger {
+  claim result.total == (old self).charged()
+
+  for edit state in @devices { state.bill(edit @accounts) }
+  @accounts
+}

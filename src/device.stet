@@ -1,0 +1,95 @@
+// Follows who is keeping one device awake, and charges them for it.
+//
+// While it's on, those who switched it on share its energy. Switching it off starts a tail for each
+// of them, and its energy is then shared by those whose tails haven't ended.
+import ./ledger { Ledger }
+import ./processor { Owner }
+import ./samples { Energy }
+import ./trace { Device, Ticks }
+
+pub type DeviceState {
+  device: Device,
+  holders: List<Owner> = [],
+  lingering: List<Owner> = [],    // oldest first
+  released_at: List<Ticks> = [],  // when each of those last had it switched off
+
+  // Energy is collected here, and only divided when those who share it are about to change.
+  pub readonly unbilled: Energy = 0,
+}
+
+pub fn DeviceState.new(device: Device) -> DeviceState { DeviceState { device } }
+
+// The current that the device usually draws in its present state.
+pub fn DeviceState.usual_ua(self) -> u32 {
+  if not @holders.is_empty() {
+    @device.on_ua
+  } else if not @lingering.is_empty() {
+    @device.tail_ua
+  } else {
+    0
+  }
+}
+
+pub fn DeviceState.collect(edit self, energy: Energy) {
+  require @usual_ua() > 0
+  claim @unbilled == old @unbilled + energy
+
+  @unbilled += energy
+}
+
+pub fn DeviceState.bill(edit self, edit accounts: Ledger) {
+  claim @unbilled == 0 and accounts.total == old accounts.total + old @unbilled
+
+  if @unbilled == 0 { return }
+  if @holders.is_empty() {
+    accounts.charge_equally(@lingering, :idle_tail, @unbilled)
+  } else {
+    accounts.charge_equally(@holders, :device_on, @unbilled)
+  }
+
+  @unbilled = 0
+}
+
+pub fn DeviceState.switch_on(edit self, owner: Owner, edit accounts: Ledger) {
+  claim accounts.total + @unbilled == old accounts.total + old @unbilled
+
+  if @holders.has(owner) { return }
+  @bill(edit accounts)
+  @holders.push(owner)
+}
+
+// It doesn't matter who switches it off, since that's often an interrupt handler.
+pub fn DeviceState.switch_off(edit self, now: Ticks, edit accounts: Ledger) {
+  claim accounts.total + @unbilled == old accounts.total + old @unbilled
+
+  @bill(edit accounts)
+  for owner in @holders {
+    if @lingering.find(owner) is some(at) {
+      @lingering.remove(at)
+      @released_at.remove(at)
+    }
+
+    @lingering.push(owner)
+    @released_at.push(now)
+  }
+
+  @holders.clear()
+}
+
+// Returns when the next tail ends, or `limit` if that's sooner.
+pub fn DeviceState.next_tail_end(self, limit: Ticks) -> Ticks {
+  released = @released_at.first() else return limit
+  if limit - released > @device.tail { released + @device.tail } else { limit }
+}
+
+pub fn DeviceState.end_tails(edit self, now: Ticks, edit accounts: Ledger) {
+  claim accounts.total + @unbilled == old accounts.total + old @unbilled
+
+  var ended = 0
+  while ended < @released_at.size and now - @released_at[ended] >= @device.tail { ended += 1 }
+  if ended == 0 { return }
+
+  @bill(edit accounts)
+  @lingering.remove_range(0, ended)
+  @released_at.remove_range(0, ended)
+}

@@ -1,0 +1,71 @@
+// The accounts that energy is charged to. Each charge is entered twice: under the call path, and
+// under the wakeup cause.
+import ./processor { Owner }
+import ./samples { Energy }
+
+pub type Purpose = code | device_on | idle_tail
+
+pub data Cost { code: Energy = 0, device_on: Energy = 0, idle_tail: Energy = 0 }
+
+pub fn Cost.total(self) -> Energy { @code + @device_on + @idle_tail }
+
+pub fn Cost.of(purpose: Purpose, energy: Energy) -> Cost {
+  match purpose {
+    :code => Cost { code: energy }
+    :device_on => Cost { device_on: energy }
+    :idle_tail => Cost { idle_tail: energy }
+  }
+}
+
+pub fn Cost.plus(self, other: Cost) -> Cost {
+  Cost {
+    code: @code + other.code,
+    device_on: @device_on + other.device_on,
+    idle_tail: @idle_tail + other.idle_tail,
+  }
+}
+
+pub spec fn sum_of(costs: [Cost]) -> Int {
+  costs.sum(cost => cost.code + cost.device_on + cost.idle_tail)
+}
+
+// Adds to an account, and opens it if the list doesn't reach that far yet.
+pub fn add_cost(edit accounts: List<Cost>, index: Size, cost: Cost) {
+  claim sum_of(accounts) == sum_of(old accounts) + cost.total()
+
+  while accounts.size <= index { accounts.push(Cost {}) }
+  accounts[index] = accounts[index].plus(cost)
+}
+
+// Each list ends at the last account that has been charged.
+pub type Ledger {
+  pub readonly by_path: List<Cost> = [],
+  pub readonly by_cause: List<Cost> = [],
+  pub readonly total: Energy = 0,
+}
+  claim sum_of(@by_path) == @total
+  claim sum_of(@by_cause) == @total
+
+pub fn Ledger.new() -> Ledger { Ledger {} }
+
+pub fn Ledger.charge(edit self, owner: Owner, purpose: Purpose, energy: Energy) {
+  claim @total == old @total + energy
+
+  cost = Cost.of(purpose, energy)
+  add_cost(edit @by_path, owner.path, cost)
+  add_cost(edit @by_cause, owner.cause, cost)
+  @total += energy
+}
+
+// Charges equal shares. The few units that don't divide go to the last owners, one each.
+pub fn Ledger.charge_equally(edit self, owners: [Owner], purpose: Purpose, energy: Energy) {
+  require not owners.is_empty()
+  claim @total == old @total + energy
+
+  var left = energy
+  for at, owner in owners {
+    share = left / (owners.size - at)
+    @charge(owner, purpose, share)
+    left -= share
+  }
+}
