@@ -1,0 +1,79 @@
+// Maps the board's time onto the instrument's samples, within a span between two markers.
+//
+// Both clocks are taken to run steadily within a span. Each span is fitted by itself, so an offset
+// or a drift that changes with the temperature never builds up.
+import ./lines { Positive }
+import ./samples { Energy, Instrument, Sum }
+import ./trace { Ticks }
+
+pub type Ppm = Int where 0 <= it <= 1_000_000
+
+pub data Tolerance { max_span: Duration, max_drift: Ppm }
+
+// Why some samples can't be aligned.
+pub table Reason      | description: Str {
+  no_shared_marker    | "the files share no marker"
+  before_first_marker | "before the first shared marker"
+  after_last_marker   | "after the last shared marker"
+  markers_too_far     | "markers too far apart (see --max-span)"
+  clocks_disagree     | "the clocks disagree (see --max-drift)"
+}
+
+pub data Clocks {
+  rate_hz: Positive,
+  clock_hz: Positive,
+  max_drift: Ppm,
+  max_samples: Int,  // the longest span that's trusted, by each clock
+  max_ticks: Int,
+}
+
+pub fn Clocks.new(rate_hz: Positive, clock_hz: Positive, tolerance: Tolerance) -> Clocks {
+  Clocks {
+    rate_hz,
+    clock_hz,
+    max_drift: tolerance.max_drift,
+    max_samples: periods_in(tolerance.max_span, rate_hz),
+    max_ticks: periods_in(tolerance.max_span, clock_hz),
+  }
+}
+
+// No file can hold more periods than the largest Int, so that stands for any greater number.
+fn periods_in(duration: Duration, hz: Positive) -> Int {
+  duration.micros().mul_div(hz, 1_000_000, :floor) else Int.max_value()
+}
+
+// Says why a span can't be trusted, given its length on each clock.
+pub fn Clocks.refusal(self, sample_count: Int, ticks: Ticks) -> Reason? {
+  require sample_count >= 0
+  claim if result is none { sample_count <= @max_samples and ticks <= @max_ticks }
+  claim if result is none { ticks > 0 or sample_count == 0 }
+
+  if sample_count > @max_samples or ticks > @max_ticks { return :markers_too_far }
+  if ticks == 0 and sample_count > 0 { return :clocks_disagree }
+
+  // These are in seconds, times both rates. Each side only knows a marker to its nearest period, so
+  // the lengths may differ by one sample and one tick even if the clocks are perfect.
+  by_instrument = i128(sample_count) * @clock_hz
+  by_board = i128(ticks) * @rate_hz
+  excess = (by_instrument - by_board).abs() - @clock_hz - @rate_hz
+  if excess * 1_000_000 > by_board * @max_drift { :clocks_disagree } else { none }
+}
+
+// Returns the energy measured from the start of the recording until `elapsed` ticks into a span
+// that lasts `ticks`. `sums` has the running sum at each boundary of the span's samples. A sample
+// that the moment falls inside is divided by time, so code that's shorter than one still pays.
+pub fn energy_until(instrument: Instrument, sums: [Sum], elapsed: Ticks, ticks: Ticks) -> Energy {
+  require not sums.is_empty(), elapsed <= ticks
+  claim if elapsed == ticks { result == instrument.energy(sums[sums.size - 1]) }
+
+  if elapsed == ticks { return instrument.energy(sums[sums.size - 1]) }
+
+  position = i128(elapsed) * (sums.size - 1)
+  index = Int(position / ticks)
+  into_sample = position - i128(index) * ticks
+  before = instrument.energy(sums[index])
+  if into_sample == 0 { return before }
+
+  in_sample = instrument.energy(sums[index + 1]) - before
+  before + Int(in_sample * into_sample / ticks)
+}
