@@ -60,6 +60,10 @@ pub unique type Samples {
   last_marker: Int? = none,
   pub readonly count: Int = 0,
   pub readonly sum: Sum = 0,
+
+  // The running sum at each boundary between samples since `start_window`, while there's room.
+  pub readonly window: List<Sum> = [],
+  window_room: Int = 0,
 }
 
 pub fn Samples.open(take reader: io.Reader) -> Samples {
@@ -71,6 +75,13 @@ pub fn Samples.open(take reader: io.Reader) -> Samples {
 // The energy of all the samples that have been read. It's rounded once, so no error builds up.
 pub fn Samples.energy(self) -> Energy { @instrument.energy(@sum) }
 
+// Forgets the samples so far, and keeps at most `max_samples` of those that follow.
+pub fn Samples.start_window(edit self, max_samples: Int) {
+  @window.clear()
+  @window.push(@sum)
+  @window_room = max_samples
+}
+
 // Reads up to the next marker and returns its number, or none at the end of the file.
 pub fn Samples.next_marker(edit self) -> Int? {
   loop {
@@ -80,6 +91,10 @@ pub fn Samples.next_marker(edit self) -> Int? {
       :reading(microamps) => {
         @count += 1
         @sum += microamps
+        if @window_room > 0 {
+          @window.push(@sum)
+          @window_room -= 1
+        }
       }
       :marker(number) => {
         @last_marker = number

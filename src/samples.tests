@@ -36,6 +36,14 @@ test "reading stops at each marker" {
   expect readings.next_marker() is none and readings.count == 3 and readings.sum == 6
 }
 
+test "a window keeps no more samples than it has room for" {
+  var readings = open("{header}1\nmark 1\n2\nmark 2\n3\n4\n")
+  expect readings.next_marker() == 1 and readings.window.is_empty()
+  readings.start_window(2)
+  expect readings.next_marker() == 2 and readings.next_marker() is none
+  expect readings.window == [1, 3, 6] and readings.sum == 10
+}
+
 test "comments, blank lines, spaces, CR LF and a byte-order mark are allowed" {
   readings = read_all("\u{feff}# bench 2\r\n{header}\n  5 \r\n#6\nmark\t 1\r\n007")
   expect readings.count == 2 and readings.sum == 12

@@ -1,0 +1,157 @@
+// The single pass over both files. It reads each up to the next marker that they share, and then
+// settles the span that ends there. So only one span is ever in memory.
+import ./board { Board }
+import ./clocks { Clocks, Reason, Tolerance }
+import ./ledger { Ledger }
+import ./processor { Processor }
+import ./samples { Energy, Instrument, Samples }
+import ./trace { Event, Ticks, Trace }
+
+// All the samples that couldn't be aligned for one reason. Samples are counted from 0.
+pub data Unassigned { reason: Reason, first_sample: Int, sample_count: Int, energy: Energy }
+
+pub spec fn unassigned_sum(unassigned: [Unassigned]) -> Int { unassigned.sum(each => each.energy) }
+
+pub data MarkerCounts { shared: Int = 0, only_in_samples: Int = 0, only_in_trace: Int = 0 }
+
+pub data Profile {
+  instrument: Instrument,
+  sample_count: Int,
+  measured: Energy,
+  markers: MarkerCounts,
+  processor: Processor,
+  accounts: Ledger,
+  unassigned: List<Unassigned>,
+}
+
+pub fn run(edit readings: Samples, edit events: Trace, tolerance: Tolerance) -> Profile {
+  claim if succeeds {
+    result.measured == readings.energy()
+      and result.accounts.total + unassigned_sum(result.unassigned) == result.measured
+  }
+
+  timing = Clocks(readings.instrument.rate_hz, events.header.clock_hz, tolerance)
+  var pass = Pass { clocks: timing, board: Board(events.header) }, markers = MarkerCounts {}
+  var pulse = readings.next_marker(), mark = events.next_marker(event => pass.add(event))
+
+  // The numbers rise in both files, so the lower of the two can have no partner.
+  while pulse is not none or mark is not none {
+    if pulse is some(number) and mark is some(marker) and number == marker.number {
+      markers.shared += 1
+      pass.end_span(readings, marker.time)
+      readings.start_window(timing.max_samples)
+      pulse = readings.next_marker()
+      mark = events.next_marker(event => pass.add(event))
+    } else if is_earlier(pulse, mark?.number) {
+      markers.only_in_samples += 1
+      pulse = readings.next_marker()
+    } else {
+      markers.only_in_trace += 1
+      mark = events.next_marker(event => pass.add(event))
+    }
+  }
+
+  pass.leave_unassigned(
+    readings,
+    if markers.shared == 0 { :no_shared_marker } else { :after_last_marker },
+  )
+  Profile {
+    instrument: readings.instrument,
+    sample_count: readings.count,
+    measured: readings.energy(),
+    markers,
+    processor: events.processor(),
+    accounts: pass.board.finish(),
+    unassigned: pass.unassigned,
+  }
+}
+
+// None stands for the end of a file, which comes after every marker.
+fn is_earlier(marker: Int?, other: Int?) -> Bool {
+  number = marker else return false
+  other is none or (other is some(other_number) and number < other_number)
+}
+
+type Pass {
+  clocks: Clocks,
+  board: Board,
+  unassigned: List<Unassigned> = [],
+  span_start: Ticks? = none,  // the time of the last shared marker
+  waiting: List<Event> = [],  // the events since then, which can't be placed until the next one
+  settled_samples: Int = 0,   // what has been charged or left unassigned
+  settled_energy: Energy = 0,
+}
+  claim @board.charged() + unassigned_sum(@unassigned) == @settled_energy
+
+// An event that can't be in a trusted span doesn't wait. It still takes effect, since a radio that
+// it switches on may draw current in a later span.
+fn Pass.add(edit self, event: Event) {
+  if @span_start is some(start) and event.time - start <= @clocks.max_ticks {
+    @waiting.push(event)
+  } else {
+    @apply_waiting()
+    @board.apply(event)
+  }
+}
+
+fn Pass.apply_waiting(edit self) {
+  for event in @waiting { @board.apply(event) }
+  @waiting.clear()
+}
+
+// Settles the samples that have been read, which end at a shared marker at the time `end`.
+fn Pass.end_span(edit self, readings: Samples, end: Ticks) {
+  if @span_start is some(start) {
+    match @clocks.refusal(readings.count - @settled_samples, end - start) {
+      some(reason) => @leave_unassigned(readings, reason)
+      none => @charge_span(readings, start, end)
+    }
+  } else {
+    @leave_unassigned(readings, :before_first_marker)
+  }
+
+  @board.end_tails(end)
+  @span_start = end
+}
+
+fn Pass.leave_unassigned(edit self, readings: Samples, reason: Reason) {
+  claim @settled_energy == readings.energy()
+  claim @board.charged() == (old self).board.charged()
+
+  @apply_waiting()
+  sample_count = readings.count - @settled_samples
+  energy = Energy(readings.energy() - @settled_energy)
+  if @unassigned.find_where(each => each.reason == reason) is some(at) {
+    @unassigned[at].sample_count += sample_count
+    @unassigned[at].energy += energy
+  } else if sample_count > 0 or energy > 0 {
+    @unassigned.push(Unassigned { reason, first_sample: @settled_samples, sample_count, energy })
+  }
+
+  @settled_samples = readings.count
+  @settled_energy += energy
+}
+
+fn Pass.charge_span(edit self, readings: Samples, start: Ticks, end: Ticks) {
+  for at in 0..@waiting.size {
+    event = @waiting[at]
+    @charge_until(event.time, readings, start, end)
+    @board.apply(event)
+  }
+
+  @charge_until(end, readings, start, end)
+  @waiting.clear()
+  @settled_samples = readings.count
+}
+
+// Charges the energy up to `time`, stopping wherever a tail ends, since the trace doesn't say that.
+fn Pass.charge_until(edit self, time: Ticks, readings: Samples, start: Ticks, end: Ticks) {
+  loop {
+    stop = @board.next_tail_end(time)
+    energy = clocks.energy_until(readings.instrument, readings.window, stop - start, end - start)
+    @board.charge(energy - @settled_energy)
+    @settled_energy = energy
+    if stop == time { return }
+    @board.end_tails(stop)
+  }
+}

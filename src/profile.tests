@@ -1,0 +1,97 @@
+import system { FakeDisk }
+import ./recordings { small_profile }
+
+with Fs, Disk, FileInfo, FileControl = FakeDisk.new()
+
+// What each call path was charged, as in "send=12 blink=3".
+fn Profile.charges(self) -> Text {
+  var parts = List<Text>()
+  for index, cost in @accounts.by_path {
+    name = @processor.routines.items[@processor.paths[index].routine].name
+    if cost.total() > 0 { parts.push("{name}={cost.total()}") }
+  }
+
+  parts.join(" ")
+}
+
+test "samples go to the code that ran, though the clocks start apart" {
+  found = small_profile(
+    "5, 6, mark 1, 100, 20, 4, mark 2, 7",
+    "9000 enter a, 9100 mark 1, 9110 exit a, 9110 enter b, 9125 sleep, 9130 mark 2",
+  )
+
+  expect found.charges() == "(asleep)=2 a=100 b=22" and found.measured == 142
+  expect found.unassigned == [
+    Unassigned { reason: :before_first_marker, first_sample: 0, sample_count: 2, energy: 11 },
+    Unassigned { reason: :after_last_marker, first_sample: 5, sample_count: 1, energy: 7 },
+  ]
+}
+
+test "each span is fitted by itself, so the drift may change" {
+  found = small_profile(
+    "mark 1, 1, 10, mark 2, 100, 1000, mark 3",
+    "0 mark 1, 0 enter a, 12 enter b, 24 mark 2, 32 enter c, 40 mark 3",
+  )
+
+  expect found.charges() == "a=1 b=110 c=1000" and found.unassigned.is_empty()
+}
+
+test "a marker that one side missed is bridged" {
+  found = small_profile(
+    "mark 1, 1, mark 2, 10, 100, mark 4, mark 5",
+    "0 mark 1, 0 enter a, 20 mark 3, 20 enter b, 30 mark 4, 30 mark 6, 30 mark 7",
+  )
+
+  expect found.charges() == "a=11 b=100"
+  expect found.markers == MarkerCounts { shared: 2, only_in_samples: 2, only_in_trace: 3 }
+}
+
+test "a tail ends between two events, in a later span" {
+  found = small_profile(
+    "mark 1, 100, 50, mark 2, 50, 10, mark 3",
+    "0 mark 1, 0 enter send, 0 on radio, 10 off radio, 10 exit send, 10 enter blink,"
+      + "20 mark 2, 40 mark 3",
+  )
+
+  expect found.charges() == "send=180 blink=30"
+}
+
+test "a span that lost samples is unassigned, but its radio's tail still finds its owner" {
+  found = small_profile(
+    "mark 1, 7, mark 2, 50, 10, mark 3",
+    "0 mark 1, 10 enter send, 10 on radio, 90 off radio, 90 exit send, 90 enter blink,"
+      + "100 mark 2, 120 mark 3",
+  )
+
+  expect found.charges() == "send=40 blink=20"
+  expect found.unassigned
+    == [Unassigned { reason: :clocks_disagree, first_sample: 0, sample_count: 1, energy: 7 }]
+}
+
+test "a span that's too long is unassigned, and the next one is charged" {
+  found = small_profile(
+    "mark 1, {"1,".repeat(30)} mark 2, 8, mark 3",
+    "0 mark 1, 5 enter a, 250 exit a, 260 enter b, 300 mark 2, 310 mark 3",
+  )
+
+  expect found.charges() == "b=8"
+  expect found.unassigned
+    == [Unassigned { reason: :markers_too_far, first_sample: 0, sample_count: 30, energy: 30 }]
+}
+
+test "with no shared marker, everything is unassigned" {
+  found = small_profile("3, mark 1, 4", each("", "0 enter a", "0 mark 2, 1 enter a, 10 mark 3"))
+  expect found.charges() == ""
+  expect found.unassigned
+    == [Unassigned { reason: :no_shared_marker, first_sample: 0, sample_count: 2, energy: 7 }]
+}
+
+test "events don't pile up once the markers have stopped" {
+  header = trace.Header { clock_hz: 1000, awake_ua: 1, asleep_ua: 1 }
+  timing = Clocks(1000, 1000, Tolerance { max_span: 10ms, max_drift: 0 })
+  var pass = Pass { clocks: timing, board: Board(header), span_start: 0 }
+  for time in 0..100 {
+    pass.add(Event { time, change: :runs(processor.unknown) })
+    expect pass.waiting.size <= 11
+  }
+}
