@@ -18,11 +18,14 @@ expect_text() {
   grep -qF -- "$2" "$1" || { echo "expected '$2' in $1, but got: $(cat "$1")"; exit 1; }
 }
 
-printf 'samples rate_hz=1000 supply_mv=3000\n1000\n' > samples
-expect_exit 0 "$PROGRAM" profile samples
-expect_text out '3000000 pJ'
+example=$(dirname "$0")/../example
+expect_exit 0 "$PROGRAM" profile "$example/samples.txt" "$example/trace.txt"
+diff "$example/report.txt" out
 
-expect_exit 2 "$PROGRAM" profile missing
+expect_exit 1 "$PROGRAM" profile "$example/trace.txt" "$example/samples.txt"
+expect_text err 'trace.txt:1: expected the header'
+
+expect_exit 2 "$PROGRAM" profile missing missing
 expect_text err 'no such file or folder'
 
 expect_exit 0 "$PROGRAM" --help

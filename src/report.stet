@@ -1,0 +1,126 @@
+// What the profiler found, and how it's shown.
+import unicode
+import ./profile { MarkerCounts, Profile, Unassigned, unassigned_sum }
+import ./ranking { Row, is_biggest_first, rows_sum }
+import ./samples { Energy, Instrument }
+
+pub type Report {
+  instrument: Instrument,
+  sample_count: Int,
+  pub readonly measured: Energy,
+  markers: MarkerCounts,
+  routines: List<Row>,
+  causes: List<Row>,
+  unassigned: List<Unassigned>,
+}
+  claim rows_sum(@routines) + unassigned_sum(@unassigned) == @measured
+  claim rows_sum(@causes) + unassigned_sum(@unassigned) == @measured
+  claim is_biggest_first(@routines) and is_biggest_first(@causes)
+
+pub fn Report.new(found: Profile) -> Report {
+  proved require found.accounts.total + unassigned_sum(found.unassigned) == found.measured
+  claim result.measured == found.measured
+
+  Report {
+    instrument: found.instrument,
+    sample_count: found.sample_count,
+    measured: found.measured,
+    markers: found.markers,
+    routines: ranking.routines(found.processor, found.accounts),
+    causes: ranking.causes(found.processor, found.accounts),
+    unassigned: found.unassigned,
+  }
+}
+
+pub fn Report.text(self) -> Text {
+  var sections: List<Text> = [
+    @summary(),
+    @ranking_table("routine", ["with callees", "calls"], @routines),
+    @ranking_table("wakeup cause", ["wakeups"], @causes),
+  ]
+  if not @unassigned.is_empty() { sections.push(@unassigned_table()) }
+  sections.join("\n")
+}
+
+fn Report.summary(self) -> Text {
+  "Measured {rounded(@measured)} over {@seconds(@sample_count)}, "
+    + "at {@instrument.rate_hz.with_commas()} Hz and {@instrument.supply_mv.with_commas()} mV.\n"
+    + "Markers: {@markers.shared} shared, {@markers.only_in_samples} only in the samples, "
+    + "{@markers.only_in_trace} only in the trace.\n"
+}
+
+fn Report.ranking_table(self, title: Str, last_headings: [Text], rows: [Row]) -> Text {
+  var headings: List<Text> = [title, "energy (pJ)", "share", "own code", "devices on", "idle tails"]
+  headings.extend(last_headings)
+
+  var lines: List<List<Text>> = [headings]
+  for row in rows {
+    var cells = @first_cells(row.name, row.cost.total())
+    for part in [row.cost.code, row.cost.device_on, row.cost.idle_tail] {
+      cells.push(if part == 0 { "-" } else { rounded(part) })
+    }
+
+    if row.with_callees is some(energy) { cells.push(rounded(energy)) }
+    cells.push(if row.count == 0 { "-" } else { row.count.with_commas() })
+    lines.push(cells)
+  }
+
+  lines.push(@first_cells("(unassigned)", @unassigned.sum(each => each.energy)))
+  lines.push(@first_cells("total", @measured))
+  format_table(lines)
+}
+
+fn Report.unassigned_table(self) -> Text {
+  var lines: List<List<Text>> = [["unassigned", "energy (pJ)", "share", "samples", "first at"]]
+  for each in @unassigned {
+    lines.push(
+      @first_cells(each.reason.description, each.energy)
+        + [each.sample_count.with_commas(), @seconds(each.first_sample)]
+    )
+  }
+
+  format_table(lines)
+}
+
+// The energy is exact in this column, so that a reader can add it up.
+fn Report.first_cells(self, name: Str, energy: Energy) -> List<Text> {
+  share = if @measured == 0 { "-" } else { "{(100.0 * F64(energy) / F64(@measured)).to_fixed(1)}%" }
+  [name, energy.with_commas(), share]
+}
+
+fn Report.seconds(self, sample_count: Int) -> Text {
+  "{(F64(sample_count) / F64(@instrument.rate_hz)).to_fixed(3)} s"
+}
+
+// A name on the left, and numbers on the right.
+fn format_table(lines: [List<Text>]) -> Text {
+  alignments =
+    List.filled_by(lines[0].size, at => if at == 0 { unicode.Align.left } else { :right })
+  unicode.format_table(lines, alignments)
+}
+
+const units: [Str] = ["pJ", "nJ", "µJ", "mJ", "J", "kJ", "MJ"]
+
+// Shows an energy to three digits.
+fn rounded(energy: Energy) -> Text {
+  if energy < 1000 { return "{energy} pJ" }
+
+  var amount = F64(energy), unit = 0
+  while amount >= 999.5 {
+    amount /= 1000.0
+    unit += 1
+  }
+
+  places = if amount >= 99.95 { 0 } else if amount >= 9.995 { 1 } else { 2 }
+  "{amount.to_fixed(places)} {units[unit]}"
+}
+
+test rounded {
+  0               => "0 pJ"
+  999             => "999 pJ"
+  1000            => "1.00 nJ"
+  9_996_000       => "10.0 µJ"
+  123_456_789_000 => "123 mJ"
+  999_600_000_000 => "1.00 J"
+  Int.max_value() => "9.22 MJ"
+}
