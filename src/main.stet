@@ -18,6 +18,7 @@ data ProfileOptions {
   trace: cli.FileOrDash,    // the board's events, or - for standard input
   max_span: Duration = 1m,  // don't align between markers that are further apart
   max_drift: Ppm = 1000,    // nor where the clocks differ by more parts per million
+  json: Bool,               // print JSON, with every energy in picojoules
 }
 
 Command is cli.Cli
@@ -50,7 +51,8 @@ fn run_profile(options: ProfileOptions) -> u8 {
     }
   }
 
-  io.with_stdout(add => add(found.text())) catch e {
+  output = if options.json { found.json() } else { found.text() }
+  io.with_stdout(add => add(output)) catch e {
     return report_error(3, "the output is incomplete: {e.text()}")
   }
 

@@ -1,4 +1,5 @@
 // These tests run the real main on a simulated machine.
+import json
 import server/scenarios { CommandResult, run_command, start_command, write_file }
 
 // The example's figures are round enough to check by hand.
@@ -25,6 +26,18 @@ test "the example, from files or from standard input" with scenarios {
     expect run_command("profile samples trace") == expected
     expect run_command("profile - trace", input: example_samples) == expected
     expect run_command("profile samples -", input: example_trace) == expected
+  })
+}
+
+test "the example as JSON" with scenarios {
+  with_tool(() => {
+    found = json.parse(run_command("profile samples trace --json").stdout)
+    expect found.at("measured").int() == 43_212_000_000
+    expect found.at("markers").at("shared").int() == 2
+    expect found.at("routines").item(0).at("with_callees").int() == 42_000_000_000
+    expect found.at("causes").item(0).at("name").text() == "report_timer"
+    expect found.at("causes").item(0).at("cost").at("idle_tail").int() == 12_000_000_000
+    expect found.at("unassigned").item(1).at("reason").text() == "after_last_marker"
   })
 }
 

@@ -1,4 +1,5 @@
 // What the profiler found, and how it's shown.
+import json { Json }
 import unicode
 import ./profile { MarkerCounts, Profile, Unassigned, unassigned_sum }
 import ./ranking { Row, is_biggest_first, rows_sum }
@@ -31,6 +32,11 @@ pub fn Report.new(found: Profile) -> Report {
     unassigned: found.unassigned,
   }
 }
+
+Report is Json
+
+// Every energy is exact, in picojoules.
+pub fn Report.json(self) -> Text { json.pretty(json.encode(self)) + "\n" }
 
 pub fn Report.text(self) -> Text {
   var sections: List<Text> = [
