@@ -1,0 +1,225 @@
+// Compares the profiler with a slow model of README.md's rules, on random recordings. The model
+// holds everything in memory, looks at each tick by itself, and calculates in floating point.
+import random { Rng }
+import system { FakeDisk }
+import ./clocks { Tolerance }
+import ./ranking { Row }
+import ./recordings
+
+with Fs, Disk, FileInfo, FileControl = FakeDisk.new()
+
+// A tick is a millisecond.
+const tick_count = 300
+const max_span_ms = 60
+const max_drift = 0.05
+const supply_mv = 3300
+const awake_ua = 4000
+const asleep_ua = 50
+
+table Part | on_ua: Int | tail_ua: Int | tail_ms: Int {
+  radio    | 90_000     | 15_000       | 25
+  gps      | 20_000     | 3000         | 4
+  lamp     | 5000       | 0            | 0
+}
+
+data Payer { stack: List<Text>, cause: Text }
+data Use { part: Part, payer: Payer, off_at: Int? }
+
+// The board during one tick, with every use of a device so far.
+data State { running: Payer, is_asleep: Bool = false, uses: List<Use> = [] }
+
+fn State.payer(self) -> Payer {
+  if @is_asleep { Payer { stack: ["(asleep)"], cause: "(asleep)" } } else { @running }
+}
+
+// Makes a random change, and returns its words in the trace.
+fn State.step(edit self, edit rng: Rng, tick: Int) -> Text {
+  part = Part.all[rng.below(3)]
+  choice = rng.below(20)
+  if choice < 2 {
+    @uses.push(Use { part, payer: @payer(), off_at: none })
+    return "on {part.name}"
+  } else if choice < 7 {
+    for edit use in @uses {
+      if use.part == part and use.off_at is none { use.off_at = tick }
+    }
+
+    return "off {part.name}"
+  } else if @is_asleep or choice < 8 {
+    @is_asleep = false
+    @running.cause = "cause{rng.below(3)}"
+    return "wake {@running.cause}"
+  } else if choice < 10 {
+    @is_asleep = true
+    return "sleep"
+  } else if choice < 16 and @running.stack.pop() is some(routine) {
+    return "exit {routine}"
+  }
+
+  routine = "routine{rng.below(4)}"
+  @running.stack.push(routine)
+  "enter {routine}"
+}
+
+data SharedMarker { tick: Int, sample: Int }
+
+data Recording {
+  rate_hz: Int,
+  samples_file: Text,
+  trace_file: Text,
+  readings: List<Int> = [],
+  states: List<State> = [],
+  markers: List<SharedMarker> = [],
+}
+
+fn random_recording(edit rng: Rng) -> Recording {
+  rate_hz = rng.between(100, 3000)
+  var made = Recording {
+    rate_hz,
+    samples_file: "samples rate_hz={rate_hz} supply_mv={supply_mv}\n",
+    trace_file: "trace clock_hz=1000 awake_ua={awake_ua} asleep_ua={asleep_ua}\n",
+  }
+
+  for part in Part.all {
+    made.trace_file.add("device {part.name} on_ua={part.on_ua} tail_ua={part.tail_ua} ")
+    made.trace_file.add("tail_ms={part.tail_ms}\n")
+  }
+
+  offset = rng.below(1 << 40)
+  var state = State { running: Payer { stack: [], cause: "(unknown)" } }, samples_due = 0.0
+  for tick in 0..tick_count {
+    // Either side may miss a marker.
+    has_marker = rng.below(20) == 0
+    in_samples = has_marker and rng.below(8) > 0
+    in_trace = has_marker and rng.below(8) > 0
+    if in_samples { made.samples_file.add("mark {tick}\n") }
+    while rng.below(3) == 0 {
+      made.trace_file.add("{offset + tick} {state.step(edit rng, tick)}\n")
+    }
+
+    if in_trace { made.trace_file.add("{offset + tick} mark {tick}\n") }
+    if in_samples and in_trace {
+      made.markers.push(SharedMarker { tick, sample: made.readings.size })
+    }
+
+    made.states.push(state)
+
+    // The instrument's clock wanders, and now and then it loses samples.
+    samples_due += F64(rate_hz) / 1000.0 * (0.8 + 0.4 * rng.float())
+    if rng.below(150) == 0 { samples_due -= F64(rate_hz) / 100.0 }
+    while samples_due >= 1.0 {
+      reading = rng.below(10.pow(rng.below(7)))
+      made.readings.push(reading)
+      made.samples_file.add("{reading}\n")
+      samples_due -= 1.0
+    }
+  }
+
+  made
+}
+
+// Picojoules, by keys such as "routine1 idle_tail".
+type Totals = Map<Text, F64>
+
+fn pay(edit totals: Totals, payer: Payer, purpose: Str, energy: F64) {
+  stack: List<Text> = if payer.stack.is_empty() { ["(no routine)"] } else { payer.stack }
+  totals.get_or_insert("routine {stack[stack.size - 1]} {purpose}", 0.0) += energy
+  totals.get_or_insert("cause {payer.cause} {purpose}", 0.0) += energy
+  for routine in Set.of(stack) {
+    totals.get_or_insert("routine {routine} with_callees", 0.0) += energy
+  }
+}
+
+data Draw { usual_ua: Int, purpose: Text, payers: List<Payer> }
+
+fn charge_tick(edit totals: Totals, state: State, tick: Int, energy: F64) {
+  usual_ua = if state.is_asleep { asleep_ua } else { awake_ua }
+  var draws: List<Draw> = [Draw { usual_ua, purpose: "code", payers: [state.payer()] }]
+  for part in Part.all {
+    var holding = List<Payer>(), lingering = List<Payer>()
+    for use in state.uses {
+      if use.part != part { continue }
+      if use.off_at is none { holding.push_unique(use.payer) }
+      if use.off_at is some(off) and tick < off + part.tail_ms { lingering.push_unique(use.payer) }
+    }
+
+    if not holding.is_empty() {
+      draws.push(Draw { usual_ua: part.on_ua, purpose: "device_on", payers: holding })
+    } else if not lingering.is_empty() {
+      draws.push(Draw { usual_ua: part.tail_ua, purpose: "idle_tail", payers: lingering })
+    }
+  }
+
+  for draw in draws {
+    share = energy * F64(draw.usual_ua) / F64(draws.sum(each => each.usual_ua))
+    for payer in draw.payers {
+      pay(edit totals, payer, draw.purpose, share / F64(draw.payers.size))
+    }
+  }
+}
+
+fn is_aligned(ticks: Int, sample_count: Int, rate_hz: Int) -> Bool {
+  sample_ms = 1000.0 / F64(rate_hz)
+  difference_ms = (F64(sample_count) * sample_ms - F64(ticks)).abs()
+  ticks <= max_span_ms
+    and sample_count * 1000 <= max_span_ms * rate_hz
+    and difference_ms <= F64(ticks) * max_drift + sample_ms + 1.0 + 1e-9
+}
+
+// Returns the totals, and the number of samples that were aligned.
+fn model(made: Recording) -> (Totals, Int) {
+  var totals = Totals(), aligned = 0
+  for at in 1..made.markers.size {
+    (from, to) = (made.markers[at - 1], made.markers[at])
+    readings = made.readings[from.sample..to.sample]
+    ticks = to.tick - from.tick
+    if not is_aligned(ticks, readings.size, made.rate_hz) { continue }
+
+    // In these units, a sample is `ticks` long and a tick is `readings.size` long.
+    aligned += readings.size
+    for tick in 0..ticks {
+      var energy = 0.0
+      for index, reading in readings {
+        overlap = min((index + 1) * ticks, (tick + 1) * readings.size)
+          - max(index * ticks, tick * readings.size)
+        if overlap <= 0 { continue }
+        energy += F64(reading * supply_mv * 1000 * overlap) / F64(made.rate_hz * ticks)
+      }
+
+      charge_tick(edit totals, made.states[from.tick + tick], from.tick + tick, energy)
+    }
+  }
+
+  (totals, aligned)
+}
+
+fn add_rows(edit totals: Totals, kind: Str, rows: [Row]) {
+  for row in rows {
+    totals["{kind} {row.name} code"] = F64(row.cost.code)
+    totals["{kind} {row.name} device_on"] = F64(row.cost.device_on)
+    totals["{kind} {row.name} idle_tail"] = F64(row.cost.idle_tail)
+    if row.with_callees is some(energy) { totals["{kind} {row.name} with_callees"] = F64(energy) }
+  }
+}
+
+// Rounding moves at most a few picojoules in each tick. A typical tick has 200 million.
+const rounding_pj = 8.0 * F64(tick_count)
+
+test "the profiler agrees with a plain model" (seed: u32) {
+  var rng = random.new(seed)
+  made = random_recording(edit rng)
+  tolerance = Tolerance { max_span: Duration.from_ms(max_span_ms), max_drift: 50_000 }
+  found = recordings.profile_of(made.samples_file, made.trace_file, tolerance)
+  (expected, aligned) = model(made)
+
+  expect found.measured == made.readings.sum() * supply_mv * 1000 / made.rate_hz
+  expect found.unassigned.sum(each => each.sample_count) == made.readings.size - aligned
+
+  var actual = Totals()
+  add_rows(edit actual, "routine", ranking.routines(found.processor, found.accounts))
+  add_rows(edit actual, "cause", ranking.causes(found.processor, found.accounts))
+  wrong = (expected.keys() + actual.keys()).filter(
+    key => ((actual.get(key) else 0.0) - (expected.get(key) else 0.0)).abs() > rounding_pj
+  )
+  expect wrong == []
+}
