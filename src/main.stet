@@ -3,15 +3,17 @@ import cli
 import io
 import system
 import ./clocks { Ppm, Tolerance }
-import ./lines
+import ./lines { Positive }
 import ./profile
 import ./report { Report }
 import ./samples { Samples }
 import ./trace { Trace }
+import ./tracker
 
 // Finds out which code drains a battery.
 type Command =
-  | profile(ProfileOptions)  // rank routines and wakeup causes by the energy that they used
+  | profile(ProfileOptions)    // rank routines and wakeup causes by the energy that they used
+  | simulate(SimulateOptions)  // record a simulated tracker, to try the profiler on
 
 data ProfileOptions {
   samples: cli.FileOrDash,  // the instrument's readings, or - for standard input
@@ -21,7 +23,16 @@ data ProfileOptions {
   json: Bool,               // print JSON, with every energy in picojoules
 }
 
+data SimulateOptions {
+  samples: cli.File,        // where to write the instrument's readings
+  trace: cli.File,          // where to write the board's events
+  seconds: Positive = 600,  // how long to record
+  rate: Positive = 10_000,  // samples a second
+  seed: u32 = 1,            // chooses the noise, the button presses and the missed pulses
+}
+
 Command is cli.Cli
+SimulateOptions is cli.Cli { samples as "SAMPLES", trace as "TRACE", rate as "--rate HZ" }
 
 ProfileOptions is cli.Cli {
   samples as "SAMPLES", trace as "TRACE", max_drift as "--max-drift PPM"
@@ -59,9 +70,39 @@ fn run_profile(options: ProfileOptions) -> u8 {
   0
 }
 
+fn save_recording(options: SimulateOptions) {
+  io.save_with(options.samples.path(), add_samples => {
+    io.save_with(options.trace.path(), add_trace => {
+      tracker.record(options.seconds, options.rate, options.seed, (readings, events) => {
+        add_samples(readings)
+        add_trace(events)
+      })
+    })
+  })
+}
+
+fn is_one_file(options: SimulateOptions) -> Bool {
+  io.is_same_file(options.samples.path(), options.trace.path())
+}
+
+fn run_simulate(options: SimulateOptions) -> u8 {
+  {
+    // Two names for a new file can only be told to be the same once it exists.
+    if not is_one_file(options) { save_recording(options) }
+    if is_one_file(options) {
+      return cli.report(cli.invalid("drain", "SAMPLES and TRACE are the same file"))
+    }
+  } catch e {
+    return report_error(3, "{e.unquoted()}")
+  }
+
+  0
+}
+
 fn main() -> u8 {
   command = cli.read<Command>("drain") catch e { return cli.report(e) }
   match command {
     :profile(options) => run_profile(options)
+    :simulate(options) => run_simulate(options)
   }
 }

@@ -88,6 +88,17 @@ test "a wrong command line exits with 2" with scenarios {
   })
 }
 
+test "a simulated recording can be profiled" with scenarios {
+  with_tool(() => {
+    expect run_command("simulate s t --seconds 25 --rate 100") == CommandResult {}
+    result = run_command("profile s t")
+    expect result.exit_code == 0 and result.stdout.lines()[4].starts_with("send_position")
+    expect run_command("simulate {each("s ./s", "new ./new")} --seconds 1")
+      == refused(2, "SAMPLES and TRACE are the same file (see --help)")
+    expect run_command("simulate s nowhere/t").exit_code == 3
+  })
+}
+
 test "a reader that goes away ends the tool with 141" with scenarios {
   with_tool(() => {
     process = start_command("profile samples trace")
