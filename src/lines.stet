@@ -45,6 +45,15 @@ pub fn Lines.parse_header<T: Owned>(edit self, parse: fn([u8]) -> T fails Proble
   }
 }
 
+// What has been read ahead, for a caller with a faster way to parse it. It may end inside a line.
+pub fn Lines.buffered(self) -> [u8] { @reader.buffered() }
+
+// Passes over whole lines at the start of `buffered`.
+pub fn Lines.skip(edit self, byte_count: Int, line_count: Int) {
+  @reader.skip(byte_count)
+  @lines_read += line_count
+}
+
 fn Lines.invalid(self, message: Str) -> Invalid {
   Invalid { file: @reader.name, line_number: @lines_read, message }
 }

@@ -53,6 +53,34 @@ fn parse_entry(line: [u8], last_marker: Int?, room: Int) -> Entry {
   :reading(u32(number))
 }
 
+const max_short_reading = 9_999_999
+
+// Parses a line that's just digits and fits in these 8 bytes, which nearly every line does. Returns
+// its reading and its size. For any other line it returns none, and `parse_entry` decides.
+inline fn parse_short_line(word: u64) -> (Int, Int)? {
+  // This turns each digit into its value. Any other byte is then over 9, so that it either has its
+  // top bit set or gets it by adding 0x76. A carry only spoils the bytes after such a byte.
+  values = word ^ 0x3030_3030_3030_3030
+  others = (values | (values +% 0x7676_7676_7676_7676)) & 0x8080_8080_8080_8080
+  digit_count = others.trailing_zeros() / 8
+  if not 1 <= digit_count <= 7 { return none }
+
+  ending = word >> (8 * digit_count)
+  size = if ending & 0xff == 0x0a {
+    digit_count + 1
+  } else if ending & 0xffff == 0x0a0d {
+    digit_count + 2
+  } else {
+    return none
+  }
+
+  // Pads the number with zeros to 8 digits, and combines them into pairs, fours and then all eight.
+  digits = values <<% (64 - 8 * digit_count)
+  pairs = (digits *% 10 +% (digits >> 8)) & 0x00ff_00ff_00ff_00ff
+  fours = (pairs *% 100 +% (pairs >> 16)) & 0x0000_ffff_0000_ffff
+  (Int((fours *% 10_000 +% (fours >> 32)) & 0xffff_ffff), size)
+}
+
 pub unique type Samples {
   input: Lines,
   pub readonly instrument: Instrument,
@@ -85,6 +113,7 @@ pub fn Samples.start_window(edit self, max_samples: Int) {
 // Reads up to the next marker and returns its number, or none at the end of the file.
 pub fn Samples.next_marker(edit self) -> Int? {
   loop {
+    @read_short_lines()
     last_marker = @last_marker
     room = @max_sum - @sum
     match try @input.parse_next(line => parse_entry(line, last_marker, room)) {
@@ -102,4 +131,24 @@ pub fn Samples.next_marker(edit self) -> Int? {
       }
     }
   }
+}
+
+// The hot loop. It takes the short lines that are buffered, up to the first of any other kind.
+fn Samples.read_short_lines(edit self) {
+  bytes = @input.buffered()
+  safe_sum = @max_sum - max_short_reading
+  room = @window_room
+  var at = 0, count = 0, sum = @sum
+  while at + 8 <= bytes.size and sum <= safe_sum {
+    (microamps, size) = parse_short_line(bytes.load_le64(at)) else break
+    at += size
+    sum += microamps
+    if count < room { @window.push(sum) }
+    count += 1
+  }
+
+  @input.skip(at, count)
+  @count += count
+  @sum = sum
+  @window_room = room - min(count, room)
 }

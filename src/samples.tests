@@ -71,3 +71,39 @@ test "energy is counted up to the largest integer, and refused beyond it" {
   expect read_all(huge).energy() == 9_223_372_000_000_000_000
   expect refusal("{huge}0\n1\n0\n0\n0\n0\n") == "4: the readings add up to more than can be counted"
 }
+
+// Checks the fast parser against the plain one, on the line at the start of 8 bytes.
+fn check_short_line(bytes: [u8]) {
+  (line, rest) = bytes.cut('\n')
+  number = (line.strip_suffix("\r") else line).parse_digits(10)
+  expected: (Int, Int)? = if rest is none { none } else { number.map(n => (n, line.size + 1)) }
+  expect parse_short_line(bytes.load_le64(0)) == expected
+}
+
+test "the fast parser agrees with a plain one, with any byte in any place" (number: u32) {
+  for digit_count in 0..=8 {
+    text = "{(Int(number) * 7919).zero_pad(8).last_bytes(digit_count)}\n99999999"
+    for at in 0..8 {
+      var bytes = copy text.bytes[..8]
+      for byte in 0..256 {
+        bytes[at] = u8(byte)
+        check_short_line(bytes)
+      }
+    }
+  }
+}
+
+test "lines of every size are counted, across the reader's chunks" {
+  numbers = List.filled_by(20_000, at => at * 214_013 % 4_294_967_296 % 10.pow(at % 11))
+  body = numbers.map(number => "{number}").join(each("\n", "\r\n"))
+  var readings = open("{header}{body}")
+  readings.start_window(15_000)
+  expect readings.next_marker() is none
+  expect readings.count == numbers.size and readings.sum == numbers.sum()
+  expect readings.window.size == 15_001
+  for at in 0..15_000 {
+    expect readings.window[at + 1] - readings.window[at] == numbers[at]
+  }
+
+  expect refusal("{header}{body}\nx").starts_with("20002: ")
+}
