@@ -1,0 +1,52 @@
+#!/usr/bin/env python3
+# Runs large recordings through the built program, and checks the totals with Python's integers.
+import json
+import os
+import subprocess
+
+PROGRAM = os.environ["PROGRAM"]
+
+
+def energy(row):
+    return sum(row["cost"].values())
+
+
+def profile(samples, trace, expected_total):
+    """Profiles two files, with the samples coming through a pipe."""
+    output = subprocess.run(
+        f'cat {samples} | "$PROGRAM" profile - {trace} --json',
+        shell=True, check=True, capture_output=True,
+    ).stdout
+    report = json.loads(output)
+    assert report["measured"] == expected_total, (report["measured"], expected_total)
+    unassigned = sum(each["energy"] for each in report["unassigned"])
+    for ranking in ("routines", "causes"):
+        energies = [energy(row) for row in report[ranking]]
+        assert sum(energies) + unassigned == expected_total, ranking
+        assert energies == sorted(energies, reverse=True), ranking
+    return report
+
+
+def test_an_hour_of_the_tracker():
+    subprocess.run([PROGRAM, "simulate", "s", "t", "--seconds=3600", "--rate=3001"], check=True)
+    with open("s", "rb") as lines:
+        microamps = sum(int(line) for line in lines if line[:1].isdigit())
+    report = profile("s", "t", microamps * 3300 * 1000 // 3001)
+    assert [row["name"] for row in report["routines"][:2]] == ["send_position", "take_fix"]
+    assert report["causes"][0]["name"] == "report_timer"
+
+
+def test_a_deep_stack():
+    depth = 500_000
+    with open("s", "w") as samples:
+        samples.write("samples rate_hz=100000 supply_mv=100\nmark 1\n" + "7\n" * depth + "mark 2\n")
+    with open("t", "w") as trace:
+        trace.write("trace clock_hz=100000 awake_ua=1 asleep_ua=1\n0 mark 1\n")
+        trace.writelines(f"{tick} enter walk\n" for tick in range(depth))
+        trace.write(f"{depth} mark 2\n")
+    [row] = profile("s", "t", 7 * depth)["routines"]
+    assert (row["count"], energy(row), row["with_callees"]) == (depth, 7 * depth, 7 * depth)
+
+
+test_an_hour_of_the_tracker()
+test_a_deep_stack()
