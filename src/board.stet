@@ -14,6 +14,7 @@ pub type Board {
 
 pub fn Board.new(header: Header) -> Board {
   claim result.charged() == 0
+  claim every path: Size { result.is_bystander(path) }
 
   Board { header }
 }
@@ -21,8 +22,19 @@ pub fn Board.new(header: Header) -> Board {
 // All the energy that has been passed to `charge`.
 pub spec fn Board.charged(self) -> Int { @accounts.total + @devices.sum(state => state.unbilled) }
 
+// Whether a call path is keeping no device awake, and has paid for none. The claims below say that
+// every path starts that way, and stays so until it switches a device on.
+pub spec fn Board.is_bystander(self, path: Size) -> Bool {
+  @accounts.device_cost(path) == 0 and @devices.all(state => not state.is_kept_awake_by(path))
+}
+
 pub fn Board.apply(edit self, event: Event) {
   claim @charged() == (old self).charged()
+  claim every path: Size {
+    if (old self).is_bystander(path) {
+      @is_bystander(path) or (event.change is :on(_) and path == old @running.path)
+    }
+  }
 
   @end_tails(event.time)
   match event.change {
@@ -42,6 +54,9 @@ pub fn Board.next_tail_end(self, limit: Ticks) -> Ticks {
 
 pub fn Board.end_tails(edit self, now: Ticks) {
   claim @charged() == (old self).charged()
+  claim every path: Size {
+    if (old self).is_bystander(path) { @is_bystander(path) }
+  }
 
   for edit state in @devices { state.end_tails(now, edit @accounts) }
 }
@@ -52,6 +67,9 @@ pub fn Board.end_tails(edit self, now: Ticks) {
 // instead would leave the code with the whole error of a radio that draws 30 times as much.
 pub fn Board.charge(edit self, energy: Energy) {
   claim @charged() == (old self).charged() + energy
+  claim every path: Size {
+    if (old self).is_bystander(path) { @is_bystander(path) }
+  }
 
   var usual_total: Int = if @running == processor.asleep {
     @header.asleep_ua
@@ -75,6 +93,9 @@ pub fn Board.charge(edit self, energy: Energy) {
 
 pub fn Board.finish(edit self) -> Ledger {
   claim result.total == (old self).charged()
+  claim every path: Size {
+    if (old self).is_bystander(path) { result.device_cost(path) == 0 }
+  }
 
   for edit state in @devices { state.bill(edit @accounts) }
   @accounts

@@ -48,6 +48,9 @@ pub fn Clocks.refusal(self, sample_count: Int, ticks: Ticks) -> Reason? {
   claim if result is none { sample_count <= @max_samples and ticks <= @max_ticks }
   claim if result is none { ticks > 0 or sample_count == 0 }
 
+  // Clocks that agree are never said to disagree.
+  claim if sample_count * @clock_hz == ticks * @rate_hz { result != :clocks_disagree }
+
   if sample_count > @max_samples or ticks > @max_ticks { return :markers_too_far }
   if ticks == 0 and sample_count > 0 { return :clocks_disagree }
 

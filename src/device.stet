@@ -19,6 +19,15 @@ pub type DeviceState {
 
 pub fn DeviceState.new(device: Device) -> DeviceState { DeviceState { device } }
 
+// Whether a call path isn't keeping this device awake, and has paid for no device.
+pub spec fn DeviceState.is_bystander(self, path: Size, accounts: Ledger) -> Bool {
+  not @is_kept_awake_by(path) and accounts.device_cost(path) == 0
+}
+
+pub spec fn DeviceState.is_kept_awake_by(self, path: Size) -> Bool {
+  @holders.any(owner => owner.path == path) or @lingering.any(owner => owner.path == path)
+}
+
 // The current that the device usually draws in its present state.
 pub fn DeviceState.usual_ua(self) -> u32 {
   if not @holders.is_empty() {
@@ -39,6 +48,9 @@ pub fn DeviceState.collect(edit self, energy: Energy) {
 
 pub fn DeviceState.bill(edit self, edit accounts: Ledger) {
   claim @unbilled == 0 and accounts.total == old accounts.total + old @unbilled
+  claim every path: Size {
+    if (old self).is_bystander(path, old accounts) { @is_bystander(path, accounts) }
+  }
 
   if @unbilled == 0 { return }
   if @holders.is_empty() {
@@ -52,6 +64,11 @@ pub fn DeviceState.bill(edit self, edit accounts: Ledger) {
 
 pub fn DeviceState.switch_on(edit self, owner: Owner, edit accounts: Ledger) {
   claim accounts.total + @unbilled == old accounts.total + old @unbilled
+  claim every path: Size {
+    if path != owner.path and (old self).is_bystander(path, old accounts) {
+      @is_bystander(path, accounts)
+    }
+  }
 
   if @holders.has(owner) { return }
   @bill(edit accounts)
@@ -61,6 +78,9 @@ pub fn DeviceState.switch_on(edit self, owner: Owner, edit accounts: Ledger) {
 // It doesn't matter who switches it off, since that's often an interrupt handler.
 pub fn DeviceState.switch_off(edit self, now: Ticks, edit accounts: Ledger) {
   claim accounts.total + @unbilled == old accounts.total + old @unbilled
+  claim every path: Size {
+    if (old self).is_bystander(path, old accounts) { @is_bystander(path, accounts) }
+  }
 
   @bill(edit accounts)
   for owner in @holders {
@@ -84,6 +104,9 @@ pub fn DeviceState.next_tail_end(self, limit: Ticks) -> Ticks {
 
 pub fn DeviceState.end_tails(edit self, now: Ticks, edit accounts: Ledger) {
   claim accounts.total + @unbilled == old accounts.total + old @unbilled
+  claim every path: Size {
+    if (old self).is_bystander(path, old accounts) { @is_bystander(path, accounts) }
+  }
 
   var ended = 0
   while ended < @released_at.size and now - @released_at[ended] >= @device.tail { ended += 1 }

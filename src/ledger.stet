@@ -29,9 +29,15 @@ pub spec fn sum_of(costs: [Cost]) -> Int {
   costs.sum(cost => cost.code + cost.device_on + cost.idle_tail)
 }
 
+spec fn cost_at(accounts: [Cost], index: Int) -> Cost { accounts.get(index) else Cost {} }
+
 // Adds to an account, and opens it if the list doesn't reach that far yet.
 pub fn add_cost(edit accounts: List<Cost>, index: Size, cost: Cost) {
-  claim sum_of(accounts) == sum_of(old accounts) + cost.total()
+  claim sum_of(accounts) == sum_of(old accounts) + cost.code + cost.device_on + cost.idle_tail
+  claim cost_at(accounts, index) == cost_at(old accounts, index).plus(cost)
+  claim every other: Size {
+    other == index or cost_at(accounts, other) == cost_at(old accounts, other)
+  }
 
   while accounts.size <= index { accounts.push(Cost {}) }
   accounts[index] = accounts[index].plus(cost)
@@ -46,10 +52,24 @@ pub type Ledger {
   claim sum_of(@by_path) == @total
   claim sum_of(@by_cause) == @total
 
+// What a call path has paid for running, and what it has paid for devices.
+pub spec fn Ledger.code_cost(self, path: Size) -> Int { cost_at(@by_path, path).code }
+
+pub spec fn Ledger.device_cost(self, path: Size) -> Int {
+  cost_at(@by_path, path).device_on + cost_at(@by_path, path).idle_tail
+}
+
 pub fn Ledger.new() -> Ledger { Ledger {} }
 
 pub fn Ledger.charge(edit self, owner: Owner, purpose: Purpose, energy: Energy) {
   claim @total == old @total + energy
+  claim every path: Size {
+    if path != owner.path or purpose == :code { @device_cost(path) == (old self).device_cost(path) }
+  }
+
+  claim if purpose == :code {
+    @code_cost(owner.path) == (old self).code_cost(owner.path) + energy
+  }
 
   cost = Cost.of(purpose, energy)
   add_cost(edit @by_path, owner.path, cost)
@@ -61,6 +81,11 @@ pub fn Ledger.charge(edit self, owner: Owner, purpose: Purpose, energy: Energy) 
 pub fn Ledger.charge_equally(edit self, owners: [Owner], purpose: Purpose, energy: Energy) {
   require not owners.is_empty()
   claim @total == old @total + energy
+  claim every path: Size {
+    if owners.all(owner => owner.path != path) {
+      @device_cost(path) == (old self).device_cost(path)
+    }
+  }
 
   var left = energy
   for at, owner in owners {

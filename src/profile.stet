@@ -101,6 +101,14 @@ fn Pass.apply_waiting(edit self) {
 
 // Settles the samples that have been read, which end at a shared marker at the time `end`.
 fn Pass.end_span(edit self, readings: Samples, end: Ticks) {
+  // Nobody is charged for a span that can't be aligned, and nothing else is left unassigned.
+  claim if old @span_start is some(start)
+      and @clocks.refusal(readings.count - old @settled_samples, end - start) is none {
+    @unassigned == old @unassigned
+  } else {
+    @board.charged() == (old self).board.charged()
+  }
+
   if @span_start is some(start) {
     match @clocks.refusal(readings.count - @settled_samples, end - start) {
       some(reason) => @leave_unassigned(readings, reason)
