@@ -61,6 +61,13 @@ pub fn Board.end_tails(edit self, now: Ticks) {
   for edit state in @devices { state.end_tails(now, edit @accounts) }
 }
 
+fn Board.processor_ua(self) -> Int {
+  if @running == processor.asleep { @header.asleep_ua } else { @header.awake_ua }
+}
+
+spec fn Board.usual_ua(self) -> Int { @processor_ua() + @devices.sum(state => state.usual_ua()) }
+spec fn Board.running_cost(self) -> Int { @accounts.code_cost(@running.path) }
+
 // Charges energy that was used while nothing on the board changed.
 //
 // The parts share it in proportion to their usual currents. Subtracting the devices' usual currents
@@ -71,16 +78,16 @@ pub fn Board.charge(edit self, energy: Energy) {
     if (old self).is_bystander(path) { @is_bystander(path) }
   }
 
-  var usual_total: Int = if @running == processor.asleep {
-    @header.asleep_ua
-  } else {
-    @header.awake_ua
-  }
+  // The running code pays at most its own share, and a picojoule of rounding for each device.
+  claim (@running_cost() - (old self).running_cost() - @devices.size) * (old self).usual_ua()
+    <= energy * @processor_ua()
 
-  for state in @devices { usual_total += state.usual_ua() }
-
+  usual_total = @processor_ua() + @devices.sum(state => Int(state.usual_ua()))
   var left = energy
-  for edit state in @devices {
+  for at, edit state in @devices {
+    invariant (energy - left + at) * usual_total
+      >= energy * (old @devices)[..at].sum(each => each.usual_ua())
+
     usual = state.usual_ua()
     if usual == 0 { continue }
     share = Energy(i128(energy) * usual / usual_total)
