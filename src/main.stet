@@ -23,12 +23,14 @@ data ProfileOptions {
   json: Bool,               // print JSON, with every energy in picojoules
 }
 
+type SimulatedRate = Int where 1 <= it <= 10_000_000  // A second's samples are held in memory.
+
 data SimulateOptions {
-  samples: cli.File,        // where to write the instrument's readings
-  trace: cli.File,          // where to write the board's events
-  seconds: Positive = 600,  // how long to record
-  rate: Positive = 10_000,  // samples a second
-  seed: u32 = 1,            // chooses the noise, the button presses and the missed pulses
+  samples: cli.File,             // where to write the instrument's readings
+  trace: cli.File,               // where to write the board's events
+  seconds: Positive = 600,       // how long to record
+  rate: SimulatedRate = 10_000,  // samples a second
+  seed: u32 = 1,                 // chooses the noise, the button presses and the missed pulses
 }
 
 Command is cli.Cli

@@ -95,6 +95,7 @@ test "a simulated recording can be profiled" with scenarios {
     expect result.exit_code == 0 and result.stdout.lines()[4].starts_with("send_position")
     expect run_command("simulate {each("s ./s", "new ./new")} --seconds 1")
       == refused(2, "SAMPLES and TRACE are the same file (see --help)")
+    expect run_command("simulate s t --rate 10000001").exit_code == 2
     expect run_command("simulate s nowhere/t").exit_code == 3
   })
 }
