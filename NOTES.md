@@ -18,3 +18,18 @@ SPEC.md is a brief, so these were decided here. Each is the owner's to overrule.
 5. The biggest drain is listed first.
 6. A damaged file is refused, with its name and line. It never gives a crash or half a report.
 7. Each file is read once, front to back, and a longer recording needs no more memory.
+
+## Other rules
+- Routines are ranked by what they were charged themselves, without their callees. Ties are in order of name.
+- A trace starts with the board awake, for the cause `(unknown)`, and with every device off. Time with nothing on the stack goes to `(no routine)`.
+- Those two names, `(asleep)` and `(unassigned)` can't be used in the rankings where they appear. Any other name of a routine or a cause is the rest of its line, in UTF-8. A device's name is one word.
+- An `exit` with nothing on the stack is ignored, since its call began before the trace. Any other `exit` has to name the running routine.
+- The stack is kept through a sleep. An `enter`, an `exit` or a `sleep` while asleep is refused. A `wake` while awake changes the cause, and counts as a wakeup.
+- A device has to be declared before it's used, and only once. Its tail is rounded down to whole ticks.
+- One `off` switches a device off for all its users, and an `off` for a device that's off does nothing. A device that's switched on during a sleep is charged to `(asleep)`.
+- A user of a device is a call path together with a wakeup cause. So a routine that uses it by two paths pays two shares.
+- Events where the samples are unassigned still take effect, and count as calls and wakeups.
+- Samples between two markers at the same tick are unassigned.
+- A negative reading is refused, and so is a recording of over 9.2 MJ, which 64 bits can't count in picojoules. Readings and settings are at most 4294967295.
+- Unassigned samples aren't an error: the exit code is 0.
+- `simulate` replaces its two files, and takes at most 10 million samples a second.

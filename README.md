@@ -1,3 +1,74 @@
 # drain
 
-Finds out which code drains a battery. SPEC.md says what it's for, and NOTES.md has its rules.
+Finds out which code drains a battery. It lines up an instrument's current samples with a board's trace by their marker pulses, and in one pass charges the energy to the running code, or to whoever kept a device awake. It then ranks routines and wakeup causes.
+
+## Running it
+`stet build` writes the program to tmp/main. To profile the small recording in example/:
+
+    tmp/main profile example/samples.txt example/trace.txt
+
+```
+routine           energy (pJ)   share  own code  devices on  idle tails  with callees  calls
+send_position  42,000,000,000   97.2%   1.20 mJ     28.8 mJ     12.0 mJ       42.0 mJ      1
+blink           1,200,000,000    2.8%   1.20 mJ           -           -       1.20 mJ      1
+(asleep)            6,000,000    0.0%   6.00 µJ           -           -       6.00 µJ      -
+(unassigned)        6,000,000    0.0%
+total          43,212,000,000  100.0%
+```
+
+That's the first table of [the report](example/report.txt). `blink` ran during the radio's tail, but `send_position` pays for it. The first column of numbers is exact, and the others are rounded. "With callees" adds all that a routine called, so look there if a driver switches the radio on for its callers.
+
+To record ten minutes of a simulated ocean tracker, and profile that:
+
+    tmp/main simulate tmp/samples.txt tmp/trace.txt
+    tmp/main profile tmp/samples.txt tmp/trace.txt
+
+| Command | Options |
+|-|-|
+| `profile SAMPLES TRACE` | `--json` prints every energy exactly, in picojoules. `--max-span TIME` (60s) and `--max-drift PPM` (1000) say what can be aligned. Either file may be `-`, for standard input. |
+| `simulate SAMPLES TRACE` | `--seconds N` (600), `--rate HZ` (10000), `--seed N` (1) |
+
+It exits with 1 for a mistake in a file, 2 for a wrong command line or a file that can't be read, and 3 if it can't write.
+
+## The files
+Both are text. Blank lines, and lines that start with `#`, are skipped.
+
+    samples rate_hz=100000 supply_mv=3300
+    4012
+    mark 7
+
+Each number is one sample's average current, in whole microamps. `mark N` is a pulse between two samples. Marker numbers rise, and either file may miss some.
+
+    trace clock_hz=32768 awake_ua=4000 asleep_ua=8
+    device radio on_ua=120000 tail_ua=15000 tail_ms=2000
+    100 mark 7
+
+The `_ua` settings are the usual currents of the processor and of each device, as a data sheet gives them. Each event starts with its time in ticks, which never goes back:
+
+| Event | Meaning |
+|-|-|
+| `mark N` | The board sent marker pulse N. |
+| `enter NAME`, `exit NAME` | A routine was called, or returned. |
+| `wake CAUSE`, `sleep` | The processor woke for that cause, or went to sleep. |
+| `on DEVICE`, `off DEVICE` | The running routine switched a device on, or someone switched it off. |
+
+## How energy is charged
+1. Between two markers that both files have, the board's time is stretched evenly over the samples. An event inside a sample divides it by time, so the picture is only as sharp as the sample rate.
+2. Samples are unassigned if they aren't between two such markers, if those are more than `--max-span` apart, or if the clocks differ there by more than `--max-drift`, one sample and one tick.
+3. What was measured is divided between the processor and the devices that are awake, in proportion to their usual currents.
+4. The processor's part goes to the running routine and to the latest wakeup cause, or to `(asleep)`.
+5. While a device is on, those who switched it on pay equal shares. When it's switched off, each of them goes on paying for `tail_ms`, sharing equally with any others whose tails are still running. Tails cost nothing while the device is on again.
+
+On one core it reads about 150 million samples or 9 million events a second. An hour at 100 kHz (1.3 GB) took 2 s and 13 MB. Memory grows with the distance between markers, up to `--max-span`, and with the number of distinct call paths. Each switch of a device takes time in proportion to the number of users that share it.
+
+## What's proved
+These hold for every report that's made:
+- Each ranking, with the unassigned energy, adds up to exactly the measured total, and has its biggest row first. Working that total out from the file, and printing the report, are only tested.
+- A call path that has never switched a device on pays for no device and no tail. Running code pays at most its proportional share of what was measured, plus a picojoule of rounding for each device. Which of a device's users pays how much, and under which name and wakeup cause it's listed, is only tested.
+- Nobody is charged for a span that's judged unalignable, and a span that's judged alignable leaves nothing unassigned. The judging is only tested.
+
+## What's only tested
+- The pairing of markers, the alignment and all the figures in both rankings are compared with a slow model on random recordings.
+- On the simulated tracker, the radios' users are charged within 1% of what those really drew.
+- Damaged files are refused with their line, and don't crash it. Overflow and indexes are checked at run time.
+- The fast parser for samples is compared with a plain one, and test/large.py checks the totals of large recordings. Speed and memory were measured by hand.
