@@ -28,6 +28,8 @@ To record ten minutes of a simulated ocean tracker, and profile that:
 | `profile SAMPLES TRACE` | `--json` prints every energy exactly, in picojoules. `--max-span TIME` (60s) and `--max-drift PPM` (1000) say what can be aligned. Either file may be `-`, for standard input. |
 | `simulate SAMPLES TRACE` | `--seconds N` (600), `--rate HZ` (10000), `--seed N` (1) |
 
+In the JSON, each row of `routines` and `causes` has a `cost` in three parts, `code`, `device_on` and `idle_tail`. Those, with each `energy` in `unassigned`, add up to `measured`.
+
 It exits with 1 for a mistake in a file, 2 for a wrong command line or a file that can't be read, and 3 if it can't write.
 
 ## The files
@@ -64,7 +66,7 @@ On one core it reads about 150 million samples or 9 million events a second. An 
 ## What's proved
 These hold for every report that's made:
 - Each ranking, with the unassigned energy, adds up to exactly the measured total, and has its biggest row first. Working that total out from the file, and printing the report, are only tested.
-- A call path that has never switched a device on pays for no device and no tail. Running code pays at most its proportional share of what was measured, plus a picojoule of rounding for each device. Which of a device's users pays how much, and under which name and wakeup cause it's listed, is only tested.
+- A call path that has never switched a device on pays for no device and no tail. Each time that energy is divided, the running code pays at most its proportional share, plus a picojoule of rounding for each device. Following which path is running and which devices are awake, how a device's users share its cost, and the name and wakeup cause under which a charge is listed, are only tested.
 - Nobody is charged for a span that's judged unalignable, and a span that's judged alignable leaves nothing unassigned. The judging is only tested.
 
 ## What's only tested
