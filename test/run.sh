@@ -28,5 +28,10 @@ expect_text err 'trace.txt:1: expected the header'
 expect_exit 2 "$PROGRAM" profile missing missing
 expect_text err 'no such file or folder'
 
+if [ -c /dev/full ]; then
+  expect_exit 3 sh -c '"$@" > /dev/full' sh "$PROGRAM" profile "$example/samples.txt" "$example/trace.txt"
+  expect_text err 'the output is incomplete'
+fi
+
 expect_exit 0 "$PROGRAM" --help
 expect_text out usage
