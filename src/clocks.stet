@@ -8,7 +8,7 @@ import ./trace { Ticks }
 
 pub type Ppm = Int where 0 <= it <= 1_000_000
 
-pub data Tolerance { max_span: Duration, max_drift: Ppm }
+pub data Tolerance { max_span: Duration, max_drift: Ppm } where max_span >= 0s
 
 // Why some samples can't be aligned.
 pub table Reason      | description: Str {
@@ -28,6 +28,13 @@ pub data Clocks {
 }
 
 pub fn Clocks.new(rate_hz: Positive, clock_hz: Positive, tolerance: Tolerance) -> Clocks {
+  claim result.rate_hz == rate_hz and result.clock_hz == clock_hz
+  claim result.max_drift == tolerance.max_drift
+  claim every count: Ticks {
+    (count <= result.max_samples) == lasts_at_most(count, rate_hz, tolerance.max_span)
+      and (count <= result.max_ticks) == lasts_at_most(count, clock_hz, tolerance.max_span)
+  }
+
   Clocks {
     rate_hz,
     clock_hz,
@@ -37,16 +44,41 @@ pub fn Clocks.new(rate_hz: Positive, clock_hz: Positive, tolerance: Tolerance) -
   }
 }
 
+spec fn lasts_at_most(periods: Int, hz: Int, limit: Duration) -> Bool {
+  periods * 1_000_000 <= limit.micros() * hz
+}
+
 // No file can hold more periods than the largest Int, so that stands for any greater number.
 fn periods_in(duration: Duration, hz: Positive) -> Int {
   duration.micros().mul_div(hz, 1_000_000, :floor) else Int.max_value()
 }
 
+// Whether a span's two lengths differ by no more than the drift, one sample and one tick. Each side
+// is a time in microseconds, multiplied by both rates.
+spec fn Clocks.agree(self, sample_count: Int, ticks: Int) -> Bool {
+  board_time = ticks * @rate_hz
+  rounding = (@clock_hz + @rate_hz) * 1_000_000
+  board_time * (1_000_000 - @max_drift) - rounding
+    <= sample_count * @clock_hz * 1_000_000
+    <= board_time * (1_000_000 + @max_drift) + rounding
+}
+
 // Says why a span can't be trusted, given its length on each clock.
 pub fn Clocks.refusal(self, sample_count: Int, ticks: Ticks) -> Reason? {
   require sample_count >= 0
-  claim if result is none { sample_count <= @max_samples and ticks <= @max_ticks }
-  claim if result is none { ticks > 0 or sample_count == 0 }
+  claim result
+    == if sample_count > @max_samples or ticks > @max_ticks {
+      :markers_too_far
+    } else if @agree(sample_count, ticks) and (ticks > 0 or sample_count == 0) {
+      none
+    } else {
+      :clocks_disagree
+    }
+
+  // An instrument that lost a second's samples is never trusted, at the usual drift and span.
+  claim if @max_drift <= 1000 and @rate_hz >= 10 and @clock_hz >= 10 and ticks <= 60 * @clock_hz {
+    if (sample_count + @rate_hz) * @clock_hz <= ticks * @rate_hz { result is not none }
+  }
 
   // Clocks that agree are never said to disagree.
   claim if sample_count * @clock_hz == ticks * @rate_hz { result != :clocks_disagree }
