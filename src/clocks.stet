@@ -2,6 +2,8 @@
 //
 // Both clocks are taken to run steadily within a span. Each span is fitted by itself, so an offset
 // or a drift that changes with the temperature never builds up.
+part proofs/clocks
+
 import ./lines { Positive }
 import ./samples { Energy, Instrument, Sum }
 import ./trace { Ticks }
@@ -94,18 +96,51 @@ pub fn Clocks.refusal(self, sample_count: Int, ticks: Ticks) -> Reason? {
   if excess * 1_000_000 > by_board * @max_drift { :clocks_disagree } else { none }
 }
 
+// The sum of the readings until `elapsed` ticks into a span, times `ticks`. Each reading counts for
+// as much of its sample as has passed. In these units a sample is `ticks` long, and a tick is as
+// long as there are samples.
+pub spec fn sum_until(sums: [Sum], elapsed: Int, ticks: Int) -> Int {
+  require not sums.is_empty()
+
+  now = elapsed * (sums.size - 1)
+  sums[0] * ticks + range_list(0, sums.size - 1).sum(at => passed_part(sums, at, now, ticks))
+}
+
+spec fn passed_part(sums: [Sum], at: Int, now: Int, ticks: Int) -> Int {
+  if not 0 <= at < sums.size - 1 { return 0 }
+  (sums[at + 1] - sums[at]) * min(max(now - at * ticks, 0), ticks)
+}
+
+// Whether an energy is what was measured until that moment, less under 2 pJ of rounding.
+pub spec fn is_energy_until(
+  energy: Int,
+  instrument: Instrument,
+  sums: [Sum],
+  elapsed: Int,
+  ticks: Int,
+) -> Bool {
+  require not sums.is_empty()
+
+  exact = sum_until(sums, elapsed, ticks) * instrument.supply_mv * 1000
+  energy * ticks * instrument.rate_hz <= exact < (energy + 2) * ticks * instrument.rate_hz
+}
+
 // Returns the energy measured from the start of the recording until `elapsed` ticks into a span
 // that lasts `ticks`. `sums` has the running sum at each boundary of the span's samples. A sample
 // that the moment falls inside is divided by time, so code that's shorter than one still pays.
 pub fn energy_until(instrument: Instrument, sums: [Sum], elapsed: Ticks, ticks: Ticks) -> Energy {
   require not sums.is_empty(), elapsed <= ticks
+  proved require sums.is_sorted()
   claim if elapsed == ticks { result == instrument.energy(sums[sums.size - 1]) }
+  claim if elapsed == 0 and ticks > 0 { result == instrument.energy(sums[0]) }
+  claim if elapsed < ticks { is_energy_until(result, instrument, sums, elapsed, ticks) }
 
   if elapsed == ticks { return instrument.energy(sums[sums.size - 1]) }
 
   position = i128(elapsed) * (sums.size - 1)
   index = Int(position / ticks)
   into_sample = position - i128(index) * ticks
+  proof is_interpolated(instrument, sums, elapsed, ticks, index, into_sample)
   before = instrument.energy(sums[index])
   if into_sample == 0 { return before }
 

@@ -16,7 +16,11 @@ pub data Instrument { rate_hz: Positive, supply_mv: Positive }
 
 // The energy of samples whose readings have this sum, rounded down. A microamp at a millivolt is
 // 1,000 picojoules a second.
+pub spec fn Instrument.energy_of(self, sum: Int) -> Int { sum * @supply_mv * 1000 / @rate_hz }
+
 pub fn Instrument.energy(self, sum: Sum) -> Energy {
+  claim result == @energy_of(sum)
+
   Energy(i128(sum) * (@supply_mv * 1000) / @rate_hz)
 }
 
@@ -93,6 +97,7 @@ pub unique type Samples {
   pub readonly window: List<Sum> = [],
   window_room: Int = 0,
 }
+  claim @window.is_sorted() and every sum in @window { sum <= @sum }
 
 pub fn Samples.open(take reader: io.Reader) -> Samples {
   var input = Lines(reader)

@@ -1,0 +1,84 @@
+// Why dividing one sample by time gives what has passed of all of them.
+part of clocks
+
+// The samples before `index` have passed in full, and those after it haven't begun.
+proof fn passed_parts(sums: [Sum], ticks: Int, index: Int, into: Int, count: Int) {
+  require 0 <= index < sums.size - 1, 0 <= into < ticks, 0 <= count < sums.size
+  decreases count
+  claim range_list(0, count).sum(at => passed_part(sums, at, index * ticks + into, ticks))
+    == if count <= index {
+      (sums[count] - sums[0]) * ticks
+    } else {
+      (sums[index] - sums[0]) * ticks + (sums[index + 1] - sums[index]) * into
+    }
+
+  if count > 0 {
+    passed_parts(sums, ticks, index, into, count - 1)
+    part = passed_part(sums, count - 1, index * ticks + into, ticks)
+    if count - 1 < index {
+      prove (count - 1) * ticks + ticks <= index * ticks
+      prove part == (sums[count] - sums[count - 1]) * ticks
+    } else if count - 1 > index {
+      prove (count - 1) * ticks >= index * ticks + ticks
+      prove part == 0
+    } else {
+      prove part == (sums[index + 1] - sums[index]) * into
+    }
+  }
+}
+
+// Rounding the two ends down loses under 1, and so does rounding what's between them.
+proof fn rounding_is_small(low: Int, high: Int, divisor: Int, into: Int, ticks: Int) {
+  require 0 <= low <= high, divisor > 0, 0 <= into < ticks
+
+  spec rounded = low / divisor + (high / divisor - low / divisor) * into / ticks
+  claim rounded * ticks * divisor <= low * ticks + (high - low) * into
+  claim low * ticks + (high - low) * into < (rounded + 2) * ticks * divisor
+
+  (before, after) = (low / divisor, high / divisor)
+  prove before <= after
+  between = before * (ticks - into) + after * into
+  prove rounded * ticks <= between < rounded * ticks + ticks
+  prove before * divisor * (ticks - into) <= low * (ticks - into)
+  prove low * (ticks - into) < (before + 1) * divisor * (ticks - into)
+  prove after * divisor * into <= high * into <= (after + 1) * divisor * into
+  prove rounded * ticks * divisor <= between * divisor <= (rounded + 1) * ticks * divisor
+}
+
+proof fn is_interpolated(
+  instrument: Instrument,
+  sums: [Sum],
+  elapsed: Int,
+  ticks: Int,
+  index: Int,
+  into: Int,
+) {
+  require 0 <= into < ticks, 0 <= index < sums.size, sums.is_sorted()
+  require elapsed * (sums.size - 1) == index * ticks + into, elapsed < ticks
+
+  spec before = instrument.energy_of(sums[index])
+  claim if into == 0 { is_energy_until(before, instrument, sums, elapsed, ticks) }
+  claim if into > 0 {
+    index + 1 < sums.size
+      and is_energy_until(
+        before + (instrument.energy_of(sums[index + 1]) - before) * into / ticks,
+        instrument,
+        sums,
+        elapsed,
+        ticks,
+      )
+  }
+
+  scale = instrument.supply_mv * 1000
+  if sums.size == 1 {
+    rounding_is_small(sums[0] * scale, sums[0] * scale, instrument.rate_hz, 0, ticks)
+  } else {
+    prove index < sums.size - 1
+    passed_parts(sums, ticks, index, into, sums.size - 1)
+    prove sum_until(sums, elapsed, ticks)
+      == sums[index] * ticks + (sums[index + 1] - sums[index]) * into
+    prove sums[index] <= sums[index + 1]
+    prove sums[index] * scale <= sums[index + 1] * scale
+    rounding_is_small(sums[index] * scale, sums[index + 1] * scale, instrument.rate_hz, into, ticks)
+  }
+}
