@@ -1,0 +1,87 @@
+#!/usr/bin/env python3
+# Checks that a longer recording needs no more memory, in the built program.
+import json
+import os
+import socket
+import subprocess
+import sys
+
+PROGRAM = os.environ["PROGRAM"]
+
+# The long recording has this many more seconds, so keeping 4 bytes for each would be noticed.
+SHORT, LONG = 10_000, 310_000
+SLACK_KB = 1024
+
+SAMPLES_HEADER = "samples rate_hz=10 supply_mv=3000\n"
+TRACE_HEADER = (
+    "trace clock_hz=100 awake_ua=4000 asleep_ua=8\n"
+    "device radio on_ua=90000 tail_ua=15000 tail_ms=2500\n"
+    "device lamp on_ua=5000 tail_ua=0 tail_ms=0\n"
+    # This name makes the report too long for its socket, so the program waits to be measured.
+    f"0 wake {'x' * 100_000}\n"
+)
+
+# For each kind of recording: whether a second has a marker in the samples, whether it has one in
+# the trace, how many samples it has, and why some samples should be unassigned.
+KINDS = {
+    "aligned": (lambda s: True, lambda s: True, 10, "after_last_marker"),
+    "pulses stop": (lambda s: s < 2, lambda s: True, 10, "after_last_marker"),
+    "all markers stop": (lambda s: s < 2, lambda s: s < 2, 10, "after_last_marker"),
+    "nothing shared": (lambda s: s % 2 == 0, lambda s: s % 2 == 1, 10, "no_shared_marker"),
+    "far apart": (lambda s: s % 100 == 0, lambda s: s % 100 == 0, 10, "markers_too_far"),
+    "samples lost": (lambda s: True, lambda s: True, 5, "clocks_disagree"),
+}
+
+
+def record(seconds, in_samples, in_trace, sample_count):
+    # The reading with a space before it takes the slow parser.
+    readings = "4000\n" * (sample_count - 1) + " 4000\n"
+    with open("s", "w") as samples, open("t", "w") as trace:
+        samples.write(SAMPLES_HEADER)
+        trace.write(TRACE_HEADER)
+        for second in range(seconds):
+            t, routine = second * 100, f"task{second % 7}"
+            samples.write(f"mark {second}\n" * in_samples(second) + readings)
+            trace.write(
+                f"{t} mark {second}\n" * in_trace(second)
+                + f"{t} wake cause{second % 3}\n{t} enter {routine}\n{t} on radio\n{t} on lamp\n"
+                + f"{t + 10} off radio\n{t + 20} exit {routine}\n{t + 20} sleep\n"
+            )
+
+
+def profile():
+    """Returns the report, and the most memory that the program had used by the time it printed."""
+    ours, theirs = socket.socketpair()
+    theirs.setsockopt(socket.SOL_SOCKET, socket.SO_SNDBUF, 4096)
+    command = [PROGRAM, "profile", "s", "t", "--json"]
+    with subprocess.Popen(command, stdout=theirs) as program, ours, ours.makefile("rb") as output:
+        theirs.close()
+        start = output.read(1)
+
+        # The figure from wait4 wouldn't do, since it's never less than this script's own.
+        with open(f"/proc/{program.pid}/status") as status:
+            [peak_kb] = [int(line.split()[1]) for line in status if line.startswith("VmHWM:")]
+        report = json.loads(start + output.read())
+    assert program.returncode == 0
+    return report, peak_kb
+
+
+def test_a_longer_recording(kind):
+    in_samples, in_trace, sample_count, reason = KINDS[kind]
+    peaks_kb = []
+    for seconds in (SHORT, LONG):
+        record(seconds, in_samples, in_trace, sample_count)
+        report, peak_kb = profile()
+        assert report["sample_count"] == seconds * sample_count, kind
+        assert reason in [each["reason"] for each in report["unassigned"]], kind
+        peaks_kb.append(peak_kb)
+    assert peaks_kb[1] <= peaks_kb[0] + SLACK_KB, (kind, peaks_kb)
+
+
+if not os.path.exists("/proc/self/status"):
+    with open(os.environ["SKIP_FILE"], "w") as skip:
+        skip.write("measuring memory needs /proc")
+    sys.exit()
+
+for kind in KINDS:
+    test_a_longer_recording(kind)
