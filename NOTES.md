@@ -31,5 +31,6 @@ SPEC.md is a brief, so these were decided here. Each is the owner's to overrule.
 - Events where the samples are unassigned still take effect, and count as calls and wakeups.
 - Samples between two markers at the same tick are unassigned.
 - A negative reading is refused, and so is a recording of over 9.2 MJ, which 64 bits can't count in picojoules. Readings and settings are at most 4294967295.
+- A line of over 1 MiB, with its ending, is refused in either file.
 - Unassigned samples aren't an error: the exit code is 0.
 - `simulate` replaces its two files, and takes at most 10 million samples a second.

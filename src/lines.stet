@@ -11,6 +11,9 @@ pub type Positive = Int where 1 <= it <= 0xffff_ffff
 
 const byte_order_mark: [u8; 3] = [0xef, 0xbb, 0xbf]
 
+// Without a limit, a damaged file that has no line endings would be read into memory whole.
+const max_line_bytes = 1 << 20
+
 pub unique type Lines { reader: io.Reader, lines_read: Int = 0 }
 
 pub fn Lines.new(take reader: io.Reader) -> Lines { Lines { reader } }
@@ -22,6 +25,8 @@ pub inline fn Lines.parse_next<T: Owned>(edit self, parse: fn([u8]) -> T fails P
     if size == 0 { return none }
 
     @lines_read += 1
+    if size > max_line_bytes { fail @invalid("the line is longer than 1 MiB") }
+
     var line = @reader.buffered()[..size]
     if @lines_read == 1 { line = line.strip_prefix(byte_order_mark) else line }
     line = line.trim()
@@ -58,13 +63,14 @@ fn Lines.invalid(self, message: Str) -> Invalid {
   Invalid { file: @reader.name, line_number: @lines_read, message }
 }
 
-// Reads until a whole line is buffered, and returns its size with its line ending.
+// Reads until a whole line is buffered, and returns its size with its line ending. If the line is
+// too long, it may stop sooner, with a size that's over the limit.
 fn Lines.buffer_line(edit self) -> Int {
   var searched = 0
   loop {
     if @reader.buffered()[searched..].find('\n') is some(at) { return searched + at + 1 }
     searched = @reader.buffered().size
-    if @reader.fill(searched + 1) == searched { return searched }
+    if searched > max_line_bytes or @reader.fill(searched + 1) == searched { return searched }
   }
 }
 

@@ -53,6 +53,13 @@ test "a line may be longer than the reader's buffer" {
   expect read_all("{header}#{"x".repeat(200_000)}\n5\n").sum == 5
 }
 
+test "a line may have 1 MiB, with its ending" {
+  (ending, next) = each(("\n", "5\n"), ("", ""))
+  longest = "#{"x".repeat((1 << 20) - 1 - ending.size)}"
+  expect refusal("{header}{longest}{ending}{next}") == "accepted"
+  expect refusal("{header}{longest}x{ending}{next}") == "2: the line is longer than 1 MiB"
+}
+
 test "a mistake is refused with its line" {
   bad_reading = "expected mark N, or a current from 0 to 4294967295 microamps"
   expect refusal("") == "1: the file is empty"

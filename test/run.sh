@@ -25,6 +25,12 @@ diff "$example/report.txt" out
 expect_exit 1 "$PROGRAM" profile "$example/trace.txt" "$example/samples.txt"
 expect_text err 'trace.txt:1: expected the header'
 
+# A file of zeros, as a power cut can leave, is refused without being read to its end.
+{ head -c 100000000 /dev/zero && touch read_to_the_end; } |
+  expect_exit 1 "$PROGRAM" profile - "$example/trace.txt"
+expect_text err 'standard input:1: the line is longer than 1 MiB'
+test ! -e read_to_the_end
+
 expect_exit 2 "$PROGRAM" profile missing missing
 expect_text err 'no such file or folder'
 
