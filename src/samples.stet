@@ -96,8 +96,27 @@ pub unique type Samples {
   // The running sum at each boundary between samples since `start_window`, while there's room.
   pub readonly window: List<Sum> = [],
   window_room: Int = 0,
+
+  // Every reading so far, and how many of them came before the window.
+  pub readonly readings: ProofOnly<List<Sum>> = proof_only([]),
+  pub readonly window_start: ProofOnly<Int> = proof_only(0),
 }
+  claim @count == @readings.size and @sum == @readings.sum()
   claim @window.is_sorted() and every sum in @window { sum <= @sum }
+  claim 0 <= @window_start and @window_start + @window.size <= @count + 1
+  claim @window_room >= 0 and (@window_room == 0 or @window_start + @window.size == @count + 1)
+  claim every at, sum in @window { sum == @readings[..@window_start + at].sum() }
+
+// The most sums that the window will ever hold, however many samples follow.
+pub spec fn Samples.window_limit(self) -> Int { @window.size + @window_room }
+
+// Whether all that has happened since `earlier` is that more was read.
+pub spec fn Samples.continues(self, earlier: Samples) -> Bool {
+  @instrument == earlier.instrument
+    and earlier.readings.is_prefix_of(@readings)
+    and @window_start == earlier.window_start
+    and @window_limit() == earlier.window_limit()
+}
 
 pub fn Samples.open(take reader: io.Reader) -> Samples {
   var input = Lines(reader)
@@ -110,6 +129,10 @@ pub fn Samples.energy(self) -> Energy { @instrument.energy(@sum) }
 
 // Forgets the samples so far, and keeps at most `max_samples` of those that follow.
 pub fn Samples.start_window(edit self, max_samples: Int) {
+  require max_samples >= 0
+  claim @window_start == @count and @window_limit() == max_samples + 1
+
+  @window_start = proof_only(@count)
   @window.clear()
   @window.push(@sum)
   @window_room = max_samples
@@ -117,12 +140,15 @@ pub fn Samples.start_window(edit self, max_samples: Int) {
 
 // Reads up to the next marker and returns its number, or none at the end of the file.
 pub fn Samples.next_marker(edit self) -> Int? {
+  claim @continues(old self)
+
   loop {
     @read_short_lines()
     last_marker = @last_marker
     room = @max_sum - @sum
     match try @input.parse_next(line => parse_entry(line, last_marker, room)) {
       :reading(microamps) => {
+        @readings = proof_only(@readings + [microamps])
         @count += 1
         @sum += microamps
         if @window_room > 0 {
@@ -140,12 +166,21 @@ pub fn Samples.next_marker(edit self) -> Int? {
 
 // The hot loop. It takes the short lines that are buffered, up to the first of any other kind.
 fn Samples.read_short_lines(edit self) {
+  claim @continues(old self)
+
   bytes = @input.buffered()
   safe_sum = @max_sum - max_short_reading
   room = @window_room
   var at = 0, count = 0, sum = @sum
   while at + 8 <= bytes.size and sum <= safe_sum {
+    invariant @readings.size == @count + count and sum == @readings.sum() and count >= 0
+    invariant (old @readings).is_prefix_of(@readings)
+    invariant @window.size == old @window.size + min(count, room)
+    invariant @window.is_sorted() and every each in @window { each <= sum }
+    invariant every index, each in @window { each == @readings[..@window_start + index].sum() }
+
     (microamps, size) = parse_short_line(bytes.load_le64(at)) else break
+    @readings = proof_only(@readings + [microamps])
     at += size
     sum += microamps
     if count < room { @window.push(sum) }
