@@ -1,5 +1,6 @@
 // Reads a text file a line at a time, without copying the lines, and says where a mistake is.
 import io
+import system
 
 // What a parser found wrong with a line.
 pub data Problem { message: Text }
@@ -14,13 +15,46 @@ const byte_order_mark: [u8; 3] = [0xef, 0xbb, 0xbf]
 // Without a limit, a damaged file that has no line endings would be read into memory whole.
 const max_line_bytes = 1 << 20
 
-pub unique type Lines { reader: io.Reader, lines_read: Int = 0 }
+// Where the line that starts at `at` ends, with its line ending.
+pub spec fn line_end(contents: [u8], at: Int) -> Int {
+  require 0 <= at <= contents.size
+
+  min(at + contents[at..].find_or_end('\n') + 1, contents.size)
+}
+
+// The lines of a file that are just a number, from the offset `at` on.
+pub spec fn numbers_in(contents: [u8], at: Int) -> [Int] {
+  decreases contents.size - at
+
+  if not 0 <= at < contents.size { return [] }
+  end = line_end(contents, at)
+  number = contents[at..end].trim().parse_digits(10) else return numbers_in(contents, end)
+  [number] + numbers_in(contents, end)
+}
+
+pub unique type Lines { pub readonly reader: io.Reader, pub readonly lines_read: Int = 0 }
 
 pub fn Lines.new(take reader: io.Reader) -> Lines { Lines { reader } }
+
+// Whether what has been read ahead is the next part of a file with these contents.
+pub spec fn Lines.is_reading(self, contents: [u8]) -> Bool {
+  @reader.end == system.no_limit and appears_at(contents, @reader.buffered(), @reader.position())
+}
+
+pub spec fn Lines.numbers_left(self, contents: [u8]) -> [Int] {
+  numbers_in(contents, @reader.position())
+}
 
 // Parses the next line that isn't blank or a comment, or returns none at the end of the file.
 pub inline fn Lines.parse_next<T: Owned>(edit self, parse: fn([u8]) -> T fails Problem) -> T? {
   loop {
+    invariant @reader.name == old @reader.name and @lines_read >= old @lines_read
+    invariant every contents: List<u8> {
+      if io.holds(@reader.name, contents) and (old self).is_reading(contents) {
+        @is_reading(contents) and @numbers_left(contents) == (old self).numbers_left(contents)
+      }
+    }
+
     size = @buffer_line()
     if size == 0 { return none }
 
@@ -66,8 +100,27 @@ fn Lines.invalid(self, message: Str) -> Invalid {
 // Reads until a whole line is buffered, and returns its size with its line ending. If the line is
 // too long, it may stop sooner, with a size that's over the limit.
 fn Lines.buffer_line(edit self) -> Int {
+  claim @reader.name == old @reader.name and @reader.position() == (old @reader).position()
+  claim if succeeds { 0 <= result <= @reader.buffered().size }
+  claim every contents: List<u8> {
+    if succeeds and io.holds(@reader.name, contents) and (old self).is_reading(contents) {
+      @is_reading(contents)
+        and (result > max_line_bytes
+          or @reader.position() + result == line_end(contents, @reader.position()))
+    }
+  }
+
   var searched = 0
   loop {
+    invariant @reader.name == old @reader.name and @reader.position() == (old @reader).position()
+    invariant 0 <= searched <= @reader.buffered().size
+    invariant every at in 0..searched { @reader.buffered()[at] != '\n' }
+    invariant every contents: List<u8> {
+      if io.holds(@reader.name, contents) and (old self).is_reading(contents) {
+        @is_reading(contents)
+      }
+    }
+
     if @reader.buffered()[searched..].find('\n') is some(at) { return searched + at + 1 }
     searched = @reader.buffered().size
     if searched > max_line_bytes or @reader.fill(searched + 1) == searched { return searched }

@@ -3,7 +3,7 @@ import cli
 import io
 import system
 import ./clocks { Ppm, Tolerance }
-import ./lines { Positive }
+import ./lines { Positive, numbers_in }
 import ./profile
 import ./report { Report }
 import ./samples { Samples }
@@ -46,6 +46,21 @@ fn report_error(exit_code: u8, message: Str) -> u8 {
 }
 
 fn read_report(options: ProfileOptions) -> Report {
+  claim never uses files except [files.read]
+  claim never uses io.Reader.seek
+
+  // The total is the energy of every reading in the file, if that doesn't change meanwhile.
+  claim if succeeds {
+    any io.reader_or_stdin(path) returned reader {
+      identical(path, options.samples.path()) and every contents: List<u8> {
+        if io.holds(reader.name, contents) {
+          result.sample_count == numbers_in(contents, 0).size
+            and result.measured == result.instrument.energy_of(numbers_in(contents, 0).sum())
+        }
+      }
+    }
+  }
+
   var readings = Samples.open(io.reader_or_stdin(options.samples.path()))
   var events = Trace.open(io.reader_or_stdin(options.trace.path()))
   tolerance = Tolerance { max_span: options.max_span, max_drift: options.max_drift }

@@ -1,8 +1,10 @@
 // The single pass over both files. It reads each up to the next marker that they share, and then
 // settles the span that ends there. So only one span is ever in memory.
+import io
 import ./board { Board }
 import ./clocks { Clocks, Reason, Tolerance }
 import ./ledger { Ledger }
+import ./lines { numbers_in }
 import ./processor { Processor }
 import ./samples { Energy, Instrument, Samples }
 import ./trace { Event, Ticks, Trace }
@@ -30,12 +32,31 @@ pub fn run(edit readings: Samples, edit events: Trace, tolerance: Tolerance) -> 
       and result.accounts.total + unassigned_sum(result.unassigned) == result.measured
   }
 
+  claim if succeeds { result.instrument == old readings.instrument }
+  claim every contents: List<u8> {
+    if succeeds
+        and io.holds(readings.file_name(), contents)
+        and (old readings).is_reading(contents) {
+      result.sample_count == numbers_in(contents, 0).size
+        and result.measured == result.instrument.energy_of(numbers_in(contents, 0).sum())
+    }
+  }
+
   timing = Clocks(readings.instrument.rate_hz, events.header.clock_hz, tolerance)
   var pass = Pass { clocks: timing, board: Board(events.header) }, markers = MarkerCounts {}
   var pulse = readings.next_marker(), mark = events.next_marker(event => pass.add(event))
 
   // The numbers rise in both files, so the lower of the two can have no partner.
   while pulse is not none or mark is not none {
+    invariant readings.instrument == old readings.instrument
+    invariant readings.file_name() == (old readings).file_name()
+    invariant every contents: List<u8> {
+      if io.holds(readings.file_name(), contents) and (old readings).is_reading(contents) {
+        readings.is_reading(contents)
+          and (pulse is not none or readings.readings == numbers_in(contents, 0))
+      }
+    }
+
     if pulse is some(number) and mark is some(marker) and number == marker.number {
       markers.shared += 1
       pass.end_span(readings, marker.time)

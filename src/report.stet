@@ -6,8 +6,8 @@ import ./ranking { Row, is_biggest_first, rows_sum }
 import ./samples { Energy, Instrument }
 
 pub type Report {
-  instrument: Instrument,
-  sample_count: Int,
+  pub readonly instrument: Instrument,
+  pub readonly sample_count: Int,
   pub readonly measured: Energy,
   markers: MarkerCounts,
   routines: List<Row>,
@@ -20,7 +20,8 @@ pub type Report {
 
 pub fn Report.new(found: Profile) -> Report {
   proved require found.accounts.total + unassigned_sum(found.unassigned) == found.measured
-  claim result.measured == found.measured
+  claim result.measured == found.measured and result.instrument == found.instrument
+  claim result.sample_count == found.sample_count
 
   Report {
     instrument: found.instrument,

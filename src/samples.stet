@@ -3,8 +3,11 @@
 //   samples rate_hz=100000 supply_mv=3300
 //   4012        the average current during one sample, in microamps
 //   mark 7      a marker pulse, which came between the samples around it
+part proofs/samples
+
 import io
-import ./lines { Lines, Positive, problem }
+import system
+import ./lines { Lines, Positive, line_end, numbers_in, problem }
 
 // An amount of energy, in picojoules.
 pub type Energy = Int where it >= 0
@@ -30,6 +33,8 @@ fn Instrument.max_sum(self) -> Sum {
 }
 
 fn parse_header(line: [u8]) -> Instrument {
+  claim if succeeds { line.parse_digits(10) is none }
+
   ["samples", rate, supply] =
     line.words().list() else fail problem("expected the header: samples rate_hz=N supply_mv=N")
 
@@ -43,6 +48,13 @@ type Entry = reading(u32) | marker(Int)
 
 // `room` is how much more the readings may add up to.
 fn parse_entry(line: [u8], last_marker: Int?, room: Int) -> Entry {
+  claim if succeeds {
+    match result {
+      :reading(microamps) => line.parse_digits(10) == Int(microamps)
+      :marker(_) => line.parse_digits(10) is none
+    }
+  }
+
   if lines.first_word(line) is ("mark", digits) {
     return :marker(lines.parse_marker(digits, last_marker))
   }
@@ -62,6 +74,8 @@ const max_short_reading = 9_999_999
 // Parses a line that's just digits and fits in these 8 bytes, which nearly every line does. Returns
 // its reading and its size. For any other line it returns none, and `parse_entry` decides.
 inline fn parse_short_line(word: u64) -> (Int, Int)? {
+  claim if result is some((number, size)) { is_short_line(word, number, size) }
+
   // This turns each digit into its value. Any other byte is then over 9, so that it either has its
   // top bit set or gets it by adding 0x76. A carry only spoils the bytes after such a byte.
   values = word ^ 0x3030_3030_3030_3030
@@ -78,11 +92,29 @@ inline fn parse_short_line(word: u64) -> (Int, Int)? {
     return none
   }
 
-  // Pads the number with zeros to 8 digits, and combines them into pairs, fours and then all eight.
+  // This pads the number with zeros to 8 digits.
   digits = values <<% (64 - 8 * digit_count)
+  prove every at in 0..7 { at >= digit_count or '0' <= byte_of(word, at) <= '9' } by bits
+  prove every at in 0..8 { byte_of(digits, at) <= 9 } by bits
+  prove every at in 0..8 {
+    byte_of(digits, at)
+      == if at < 8 - digit_count { 0 } else { byte_of(word, at - 8 + digit_count) - '0' }
+  } by {
+    cases digit_count
+  }
+
+  number = combine_digits(digits)
+  prove spells(word, digit_count, number) by { cases digit_count }
+  (number, size)
+}
+
+// Combines eight digits, one in each byte, into pairs, fours and then a number.
+inline fn combine_digits(digits: u64) -> Int {
+  claim if every at in 0..8 { byte_of(digits, at) <= 9 } { result == eight_digits(digits) }
+
   pairs = (digits *% 10 +% (digits >> 8)) & 0x00ff_00ff_00ff_00ff
   fours = (pairs *% 100 +% (pairs >> 16)) & 0x0000_ffff_0000_ffff
-  (Int((fours *% 10_000 +% (fours >> 32)) & 0xffff_ffff), size)
+  Int((fours *% 10_000 +% (fours >> 32)) & 0xffff_ffff)
 }
 
 pub unique type Samples {
@@ -101,6 +133,7 @@ pub unique type Samples {
   pub readonly readings: ProofOnly<List<Sum>> = proof_only([]),
   pub readonly window_start: ProofOnly<Int> = proof_only(0),
 }
+  claim @input.lines_read > 0
   claim @count == @readings.size and @sum == @readings.sum()
   claim @window.is_sorted() and every sum in @window { sum <= @sum }
   claim 0 <= @window_start and @window_start + @window.size <= @count + 1
@@ -110,15 +143,36 @@ pub unique type Samples {
 // The most sums that the window will ever hold, however many samples follow.
 pub spec fn Samples.window_limit(self) -> Int { @window.size + @window_room }
 
+pub spec fn Samples.file_name(self) -> Str { @input.reader.name }
+
+// Whether the readings so far, and then those that are left, are those of a file with these
+// contents.
+pub spec fn Samples.is_reading(self, contents: [u8]) -> Bool {
+  @input.is_reading(contents)
+    and @readings + @input.numbers_left(contents) == numbers_in(contents, 0)
+}
+
 // Whether all that has happened since `earlier` is that more was read.
 pub spec fn Samples.continues(self, earlier: Samples) -> Bool {
   @instrument == earlier.instrument
+    and @file_name() == earlier.file_name()
     and earlier.readings.is_prefix_of(@readings)
     and @window_start == earlier.window_start
     and @window_limit() == earlier.window_limit()
 }
 
+pub spec fn is_at_start(reader: io.Reader) -> Bool {
+  reader.position() == 0 and reader.buffered().is_empty() and reader.end == system.no_limit
+}
+
 pub fn Samples.open(take reader: io.Reader) -> Samples {
+  claim if succeeds { result.file_name() == reader.name and result.count == 0 }
+  claim every contents: List<u8> {
+    if succeeds and is_at_start(reader) and io.holds(reader.name, contents) {
+      result.is_reading(contents)
+    }
+  }
+
   var input = Lines(reader)
   instrument = input.parse_header(parse_header)
   Samples { input, instrument, max_sum: instrument.max_sum() }
@@ -141,8 +195,20 @@ pub fn Samples.start_window(edit self, max_samples: Int) {
 // Reads up to the next marker and returns its number, or none at the end of the file.
 pub fn Samples.next_marker(edit self) -> Int? {
   claim @continues(old self)
+  claim every contents: List<u8> {
+    if succeeds and io.holds(@file_name(), contents) and (old self).is_reading(contents) {
+      @is_reading(contents) and (result is not none or @readings == numbers_in(contents, 0))
+    }
+  }
 
   loop {
+    invariant @continues(old self)
+    invariant every contents: List<u8> {
+      if io.holds(@file_name(), contents) and (old self).is_reading(contents) {
+        @is_reading(contents)
+      }
+    }
+
     @read_short_lines()
     last_marker = @last_marker
     room = @max_sum - @sum
@@ -167,6 +233,9 @@ pub fn Samples.next_marker(edit self) -> Int? {
 // The hot loop. It takes the short lines that are buffered, up to the first of any other kind.
 fn Samples.read_short_lines(edit self) {
   claim @continues(old self)
+  claim every contents: List<u8> {
+    if (old self).is_reading(contents) { @is_reading(contents) }
+  }
 
   bytes = @input.buffered()
   safe_sum = @max_sum - max_short_reading
@@ -178,8 +247,31 @@ fn Samples.read_short_lines(edit self) {
     invariant @window.size == old @window.size + min(count, room)
     invariant @window.is_sorted() and every each in @window { each <= sum }
     invariant every index, each in @window { each == @readings[..@window_start + index].sum() }
+    invariant 0 <= at <= bytes.size
+    invariant every contents: List<u8> {
+      if (old self).is_reading(contents) {
+        @readings + numbers_in(contents, @input.reader.position() + at) == numbers_in(contents, 0)
+      }
+    }
 
     (microamps, size) = parse_short_line(bytes.load_le64(at)) else break
+    prove every contents: List<u8> {
+      if (old self).is_reading(contents) {
+        numbers_in(contents, @input.reader.position() + at)
+          == [microamps] + numbers_in(contents, @input.reader.position() + at + size)
+      }
+    } by {
+      if (old self).is_reading(contents) {
+        short_line_is_read(
+          contents,
+          @input.reader.position() + at,
+          bytes.load_le64(at),
+          microamps,
+          size,
+        )
+      }
+    }
+
     @readings = proof_only(@readings + [microamps])
     at += size
     sum += microamps
