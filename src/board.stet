@@ -1,8 +1,9 @@
 // Replays a trace, and divides energy between the running code and the devices that are awake.
 import ./device { DeviceState }
-import ./ledger { Ledger }
+import ./ledger { Account, Ledger }
 import ./processor { Owner }
 import ./samples { Energy }
+import ./shares { Load }
 import ./trace { Event, Header, Ticks }
 
 pub type Board {
@@ -13,7 +14,7 @@ pub type Board {
 }
 
 pub fn Board.new(header: Header) -> Board {
-  claim result.charged() == 0
+  claim result.charged() == 0 and every account: Account { result.owed(account) == 0 }
   claim every path: Size { result.is_bystander(path) }
 
   Board { header }
@@ -21,6 +22,19 @@ pub fn Board.new(header: Header) -> Board {
 
 // All the energy that has been passed to `charge`.
 pub spec fn Board.charged(self) -> Int { @accounts.total + @devices.sum(state => state.unbilled) }
+
+// An account's part of that.
+pub spec fn Board.owed(self, account: Account) -> Int {
+  @accounts.paid(account) + @devices.sum(state => state.pending(account))
+}
+
+pub spec fn Board.load(self) -> Load {
+  Load {
+    running: @running,
+    processor_ua: @processor_ua(),
+    draws: @devices.map(state => state.draw()),
+  }
+}
 
 // Whether a call path is keeping no device awake, and has paid for none. The claims below say that
 // every path starts that way, and stays so until it switches a device on.
@@ -30,6 +44,7 @@ pub spec fn Board.is_bystander(self, path: Size) -> Bool {
 
 pub fn Board.apply(edit self, event: Event) {
   claim @charged() == (old self).charged()
+  claim every account: Account { @owed(account) == (old self).owed(account) }
   claim every path: Size {
     if (old self).is_bystander(path) {
       @is_bystander(path) or (event.change is :on(_) and path == old @running.path)
@@ -54,6 +69,7 @@ pub fn Board.next_tail_end(self, limit: Ticks) -> Ticks {
 
 pub fn Board.end_tails(edit self, now: Ticks) {
   claim @charged() == (old self).charged()
+  claim every account: Account { @owed(account) == (old self).owed(account) }
   claim every path: Size {
     if (old self).is_bystander(path) { @is_bystander(path) }
   }
@@ -73,7 +89,14 @@ spec fn Board.running_cost(self) -> Int { @accounts.code_cost(@running.path) }
 // The parts share it in proportion to their usual currents. Subtracting the devices' usual currents
 // instead would leave the code with the whole error of a radio that draws 30 times as much.
 pub fn Board.charge(edit self, energy: Energy) {
+  spec load = (old self).load()
   claim @charged() == (old self).charged() + energy
+  claim every account: Account {
+    load.due(energy, account, :down)
+      <= @owed(account) - (old self).owed(account)
+      <= load.due(energy, account, :up)
+  }
+
   claim every path: Size {
     if (old self).is_bystander(path) { @is_bystander(path) }
   }
@@ -83,8 +106,17 @@ pub fn Board.charge(edit self, energy: Energy) {
     <= energy * @processor_ua()
 
   usual_total = @processor_ua() + @devices.sum(state => Int(state.usual_ua()))
+  prove usual_total == load.usual_ua()
   var left = energy
   for at, edit state in @devices {
+    invariant energy - left == load.draws[..at].sum(draw => load.part(energy, draw))
+    invariant every account: Account {
+      load.draws[..at].sum(draw => draw.due(load.part(energy, draw), account, :down))
+        <= @devices.sum(each => each.pending(account))
+          - (old @devices).sum(each => each.pending(account))
+        <= load.draws[..at].sum(draw => draw.due(load.part(energy, draw), account, :up))
+    }
+
     invariant (energy - left + at) * usual_total
       >= energy * (old @devices)[..at].sum(each => each.usual_ua())
 
@@ -100,6 +132,7 @@ pub fn Board.charge(edit self, energy: Energy) {
 
 pub fn Board.finish(edit self) -> Ledger {
   claim result.total == (old self).charged()
+  claim every account: Account { result.paid(account) == (old self).owed(account) }
   claim every path: Size {
     if (old self).is_bystander(path) { result.device_cost(path) == 0 }
   }

@@ -2,9 +2,12 @@
 //
 // While it's on, those who switched it on share its energy. Switching it off starts a tail for each
 // of them, and its energy is then shared by those whose tails haven't ended.
-import ./ledger { Ledger }
+part proofs/device
+
+import ./ledger { Account, Ledger }
 import ./processor { Owner }
 import ./samples { Energy }
+import ./shares { Draw }
 import ./trace { Device, Ticks }
 
 pub type DeviceState {
@@ -28,6 +31,32 @@ pub spec fn DeviceState.is_kept_awake_by(self, path: Size) -> Bool {
   @holders.any(owner => owner.path == path) or @lingering.any(owner => owner.path == path)
 }
 
+pub spec fn DeviceState.draw(self) -> Draw {
+  if @holders.is_empty() {
+    Draw { usual_ua: @usual_ua(), purpose: :idle_tail, users: @lingering }
+  } else {
+    Draw { usual_ua: @usual_ua(), purpose: :device_on, users: @holders }
+  }
+}
+
+// An account's part of the energy that hasn't been billed yet.
+pub spec fn DeviceState.pending(self, account: Account) -> Int {
+  account.shares(@draw().users, @draw().users.size, @draw().purpose, @unbilled)
+}
+
+// Whether energy has only moved from this device to the ledger, and none between accounts.
+pub spec fn DeviceState.keeps_debts(
+  self,
+  accounts: Ledger,
+  earlier: DeviceState,
+  earlier_accounts: Ledger,
+) -> Bool {
+  every account: Account {
+    accounts.paid(account) + @pending(account)
+      == earlier_accounts.paid(account) + earlier.pending(account)
+  }
+}
+
 // The current that the device usually draws in its present state.
 pub fn DeviceState.usual_ua(self) -> u32 {
   if not @holders.is_empty() {
@@ -42,12 +71,20 @@ pub fn DeviceState.usual_ua(self) -> u32 {
 pub fn DeviceState.collect(edit self, energy: Energy) {
   require @usual_ua() > 0
   claim @unbilled == old @unbilled + energy
+  claim every account: Account {
+    @draw().due(energy, account, :down)
+      <= @pending(account) - (old self).pending(account)
+      <= @draw().due(energy, account, :up)
+  } by {
+    shares_grow_equally(account, @draw(), old @unbilled, energy)
+  }
 
   @unbilled += energy
 }
 
 pub fn DeviceState.bill(edit self, edit accounts: Ledger) {
   claim @unbilled == 0 and accounts.total == old accounts.total + old @unbilled
+  claim @keeps_debts(accounts, old self, old accounts)
   claim every path: Size {
     if (old self).is_bystander(path, old accounts) { @is_bystander(path, accounts) }
   }
@@ -64,6 +101,7 @@ pub fn DeviceState.bill(edit self, edit accounts: Ledger) {
 
 pub fn DeviceState.switch_on(edit self, owner: Owner, edit accounts: Ledger) {
   claim accounts.total + @unbilled == old accounts.total + old @unbilled
+  claim @keeps_debts(accounts, old self, old accounts)
   claim every path: Size {
     if path != owner.path and (old self).is_bystander(path, old accounts) {
       @is_bystander(path, accounts)
@@ -78,6 +116,7 @@ pub fn DeviceState.switch_on(edit self, owner: Owner, edit accounts: Ledger) {
 // It doesn't matter who switches it off, since that's often an interrupt handler.
 pub fn DeviceState.switch_off(edit self, now: Ticks, edit accounts: Ledger) {
   claim accounts.total + @unbilled == old accounts.total + old @unbilled
+  claim @keeps_debts(accounts, old self, old accounts)
   claim every path: Size {
     if (old self).is_bystander(path, old accounts) { @is_bystander(path, accounts) }
   }
@@ -104,6 +143,7 @@ pub fn DeviceState.next_tail_end(self, limit: Ticks) -> Ticks {
 
 pub fn DeviceState.end_tails(edit self, now: Ticks, edit accounts: Ledger) {
   claim accounts.total + @unbilled == old accounts.total + old @unbilled
+  claim @keeps_debts(accounts, old self, old accounts)
   claim every path: Size {
     if (old self).is_bystander(path, old accounts) { @is_bystander(path, accounts) }
   }

@@ -9,6 +9,14 @@ pub data Cost { code: Energy = 0, device_on: Energy = 0, idle_tail: Energy = 0 }
 
 pub fn Cost.total(self) -> Energy { @code + @device_on + @idle_tail }
 
+pub spec fn Cost.part(self, purpose: Purpose) -> Int {
+  match purpose {
+    :code => @code
+    :device_on => @device_on
+    :idle_tail => @idle_tail
+  }
+}
+
 pub fn Cost.of(purpose: Purpose, energy: Energy) -> Cost {
   match purpose {
     :code => Cost { code: energy }
@@ -29,7 +37,7 @@ pub spec fn sum_of(costs: [Cost]) -> Int {
   costs.sum(cost => cost.code + cost.device_on + cost.idle_tail)
 }
 
-spec fn cost_at(accounts: [Cost], index: Int) -> Cost { accounts.get(index) else Cost {} }
+pub spec fn cost_at(accounts: [Cost], index: Int) -> Cost { accounts.get(index) else Cost {} }
 
 // Adds to an account, and opens it if the list doesn't reach that far yet.
 pub fn add_cost(edit accounts: List<Cost>, index: Size, cost: Cost) {
@@ -52,6 +60,45 @@ pub type Ledger {
   claim sum_of(@by_path) == @total
   claim sum_of(@by_cause) == @total
 
+// One figure in the ledger, for claims to name: what a path or a cause pays for one purpose.
+pub data Account { payer: Payer, purpose: Purpose }
+pub type Payer = path(Size) | cause(Size)
+
+pub spec fn Payer.includes(self, owner: Owner) -> Bool {
+  match self {
+    :path(path) => owner.path == path
+    :cause(cause) => owner.cause == cause
+  }
+}
+
+// Whether a charge to this owner, for this purpose, goes to the account.
+pub spec fn Account.takes(self, owner: Owner, purpose: Purpose) -> Bool {
+  @payer.includes(owner) and @purpose == purpose
+}
+
+pub spec fn Ledger.paid(self, account: Account) -> Int {
+  match account.payer {
+    :path(path) => cost_at(@by_path, path).part(account.purpose)
+    :cause(cause) => cost_at(@by_cause, cause).part(account.purpose)
+  }
+}
+
+// What an account takes when energy is divided, from the shares of the first `count` owners.
+pub spec fn Account.shares(
+  self,
+  owners: [Owner],
+  count: Int,
+  purpose: Purpose,
+  energy: Int,
+) -> Int {
+  decreases count
+  claim if energy == 0 { result == 0 }
+
+  if not 0 < count <= owners.size { return 0 }
+  @shares(owners, count - 1, purpose, energy)
+    + if @takes(owners[count - 1], purpose) { (energy + count - 1) / owners.size } else { 0 }
+}
+
 // What a call path has paid for running, and what it has paid for devices.
 pub spec fn Ledger.code_cost(self, path: Size) -> Int { cost_at(@by_path, path).code }
 
@@ -63,6 +110,11 @@ pub fn Ledger.new() -> Ledger { Ledger {} }
 
 pub fn Ledger.charge(edit self, owner: Owner, purpose: Purpose, energy: Energy) {
   claim @total == old @total + energy
+  claim every account: Account {
+    @paid(account)
+      == (old self).paid(account) + if account.takes(owner, purpose) { energy } else { 0 }
+  }
+
   claim every path: Size {
     if path != owner.path or purpose == :code { @device_cost(path) == (old self).device_cost(path) }
   }
@@ -81,6 +133,11 @@ pub fn Ledger.charge(edit self, owner: Owner, purpose: Purpose, energy: Energy) 
 pub fn Ledger.charge_equally(edit self, owners: [Owner], purpose: Purpose, energy: Energy) {
   require not owners.is_empty()
   claim @total == old @total + energy
+  claim every account: Account {
+    @paid(account)
+      == (old self).paid(account) + account.shares(owners, owners.size, purpose, energy)
+  }
+
   claim every path: Size {
     if owners.all(owner => owner.path != path) {
       @device_cost(path) == (old self).device_cost(path)
@@ -89,7 +146,17 @@ pub fn Ledger.charge_equally(edit self, owners: [Owner], purpose: Purpose, energ
 
   var left = energy
   for at, owner in owners {
+    spec least = energy / owners.size
+    spec spare = energy % owners.size
+
+    invariant left == least * (owners.size - at) + min(spare, owners.size - at)
+    invariant every account: Account {
+      @paid(account) == (old self).paid(account) + account.shares(owners, at, purpose, energy)
+    }
+
     share = left / (owners.size - at)
+    prove share == least + if spare >= owners.size - at { 1 } else { 0 }
+    prove share == (energy + at) / owners.size
     @charge(owner, purpose, share)
     left -= share
   }
