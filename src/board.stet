@@ -1,5 +1,6 @@
 // Replays a trace, and divides energy between the running code and the devices that are awake.
 import ./device { DeviceState }
+import ./history
 import ./ledger { Account, Ledger }
 import ./processor { Owner }
 import ./samples { Energy }
@@ -7,11 +8,26 @@ import ./shares { Load }
 import ./trace { Event, Header, Ticks }
 
 pub type Board {
-  header: Header,
+  pub readonly header: Header,
   running: Owner = processor.unknown,
   devices: List<DeviceState> = [],
   accounts: Ledger = Ledger(),
+
+  // The events that have been applied, and the time that the board has reached.
+  pub readonly events: ProofOnly<List<Event>> = proof_only([]),
+  pub readonly now: ProofOnly<Ticks> = proof_only(0),
 }
+  claim every event in @events { event.time <= @now }
+  claim @running == history.running(@events)
+  claim @devices.map(state => state.device) == history.devices(@events)
+  claim every index, state in @devices { state.follows(@events, index, @now) }
+  claim every index: Size {
+    every owner: Owner {
+      index < @devices.size
+        or (not history.is_holding(@events, index, owner)
+          and history.released_at(@events, index, owner) is none)
+    }
+  }
 
 pub fn Board.new(header: Header) -> Board {
   claim result.charged() == 0 and every account: Account { result.owed(account) == 0 }
@@ -43,6 +59,8 @@ pub spec fn Board.is_bystander(self, path: Size) -> Bool {
 }
 
 pub fn Board.apply(edit self, event: Event) {
+  proved require event.time >= @now
+  claim @events == old @events + [event] and @now == event.time
   claim @charged() == (old self).charged()
   claim every account: Account { @owed(account) == (old self).owed(account) }
   claim every path: Size {
@@ -58,16 +76,35 @@ pub fn Board.apply(edit self, event: Event) {
     :on(index) => @devices[index].switch_on(@running, edit @accounts)
     :off(index) => @devices[index].switch_off(event.time, edit @accounts)
   }
+
+  @events = proof_only(@events + [event])
+  prove @events[..@events.size - 1] == old @events
+}
+
+// Whether no tail ends before `time`.
+pub spec fn Board.is_steady_until(self, time: Int) -> Bool {
+  every state in @devices { state.is_steady_until(time) }
 }
 
 // Returns when the next tail ends, or `limit` if that's sooner.
 pub fn Board.next_tail_end(self, limit: Ticks) -> Ticks {
+  claim result <= limit and (result >= @now or limit < @now)
+  claim @is_steady_until(result)
+
   var earliest = limit
-  for state in @devices { earliest = state.next_tail_end(earliest) }
+  for at, state in @devices {
+    invariant earliest <= limit and (earliest >= @now or limit < @now)
+    invariant every each in @devices[..at] { each.is_steady_until(earliest) }
+
+    earliest = state.next_tail_end(earliest)
+  }
+
   earliest
 }
 
 pub fn Board.end_tails(edit self, now: Ticks) {
+  proved require now >= @now
+  claim @now == now
   claim @charged() == (old self).charged()
   claim every account: Account { @owed(account) == (old self).owed(account) }
   claim every path: Size {
@@ -75,6 +112,7 @@ pub fn Board.end_tails(edit self, now: Ticks) {
   }
 
   for edit state in @devices { state.end_tails(now, edit @accounts) }
+  @now = proof_only(now)
 }
 
 fn Board.processor_ua(self) -> Int {

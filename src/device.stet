@@ -4,23 +4,43 @@
 // of them, and its energy is then shared by those whose tails haven't ended.
 part proofs/device
 
+import ./history { has_no_repeats }
 import ./ledger { Account, Ledger }
 import ./processor { Owner }
 import ./samples { Energy }
 import ./shares { Draw }
-import ./trace { Device, Ticks }
+import ./trace { Device, Event, Ticks }
 
 pub type DeviceState {
-  device: Device,
-  holders: List<Owner> = [],
+  pub readonly device: Device,
+  pub readonly holders: List<Owner> = [],
   lingering: List<Owner> = [],    // oldest first
   released_at: List<Ticks> = [],  // when each of those last had it switched off
 
   // Energy is collected here, and only divided when those who share it are about to change.
   pub readonly unbilled: Energy = 0,
 }
+  claim has_no_repeats(@holders) and has_no_repeats(@lingering)
+  claim @released_at.size == @lingering.size and @released_at.is_sorted()
 
 pub fn DeviceState.new(device: Device) -> DeviceState { DeviceState { device } }
+
+// When an owner's tail began, unless it has been ended.
+pub spec fn DeviceState.tail_start(self, owner: Owner) -> Int? {
+  @released_at.get(try @lingering.find(owner))
+}
+
+// Whether this is the state that the events give the device at `index`. A tail that ends just now
+// may still be listed.
+pub spec fn DeviceState.follows(self, events: [Event], index: Int, now: Int) -> Bool {
+  every owner: Owner {
+    released = history.released_at(events, index, owner)
+    @holders.has(owner) == history.is_holding(events, index, owner) and match @tail_start(owner) {
+      some(start) => released == start and start <= now <= start + @device.tail
+      none => not (released is some(start) and now < start + @device.tail)
+    }
+  }
+}
 
 // Whether a call path isn't keeping this device awake, and has paid for no device.
 pub spec fn DeviceState.is_bystander(self, path: Size, accounts: Ledger) -> Bool {
@@ -108,6 +128,10 @@ pub fn DeviceState.switch_on(edit self, owner: Owner, edit accounts: Ledger) {
     }
   }
 
+  claim every each: Owner {
+    @holders.has(each) == (each == owner or (old @holders).has(each))
+  }
+
   if @holders.has(owner) { return }
   @bill(edit accounts)
   @holders.push(owner)
@@ -115,14 +139,36 @@ pub fn DeviceState.switch_on(edit self, owner: Owner, edit accounts: Ledger) {
 
 // It doesn't matter who switches it off, since that's often an interrupt handler.
 pub fn DeviceState.switch_off(edit self, now: Ticks, edit accounts: Ledger) {
+  proved require every owner: Owner {
+    if @tail_start(owner) is some(start) { start <= now }
+  }
+
+  claim @holders.is_empty()
+  claim every owner: Owner {
+    @tail_start(owner) == if (old @holders).has(owner) { now } else { (old self).tail_start(owner) }
+  }
+
   claim accounts.total + @unbilled == old accounts.total + old @unbilled
   claim @keeps_debts(accounts, old self, old accounts)
   claim every path: Size {
     if (old self).is_bystander(path, old accounts) { @is_bystander(path, accounts) }
   }
 
+  prove every at, owner in @lingering { @tail_start(owner) == @released_at[at] }
   @bill(edit accounts)
-  for owner in @holders {
+  for done, owner in @holders {
+    invariant has_no_repeats(@lingering)
+    invariant @released_at.size == @lingering.size and @released_at.is_sorted()
+    invariant every start in @released_at { start <= now }
+    invariant every each: Owner {
+      @lingering.has(each) == (@holders[..done].has(each) or (old @lingering).has(each))
+    }
+
+    invariant every at, each in @lingering {
+      some(@released_at[at])
+        == if @holders[..done].has(each) { now } else { (old self).tail_start(each) }
+    }
+
     if @lingering.find(owner) is some(at) {
       @lingering.remove(at)
       @released_at.remove(at)
@@ -135,13 +181,33 @@ pub fn DeviceState.switch_off(edit self, now: Ticks, edit accounts: Ledger) {
   @holders.clear()
 }
 
+// Whether no tail ends before `time`.
+pub spec fn DeviceState.is_steady_until(self, time: Int) -> Bool {
+  every owner: Owner {
+    if @tail_start(owner) is some(start) { time <= start + @device.tail }
+  }
+}
+
 // Returns when the next tail ends, or `limit` if that's sooner.
 pub fn DeviceState.next_tail_end(self, limit: Ticks) -> Ticks {
+  claim result <= limit and @is_steady_until(result)
+  claim result == limit
+    or (@lingering.first() is some(owner) and @tail_start(owner) == result - @device.tail)
+
   released = @released_at.first() else return limit
   if limit - released > @device.tail { released + @device.tail } else { limit }
 }
 
 pub fn DeviceState.end_tails(edit self, now: Ticks, edit accounts: Ledger) {
+  claim every owner: Owner {
+    @tail_start(owner)
+      == if (old self).tail_start(owner) is some(start) and now < start + @device.tail {
+        start
+      } else {
+        none
+      }
+  }
+
   claim accounts.total + @unbilled == old accounts.total + old @unbilled
   claim @keeps_debts(accounts, old self, old accounts)
   claim every path: Size {

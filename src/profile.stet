@@ -7,7 +7,7 @@ import ./ledger { Ledger }
 import ./lines { numbers_in }
 import ./processor { Processor }
 import ./samples { Energy, Instrument, Samples }
-import ./trace { Event, Ticks, Trace }
+import ./trace { Event, Marker, Ticks, Trace }
 
 // All the samples that couldn't be aligned for one reason. Samples are counted from 0.
 pub data Unassigned { reason: Reason, first_sample: Int, sample_count: Int, energy: Energy }
@@ -27,6 +27,7 @@ pub data Profile {
 }
 
 pub fn run(edit readings: Samples, edit events: Trace, tolerance: Tolerance) -> Profile {
+  proved require events.events.is_empty()
   claim if succeeds {
     result.measured == readings.energy()
       and result.accounts.total + unassigned_sum(result.unassigned) == result.measured
@@ -44,10 +45,12 @@ pub fn run(edit readings: Samples, edit events: Trace, tolerance: Tolerance) -> 
 
   timing = Clocks(readings.instrument.rate_hz, events.header.clock_hz, tolerance)
   var pass = Pass { clocks: timing, board: Board(events.header) }, markers = MarkerCounts {}
-  var pulse = readings.next_marker(), mark = events.next_marker(event => pass.add(event))
+  var pulse = readings.next_marker(), mark = pass.read_to_marker(edit events)
 
   // The numbers rise in both files, so the lower of the two can have no partner.
   while pulse is not none or mark is not none {
+    invariant pass.has_read(events.events, events.time())
+    invariant if mark is some(marker) { marker.time == events.time() }
     invariant readings.instrument == old readings.instrument
     invariant readings.file_name() == (old readings).file_name()
     invariant every contents: List<u8> {
@@ -62,13 +65,13 @@ pub fn run(edit readings: Samples, edit events: Trace, tolerance: Tolerance) -> 
       pass.end_span(readings, marker.time)
       readings.start_window(timing.max_samples)
       pulse = readings.next_marker()
-      mark = events.next_marker(event => pass.add(event))
+      mark = pass.read_to_marker(edit events)
     } else if is_earlier(pulse, mark?.number) {
       markers.only_in_samples += 1
       pulse = readings.next_marker()
     } else {
       markers.only_in_trace += 1
-      mark = events.next_marker(event => pass.add(event))
+      mark = pass.read_to_marker(edit events)
     }
   }
 
@@ -104,9 +107,39 @@ type Pass {
 }
   claim @board.charged() + unassigned_sum(@unassigned) == @settled_energy
 
+// Whether each of these events has been applied or is waiting its turn, with none after `time`.
+spec fn Pass.has_read(self, events: [Event], time: Int) -> Bool {
+  @board.events + @waiting == events and @is_in_order_until(time)
+}
+
+spec fn Pass.is_in_order_until(self, time: Int) -> Bool {
+  @board.now <= time
+    and (every event in @waiting { @board.now <= event.time <= time })
+    and every at in 1..@waiting.size { @waiting[at - 1].time <= @waiting[at].time }
+}
+
+// Takes the events up to the next marker and returns that, or none at the end of the file.
+fn Pass.read_to_marker(edit self, edit events: Trace) -> Marker? {
+  proved require @has_read(events.events, events.time())
+  claim if succeeds { @has_read(events.events, events.time()) }
+  claim if succeeds and result is some(marker) { marker.time == events.time() }
+
+  loop {
+    invariant @has_read(events.events, events.time())
+
+    match try events.next() {
+      :event(event) => @add(event)
+      :marker(marker) => return marker
+    }
+  }
+}
+
 // An event that can't be in a trusted span doesn't wait. It still takes effect, since a radio that
 // it switches on may draw current in a later span.
 fn Pass.add(edit self, event: Event) {
+  proved require @is_in_order_until(event.time)
+  claim @has_read(old @board.events + old @waiting + [event], event.time)
+
   if @span_start is some(start) and event.time - start <= @clocks.max_ticks {
     @waiting.push(event)
   } else {
@@ -116,12 +149,25 @@ fn Pass.add(edit self, event: Event) {
 }
 
 fn Pass.apply_waiting(edit self) {
-  for event in @waiting { @board.apply(event) }
+  proved require @is_in_order_until(Int.max_value())
+  claim @waiting.is_empty() and @board.events == old @board.events + old @waiting
+  claim @board.now == ((old @waiting).last()?.time else old @board.now)
+
+  for at, event in @waiting {
+    invariant @board.events == old @board.events + @waiting[..at]
+    invariant @board.now == if at == 0 { old @board.now } else { @waiting[at - 1].time }
+
+    @board.apply(event)
+  }
+
   @waiting.clear()
 }
 
 // Settles the samples that have been read, which end at a shared marker at the time `end`.
 fn Pass.end_span(edit self, readings: Samples, end: Ticks) {
+  proved require @is_in_order_until(end)
+  claim @has_read(old @board.events + old @waiting, end)
+
   // Nobody is charged for a span that can't be aligned, and nothing else is left unassigned.
   claim if old @span_start is some(start)
       and @clocks.refusal(readings.count - old @settled_samples, end - start) is none {
@@ -144,6 +190,9 @@ fn Pass.end_span(edit self, readings: Samples, end: Ticks) {
 }
 
 fn Pass.leave_unassigned(edit self, readings: Samples, reason: Reason) {
+  proved require @is_in_order_until(Int.max_value())
+  claim @waiting.is_empty() and @board.events == old @board.events + old @waiting
+  claim @board.now == ((old @waiting).last()?.time else old @board.now)
   claim @settled_energy == readings.energy()
   claim @board.charged() == (old self).board.charged()
 
@@ -162,7 +211,13 @@ fn Pass.leave_unassigned(edit self, readings: Samples, reason: Reason) {
 }
 
 fn Pass.charge_span(edit self, readings: Samples, start: Ticks, end: Ticks) {
+  proved require @is_in_order_until(end)
+  claim @has_read(old @board.events + old @waiting, end) and @waiting.is_empty()
+
   for at in 0..@waiting.size {
+    invariant @board.events == old @board.events + @waiting[..at]
+    invariant @board.now == if at == 0 { old @board.now } else { @waiting[at - 1].time }
+
     event = @waiting[at]
     @charge_until(event.time, readings, start, end)
     @board.apply(event)
@@ -175,7 +230,12 @@ fn Pass.charge_span(edit self, readings: Samples, start: Ticks, end: Ticks) {
 
 // Charges the energy up to `time`, stopping wherever a tail ends, since the trace doesn't say that.
 fn Pass.charge_until(edit self, time: Ticks, readings: Samples, start: Ticks, end: Ticks) {
+  proved require @board.now <= time
+  claim @board.now <= time and @board.events == old @board.events
+
   loop {
+    invariant @board.now <= time and @board.events == old @board.events
+
     stop = @board.next_tail_end(time)
     energy = clocks.energy_until(readings.instrument, readings.window, stop - start, end - start)
     @board.charge(energy - @settled_energy)

@@ -26,7 +26,7 @@ pub type Change = runs(Owner) | declares(Device) | on(Size) | off(Size)
 
 pub data Event { time: Ticks, change: Change }
 pub data Marker { time: Ticks, number: Int }
-type Entry = event(Event) | marker(Marker)
+pub type Entry = event(Event) | marker(Marker)
 
 fn parse_header(line: [u8]) -> Header {
   ["trace", clock, awake, asleep] = line.words().list()
@@ -100,7 +100,15 @@ fn Parser.find_device(self, name: [u8]) -> Size {
   @devices.get(name) else fail problem("the device {name.utf8_lossy()} hasn't been declared")
 }
 
-pub unique type Trace { input: Lines, pub readonly header: Header, parser: Parser }
+pub unique type Trace {
+  input: Lines,
+  pub readonly header: Header,
+  parser: Parser,
+  pub readonly events: ProofOnly<List<Event>> = proof_only([]),  // all that have been read
+}
+
+// The time of the latest event or marker.
+pub spec fn Trace.time(self) -> Int { @parser.time }
 
 pub fn Trace.open(take reader: io.Reader) -> Trace {
   var input = Lines(reader)
@@ -111,12 +119,17 @@ pub fn Trace.open(take reader: io.Reader) -> Trace {
 // The routines, call paths and causes that the events so far refer to.
 pub fn Trace.processor(self) -> read Processor { @parser.processor }
 
-// Passes on the events up to the next marker and returns that, or none at the end of the file.
-pub fn Trace.next_marker(edit self, handle: fn(Event)) -> Marker? {
-  loop {
-    match try @input.parse_next(line => @parser.parse(line)) {
-      :event(event) => handle(event)
-      :marker(marker) => return marker
+// Returns the next event or marker, or none at the end of the file.
+pub inline fn Trace.next(edit self) -> Entry? {
+  claim if succeeds {
+    @time() >= (old self).time() and match result {
+      some(:event(event)) => event.time == @time() and @events == old @events + [event]
+      some(:marker(marker)) => marker.time == @time() and @events == old @events
+      none => @events == old @events
     }
   }
+
+  entry = try @input.parse_next(line => @parser.parse(line))
+  @events = proof_only(@events + if entry is :event(event) { [event] } else { [] })
+  entry
 }

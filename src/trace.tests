@@ -10,6 +10,16 @@ fn open(text: [u8]) -> Trace {
   Trace.open(io.reader("trace"))
 }
 
+// Passes on the events up to the next marker and returns that, or none at the end of the file.
+fn Trace.next_marker(edit self, handle: fn(Event)) -> Marker? {
+  loop {
+    match try @next() {
+      :event(event) => handle(event)
+      :marker(marker) => return marker
+    }
+  }
+}
+
 // Returns the line and the message with which a file is refused.
 fn refusal(text: [u8]) -> Text {
   {

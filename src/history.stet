@@ -1,0 +1,69 @@
+// What a trace's events say about the board, as the claims use it. None of this is ever run.
+import ./processor { Owner }
+import ./shares { Draw, Load }
+import ./trace { Device, Event, Header }
+
+pub spec fn running(events: [Event]) -> Owner {
+  last = events.last() else return processor.unknown
+  if last.change is :runs(owner) { owner } else { running(events[..events.size - 1]) }
+}
+
+pub spec fn devices(events: [Event]) -> [Device] {
+  last = events.last() else return []
+  devices(events[..events.size - 1]) + if last.change is :declares(device) { [device] } else { [] }
+}
+
+// Whether an owner has switched a device on, and nobody has switched it off since.
+pub spec fn is_holding(events: [Event], device: Int, owner: Owner) -> Bool {
+  last = events.last() else return false
+  earlier = events[..events.size - 1]
+  match last.change {
+    :on(index) if index == device and running(earlier) == owner => true
+    :off(index) if index == device => false
+    else => is_holding(earlier, device, owner)
+  }
+}
+
+// When the device was last switched off while this owner was holding it.
+pub spec fn released_at(events: [Event], device: Int, owner: Owner) -> Int? {
+  last = events.last() else return none
+  earlier = events[..events.size - 1]
+  if last.change is :off(index) and index == device and is_holding(earlier, device, owner) {
+    last.time
+  } else {
+    released_at(earlier, device, owner)
+  }
+}
+
+pub spec fn has_no_repeats(owners: [Owner]) -> Bool {
+  every later in 0..owners.size {
+    every at in 0..later { owners[at] != owners[later] }
+  }
+}
+
+// A device's users are those who are holding it, or else those whose own tails haven't ended.
+spec fn is_true_draw(draw: Draw, events: [Event], index: Int, device: Device, time: Int) -> Bool {
+  has_no_repeats(draw.users) and match draw.purpose {
+    :device_on => draw.usual_ua == device.on_ua
+      and not draw.users.is_empty()
+      and every owner: Owner { draw.users.has(owner) == is_holding(events, index, owner) }
+    :idle_tail => draw.usual_ua == (if draw.users.is_empty() { 0 } else { device.tail_ua })
+      and every owner: Owner {
+        not is_holding(events, index, owner)
+          and draw.users.has(owner)
+            == (released_at(events, index, owner) is some(off) and time < off + device.tail)
+      }
+    :code => false
+  }
+}
+
+// Whether this is the load during the tick `time`, if `events` are those until then.
+pub spec fn is_true_load(load: Load, header: Header, events: [Event], time: Int) -> Bool {
+  load.running == running(events)
+    and load.processor_ua
+      == (if load.running == processor.asleep { header.asleep_ua } else { header.awake_ua })
+    and load.draws.size == devices(events).size
+    and every index, draw in load.draws {
+      is_true_draw(draw, events, index, devices(events)[index], time)
+    }
+}
