@@ -1,6 +1,8 @@
 // Replays a trace, and divides energy between the running code and the devices that are awake.
+part proofs/board
+
 import ./device { DeviceState }
-import ./history
+import ./history { Stretch }
 import ./ledger { Account, Ledger }
 import ./processor { Owner }
 import ./samples { Energy }
@@ -13,10 +15,14 @@ pub type Board {
   devices: List<DeviceState> = [],
   accounts: Ledger = Ledger(),
 
-  // The events that have been applied, and the time that the board has reached.
+  // The events that have been applied, the time that the board has reached, and what was charged.
   pub readonly events: ProofOnly<List<Event>> = proof_only([]),
   pub readonly now: ProofOnly<Ticks> = proof_only(0),
+  pub readonly stretches: ProofOnly<List<Stretch>> = proof_only([]),
 }
+  claim every account: Account { history.is_fair(@owed(account), @stretches, account) }
+  claim history.follow_trace(@stretches, @header, @events)
+  claim every stretch in @stretches { stretch.to <= @now }
   claim every event in @events { event.time <= @now }
   claim @running == history.running(@events)
   claim @devices.map(state => state.device) == history.devices(@events)
@@ -79,6 +85,9 @@ pub fn Board.apply(edit self, event: Event) {
 
   @events = proof_only(@events + [event])
   prove @events[..@events.size - 1] == old @events
+  prove every stretch in @stretches { stretch.agrees_with(@header, @events) } by {
+    later_event_changes_nothing(stretch, @header, old @events, event)
+  }
 }
 
 // Whether no tail ends before `time`.
@@ -122,12 +131,15 @@ fn Board.processor_ua(self) -> Int {
 spec fn Board.usual_ua(self) -> Int { @processor_ua() + @devices.sum(state => state.usual_ua()) }
 spec fn Board.running_cost(self) -> Int { @accounts.code_cost(@running.path) }
 
-// Charges energy that was used while nothing on the board changed.
+// Charges the energy that was used from now until `time`, while nothing on the board changed.
 //
 // The parts share it in proportion to their usual currents. Subtracting the devices' usual currents
 // instead would leave the code with the whole error of a radio that draws 30 times as much.
-pub fn Board.charge(edit self, energy: Energy) {
+pub fn Board.charge(edit self, energy: Energy, time: ProofOnly<Ticks>) {
+  proved require time >= @now and @is_steady_until(time)
   spec load = (old self).load()
+  claim @now == time
+    and @stretches == old @stretches + [Stretch { from: old @now, to: time, energy, load }]
   claim @charged() == (old self).charged() + energy
   claim every account: Account {
     load.due(energy, account, :down)
@@ -143,6 +155,7 @@ pub fn Board.charge(edit self, energy: Energy) {
   claim (@running_cost() - (old self).running_cost() - @devices.size) * (old self).usual_ua()
     <= energy * @processor_ua()
 
+  proof load_is_true(self, time, energy)
   usual_total = @processor_ua() + @devices.sum(state => Int(state.usual_ua()))
   prove usual_total == load.usual_ua()
   var left = energy
@@ -166,6 +179,8 @@ pub fn Board.charge(edit self, energy: Energy) {
   }
 
   @accounts.charge(@running, :code, left)
+  @stretches = proof_only(@stretches + [Stretch { from: @now, to: time, energy, load }])
+  @now = time
 }
 
 pub fn Board.finish(edit self) -> Ledger {

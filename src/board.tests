@@ -16,14 +16,17 @@ fn Board.at(edit self, time: Ticks, changes: [Change]) {
   for change in changes { @apply(Event { time, change }) }
 }
 
+// The time is only for proofs, which a test doesn't keep.
+fn Board.spend(edit self, energy: Energy) { @charge(energy, proof_only(@now)) }
+
 test "a tail goes to the radio's user, while other code runs or the board sleeps" {
   var board = board_with_radio()
   board.at(0, [:runs(send), :on(0)])
-  board.charge(1000)
+  board.spend(1000)
   board.at(10, [:off(0), :runs(blink)])
-  board.charge(500)
+  board.spend(500)
   board.at(20, [:runs(processor.asleep)])
-  board.charge(410)
+  board.spend(410)
 
   accounts = board.finish()
   expect accounts.by_path[send.path] == Cost { code: 100, device_on: 900, idle_tail: 800 }
@@ -36,16 +39,16 @@ test "each user shares the tail until its own would have ended" {
   var board = board_with_radio()
   board.at(0, [:runs(send), :on(0), :off(0)])
   board.at(30, [:runs(ping), :on(0)])
-  board.charge(100)
+  board.spend(100)
   board.at(40, [:off(0), :runs(blink)])
-  board.charge(1000)
+  board.spend(1000)
 
   expect board.next_tail_end(500) == 100 and board.next_tail_end(70) == 70
   board.end_tails(100)
-  board.charge(50)
+  board.spend(50)
   expect board.next_tail_end(500) == 140
   board.end_tails(140)
-  board.charge(7)
+  board.spend(7)
 
   accounts = board.finish()
   expect accounts.by_path[send.path] == Cost { idle_tail: 400 }
@@ -56,9 +59,9 @@ test "each user shares the tail until its own would have ended" {
 test "those who switch it on share it, and whoever switches it off doesn't" {
   var board = board_with_radio()
   board.at(0, [:runs(send), :on(0), :on(0), :runs(ping), :on(0), :runs(blink)])
-  board.charge(110)
+  board.spend(110)
   board.at(5, [:off(0)])
-  board.charge(100)
+  board.spend(100)
 
   accounts = board.finish()
   expect accounts.by_path[send.path] == Cost { device_on: 49, idle_tail: 40 }

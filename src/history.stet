@@ -1,6 +1,7 @@
 // What a trace's events say about the board, as the claims use it. None of this is ever run.
+import ./ledger { Account }
 import ./processor { Owner }
-import ./shares { Draw, Load }
+import ./shares { Draw, Load, Rounding }
 import ./trace { Device, Event, Header }
 
 pub spec fn running(events: [Event]) -> Owner {
@@ -66,4 +67,33 @@ pub spec fn is_true_load(load: Load, header: Header, events: [Event], time: Int)
     and every index, draw in load.draws {
       is_true_draw(draw, events, index, devices(events)[index], time)
     }
+}
+
+// The ticks `from..to`, during which nothing on the board changed, and what they used.
+pub spec data Stretch { from: Int, to: Int, energy: Int, load: Load }
+
+// Whether the stretch has the load that a whole trace gives, at each of its ticks.
+pub spec fn Stretch.agrees_with(self, header: Header, events: [Event]) -> Bool {
+  opaque
+
+  every time in @from..@to {
+    is_true_load(@load, header, events.filter(event => event.time <= time), time)
+  }
+}
+
+// Whether the stretches are in order, with no overlap, and each agrees with the trace.
+pub spec fn follow_trace(stretches: [Stretch], header: Header, events: [Event]) -> Bool {
+  (every at in 1..stretches.size { stretches[at - 1].to <= stretches[at].from })
+    and every stretch in stretches {
+      stretch.from <= stretch.to and stretch.agrees_with(header, events)
+    }
+}
+
+pub spec fn due(stretches: [Stretch], account: Account, rounding: Rounding) -> Int {
+  stretches.sum(stretch => stretch.load.due(stretch.energy, account, rounding))
+}
+
+// Whether an amount is what an account owes for these stretches.
+pub spec fn is_fair(amount: Int, stretches: [Stretch], account: Account) -> Bool {
+  due(stretches, account, :down) <= amount <= due(stretches, account, :up)
 }

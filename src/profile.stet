@@ -3,7 +3,8 @@
 import io
 import ./board { Board }
 import ./clocks { Clocks, Reason, Tolerance }
-import ./ledger { Ledger }
+import ./history { Stretch }
+import ./ledger { Account, Ledger }
 import ./lines { numbers_in }
 import ./processor { Processor }
 import ./samples { Energy, Instrument, Samples }
@@ -24,6 +25,7 @@ pub data Profile {
   processor: Processor,
   accounts: Ledger,
   unassigned: List<Unassigned>,
+  stretches: ProofOnly<List<Stretch>>,  // all that was charged
 }
 
 pub fn run(edit readings: Samples, edit events: Trace, tolerance: Tolerance) -> Profile {
@@ -31,6 +33,14 @@ pub fn run(edit readings: Samples, edit events: Trace, tolerance: Tolerance) -> 
   claim if succeeds {
     result.measured == readings.energy()
       and result.accounts.total + unassigned_sum(result.unassigned) == result.measured
+  }
+
+  // Every path and every cause pays what it owes, by what the trace says it was doing.
+  claim if succeeds {
+    history.follow_trace(result.stretches, events.header, events.events)
+      and every account: Account {
+        history.is_fair(result.accounts.paid(account), result.stretches, account)
+      }
   }
 
   claim if succeeds { result.instrument == old readings.instrument }
@@ -87,6 +97,7 @@ pub fn run(edit readings: Samples, edit events: Trace, tolerance: Tolerance) -> 
     processor: events.processor(),
     accounts: pass.board.finish(),
     unassigned: pass.unassigned,
+    stretches: pass.board.stretches,
   }
 }
 
@@ -231,14 +242,14 @@ fn Pass.charge_span(edit self, readings: Samples, start: Ticks, end: Ticks) {
 // Charges the energy up to `time`, stopping wherever a tail ends, since the trace doesn't say that.
 fn Pass.charge_until(edit self, time: Ticks, readings: Samples, start: Ticks, end: Ticks) {
   proved require @board.now <= time
-  claim @board.now <= time and @board.events == old @board.events
+  claim @board.now == time and @board.events == old @board.events
 
   loop {
     invariant @board.now <= time and @board.events == old @board.events
 
     stop = @board.next_tail_end(time)
     energy = clocks.energy_until(readings.instrument, readings.window, stop - start, end - start)
-    @board.charge(energy - @settled_energy)
+    @board.charge(energy - @settled_energy, proof_only(stop))
     @settled_energy = energy
     if stop == time { return }
     @board.end_tails(stop)
