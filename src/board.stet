@@ -21,6 +21,7 @@ pub type Board {
   pub readonly stretches: ProofOnly<List<Stretch>> = proof_only([]),
 }
   claim every account: Account { history.is_fair(@owed(account), @stretches, account) }
+  claim @charged() == @stretches.sum(stretch => stretch.energy)
   claim history.follow_trace(@stretches, @header, @events)
   claim every stretch in @stretches { stretch.to <= @now }
   claim every event in @events { event.time <= @now }

@@ -65,17 +65,25 @@ spec fn Clocks.agree(self, sample_count: Int, ticks: Int) -> Bool {
     <= board_time * (1_000_000 + @max_drift) + rounding
 }
 
+// Whether the samples of a span with these lengths can be aligned.
+pub spec fn Clocks.trusts(self, sample_count: Int, ticks: Int) -> Bool {
+  sample_count <= @max_samples
+    and ticks <= @max_ticks
+    and @agree(sample_count, ticks)
+    and (ticks > 0 or sample_count == 0)
+}
+
 // Says why a span can't be trusted, given its length on each clock.
 pub fn Clocks.refusal(self, sample_count: Int, ticks: Ticks) -> Reason? {
   require sample_count >= 0
-  claim result
-    == if sample_count > @max_samples or ticks > @max_ticks {
-      :markers_too_far
-    } else if @agree(sample_count, ticks) and (ticks > 0 or sample_count == 0) {
-      none
-    } else {
-      :clocks_disagree
-    }
+  claim (result is none) == @trusts(sample_count, ticks)
+  claim result is none
+    or result
+      == if sample_count > @max_samples or ticks > @max_ticks {
+        :markers_too_far
+      } else {
+        :clocks_disagree
+      }
 
   // An instrument that lost a second's samples is never trusted, at the usual drift and span.
   claim if @max_drift <= 1000 and @rate_hz >= 10 and @clock_hz >= 10 and ticks <= 60 * @clock_hz {
@@ -99,14 +107,13 @@ pub fn Clocks.refusal(self, sample_count: Int, ticks: Ticks) -> Reason? {
 // The sum of the readings until `elapsed` ticks into a span, times `ticks`. Each reading counts for
 // as much of its sample as has passed. In these units a sample is `ticks` long, and a tick is as
 // long as there are samples.
-pub spec fn sum_until(sums: [Sum], elapsed: Int, ticks: Int) -> Int {
-  require not sums.is_empty()
-
+pub spec fn sum_until(sums: [Int], elapsed: Int, ticks: Int) -> Int {
   now = elapsed * (sums.size - 1)
-  sums[0] * ticks + range_list(0, sums.size - 1).sum(at => passed_part(sums, at, now, ticks))
+  (sums.first() else 0) * ticks
+    + range_list(0, sums.size - 1).sum(at => passed_part(sums, at, now, ticks))
 }
 
-spec fn passed_part(sums: [Sum], at: Int, now: Int, ticks: Int) -> Int {
+spec fn passed_part(sums: [Int], at: Int, now: Int, ticks: Int) -> Int {
   if not 0 <= at < sums.size - 1 { return 0 }
   (sums[at + 1] - sums[at]) * min(max(now - at * ticks, 0), ticks)
 }
@@ -115,12 +122,10 @@ spec fn passed_part(sums: [Sum], at: Int, now: Int, ticks: Int) -> Int {
 pub spec fn is_energy_until(
   energy: Int,
   instrument: Instrument,
-  sums: [Sum],
+  sums: [Int],
   elapsed: Int,
   ticks: Int,
 ) -> Bool {
-  require not sums.is_empty()
-
   exact = sum_until(sums, elapsed, ticks) * instrument.supply_mv * 1000
   energy * ticks * instrument.rate_hz <= exact < (energy + 2) * ticks * instrument.rate_hz
 }
@@ -133,14 +138,15 @@ pub fn energy_until(instrument: Instrument, sums: [Sum], elapsed: Ticks, ticks: 
   proved require sums.is_sorted()
   claim if elapsed == ticks { result == instrument.energy(sums[sums.size - 1]) }
   claim if elapsed == 0 and ticks > 0 { result == instrument.energy(sums[0]) }
-  claim if elapsed < ticks { is_energy_until(result, instrument, sums, elapsed, ticks) }
+  claim result == rounded_until(instrument, sums, elapsed, ticks)
+  claim if ticks > 0 { is_energy_until(result, instrument, sums, elapsed, ticks) }
 
+  proof rounding_is_close(instrument, sums, elapsed, ticks)
   if elapsed == ticks { return instrument.energy(sums[sums.size - 1]) }
 
   position = i128(elapsed) * (sums.size - 1)
   index = Int(position / ticks)
   into_sample = position - i128(index) * ticks
-  proof is_interpolated(instrument, sums, elapsed, ticks, index, into_sample)
   before = instrument.energy(sums[index])
   if into_sample == 0 { return before }
 

@@ -1,5 +1,7 @@
 // The single pass over both files. It reads each up to the next marker that they share, and then
 // settles the span that ends there. So only one span is ever in memory.
+part proofs/profile
+
 import io
 import ./board { Board }
 import ./clocks { Clocks, Reason, Tolerance }
@@ -8,6 +10,7 @@ import ./ledger { Account, Ledger }
 import ./lines { numbers_in }
 import ./processor { Processor }
 import ./samples { Energy, Instrument, Samples }
+import ./spans { Anchor, Span }
 import ./trace { Event, Marker, Ticks, Trace }
 
 // All the samples that couldn't be aligned for one reason. Samples are counted from 0.
@@ -26,6 +29,7 @@ pub data Profile {
   accounts: Ledger,
   unassigned: List<Unassigned>,
   stretches: ProofOnly<List<Stretch>>,  // all that was charged
+  anchors: ProofOnly<List<Anchor>>,
 }
 
 pub fn run(edit readings: Samples, edit events: Trace, tolerance: Tolerance) -> Profile {
@@ -33,6 +37,17 @@ pub fn run(edit readings: Samples, edit events: Trace, tolerance: Tolerance) -> 
   claim if succeeds {
     result.measured == readings.energy()
       and result.accounts.total + unassigned_sum(result.unassigned) == result.measured
+  }
+
+  // What's charged is the energy of the spans that can be aligned, each part at its own time.
+  claim if succeeds {
+    timing = Clocks(readings.instrument.rate_hz, events.header.clock_hz, tolerance)
+    result.accounts.total == result.stretches.sum(stretch => stretch.energy)
+      and spans.are_divided(
+        spans.aligned(result.anchors, timing),
+        result.stretches,
+        result.instrument,
+      )
   }
 
   // Every path and every cause pays what it owes, by what the trace says it was doing.
@@ -59,6 +74,7 @@ pub fn run(edit readings: Samples, edit events: Trace, tolerance: Tolerance) -> 
 
   // The numbers rise in both files, so the lower of the two can have no partner.
   while pulse is not none or mark is not none {
+    invariant pass.is_settled(readings.instrument) and pass.is_ready_for(readings)
     invariant pass.has_read(events.events, events.time())
     invariant if mark is some(marker) { marker.time == events.time() }
     invariant readings.instrument == old readings.instrument
@@ -98,6 +114,7 @@ pub fn run(edit readings: Samples, edit events: Trace, tolerance: Tolerance) -> 
     accounts: pass.board.finish(),
     unassigned: pass.unassigned,
     stretches: pass.board.stretches,
+    anchors: pass.anchors,
   }
 }
 
@@ -115,19 +132,9 @@ type Pass {
   waiting: List<Event> = [],  // the events since then, which can't be placed until the next one
   settled_samples: Int = 0,   // what has been charged or left unassigned
   settled_energy: Energy = 0,
+  anchors: ProofOnly<List<Anchor>> = proof_only([]),
 }
   claim @board.charged() + unassigned_sum(@unassigned) == @settled_energy
-
-// Whether each of these events has been applied or is waiting its turn, with none after `time`.
-spec fn Pass.has_read(self, events: [Event], time: Int) -> Bool {
-  @board.events + @waiting == events and @is_in_order_until(time)
-}
-
-spec fn Pass.is_in_order_until(self, time: Int) -> Bool {
-  @board.now <= time
-    and (every event in @waiting { @board.now <= event.time <= time })
-    and every at in 1..@waiting.size { @waiting[at - 1].time <= @waiting[at].time }
-}
 
 // Takes the events up to the next marker and returns that, or none at the end of the file.
 fn Pass.read_to_marker(edit self, edit events: Trace) -> Marker? {
@@ -176,8 +183,9 @@ fn Pass.apply_waiting(edit self) {
 
 // Settles the samples that have been read, which end at a shared marker at the time `end`.
 fn Pass.end_span(edit self, readings: Samples, end: Ticks) {
-  proved require @is_in_order_until(end)
-  claim @has_read(old @board.events + old @waiting, end)
+  proved require @is_in_order_until(end), @is_settled(readings.instrument), @is_ready_for(readings)
+  claim @has_read(old @board.events + old @waiting, end) and @is_settled(readings.instrument)
+  claim @anchors == old @anchors + [Anchor { time: end, readings: readings.readings }]
 
   // Nobody is charged for a span that can't be aligned, and nothing else is left unassigned.
   claim if old @span_start is some(start)
@@ -188,6 +196,7 @@ fn Pass.end_span(edit self, readings: Samples, end: Ticks) {
   }
 
   if @span_start is some(start) {
+    proof window_is_whole(self, readings, end)
     match @clocks.refusal(readings.count - @settled_samples, end - start) {
       some(reason) => @leave_unassigned(readings, reason)
       none => @charge_span(readings, start, end)
@@ -198,13 +207,16 @@ fn Pass.end_span(edit self, readings: Samples, end: Ticks) {
 
   @board.end_tails(end)
   @span_start = end
+  proof next_span_is_divided(old self, readings, end, @board.stretches)
+  @anchors = proof_only(@anchors + [Anchor { time: end, readings: readings.readings }])
 }
 
 fn Pass.leave_unassigned(edit self, readings: Samples, reason: Reason) {
   proved require @is_in_order_until(Int.max_value())
   claim @waiting.is_empty() and @board.events == old @board.events + old @waiting
   claim @board.now == ((old @waiting).last()?.time else old @board.now)
-  claim @settled_energy == readings.energy()
+  claim @settled_energy == readings.instrument.energy_of(readings.sum)
+    and @settled_samples == readings.count
   claim @board.charged() == (old self).board.charged()
 
   @apply_waiting()
@@ -222,10 +234,20 @@ fn Pass.leave_unassigned(edit self, readings: Samples, reason: Reason) {
 }
 
 fn Pass.charge_span(edit self, readings: Samples, start: Ticks, end: Ticks) {
-  proved require @is_in_order_until(end)
-  claim @has_read(old @board.events + old @waiting, end) and @waiting.is_empty()
+  spec span = (old self).open_span(readings, end)
+  proved require @is_in_order_until(end),
+    @board.now == start,
+    @is_inside(span, readings, start, end)
+  claim @board.events == old @board.events + old @waiting
+    and @waiting.is_empty()
+    and @board.now == end
+  claim @settled_energy == readings.instrument.energy_of(readings.sum)
+    and @settled_samples == readings.count
+  claim @adds_stretches(old self, span, readings.instrument)
 
   for at in 0..@waiting.size {
+    invariant @is_inside(span, readings, start, end)
+      and @adds_stretches(old self, span, readings.instrument)
     invariant @board.events == old @board.events + @waiting[..at]
     invariant @board.now == if at == 0 { old @board.now } else { @waiting[at - 1].time }
 
@@ -241,15 +263,21 @@ fn Pass.charge_span(edit self, readings: Samples, start: Ticks, end: Ticks) {
 
 // Charges the energy up to `time`, stopping wherever a tail ends, since the trace doesn't say that.
 fn Pass.charge_until(edit self, time: Ticks, readings: Samples, start: Ticks, end: Ticks) {
-  proved require @board.now <= time
+  spec span = (old self).open_span(readings, end)
+  proved require @board.now <= time <= end, @is_inside(span, readings, start, end)
   claim @board.now == time and @board.events == old @board.events
+  claim @is_inside(span, readings, start, end)
+    and @adds_stretches(old self, span, readings.instrument)
 
   loop {
+    invariant @is_inside(span, readings, start, end)
+      and @adds_stretches(old self, span, readings.instrument)
     invariant @board.now <= time and @board.events == old @board.events
 
     stop = @board.next_tail_end(time)
     energy = clocks.energy_until(readings.instrument, readings.window, stop - start, end - start)
     @board.charge(energy - @settled_energy, proof_only(stop))
+    proof difference_is_measured(span, readings, @board.stretches[@board.stretches.size - 1])
     @settled_energy = energy
     if stop == time { return }
     @board.end_tails(stop)

@@ -117,6 +117,9 @@ inline fn combine_digits(digits: u64) -> Int {
   Int((fours *% 10_000 +% (fours >> 32)) & 0xffff_ffff)
 }
 
+// A marker in the file, with the readings that came before it.
+pub spec data Pulse { number: Int, readings: List<Int> }
+
 pub unique type Samples {
   input: Lines,
   pub readonly instrument: Instrument,

@@ -1,9 +1,43 @@
 // Why dividing one sample by time gives what has passed of all of them.
 part of clocks
 
+// Just how `energy_until` rounds, so that proofs can name its answer where it isn't called.
+pub spec fn rounded_until(instrument: Instrument, sums: [Int], elapsed: Int, ticks: Int) -> Int {
+  if not 0 <= elapsed < ticks { return instrument.energy_of(sums.last() else 0) }
+
+  position = elapsed * (sums.size - 1)
+  before = instrument.energy_of(sums.get(position / ticks) else 0)
+  after = instrument.energy_of(sums.get(position / ticks + 1) else 0)
+  if position % ticks == 0 {
+    before
+  } else {
+    before + (after - before) * (position % ticks) / ticks
+  }
+}
+
+pub proof fn rounding_is_close(instrument: Instrument, sums: [Sum], elapsed: Int, ticks: Int) {
+  require not sums.is_empty(), sums.is_sorted(), 0 <= elapsed <= ticks
+  claim if ticks > 0 {
+    is_energy_until(
+      rounded_until(instrument, sums, elapsed, ticks),
+      instrument,
+      sums,
+      elapsed,
+      ticks,
+    )
+  }
+
+  position = elapsed * (sums.size - 1)
+  if elapsed < ticks {
+    is_interpolated(instrument, sums, elapsed, ticks, position / ticks, position % ticks)
+  } else if ticks > 0 {
+    all_has_passed(instrument, sums, ticks)
+  }
+}
+
 // The samples before `index` have passed in full, and those after it haven't begun.
 proof fn passed_parts(sums: [Sum], ticks: Int, index: Int, into: Int, count: Int) {
-  require 0 <= index < sums.size - 1, 0 <= into < ticks, 0 <= count < sums.size
+  require 0 <= index < sums.size - 1, 0 <= into <= ticks, 0 <= count < sums.size
   decreases count
   claim range_list(0, count).sum(at => passed_part(sums, at, index * ticks + into, ticks))
     == if count <= index {
@@ -81,4 +115,17 @@ proof fn is_interpolated(
     prove sums[index] * scale <= sums[index + 1] * scale
     rounding_is_small(sums[index] * scale, sums[index + 1] * scale, instrument.rate_hz, into, ticks)
   }
+}
+
+proof fn all_has_passed(instrument: Instrument, sums: [Sum], ticks: Int) {
+  require not sums.is_empty(), ticks > 0
+  claim is_energy_until(instrument.energy_of(sums[sums.size - 1]), instrument, sums, ticks, ticks)
+
+  if sums.size > 1 {
+    passed_parts(sums, ticks, sums.size - 2, ticks, sums.size - 1)
+  }
+
+  prove sum_until(sums, ticks, ticks) == sums[sums.size - 1] * ticks
+  whole = sums[sums.size - 1] * instrument.supply_mv * 1000
+  rounding_is_small(whole, whole, instrument.rate_hz, 0, ticks)
 }

@@ -1,0 +1,116 @@
+// What's true of a Pass between its steps.
+part of profile
+
+// Whether each of these events has been applied or is waiting its turn, with none after `time`.
+spec fn Pass.has_read(self, events: [Event], time: Int) -> Bool {
+  @board.events + @waiting == events and @is_in_order_until(time)
+}
+
+spec fn Pass.is_in_order_until(self, time: Int) -> Bool {
+  @board.now <= time
+    and (if @span_start is some(start) {
+      @board.now == start or @board.now > start + max(@clocks.max_ticks, 0)
+    })
+    and (every event in @waiting { @board.now <= event.time <= time })
+    and every at in 1..@waiting.size { @waiting[at - 1].time <= @waiting[at].time }
+}
+
+// Whether everything up to the last shared marker has been settled, and nothing since.
+spec fn Pass.is_settled(self, instrument: Instrument) -> Bool {
+  before = @anchors.last()?.readings else []
+  @span_start == @anchors.last()?.time
+    and @settled_samples == before.size
+    and @settled_energy == instrument.energy_of(before.sum())
+    and spans.are_divided(spans.aligned(@anchors, @clocks), @board.stretches, instrument)
+}
+
+// Whether the window began at the last shared marker, with room for any span that can be aligned.
+spec fn Pass.is_ready_for(self, readings: Samples) -> Bool {
+  last = @anchors.last() else return true
+  last.readings.is_prefix_of(readings.readings)
+    and readings.window_start == last.readings.size
+    and readings.window_limit() == @clocks.max_samples + 1
+}
+
+// The span from the last shared marker to one that has just been read.
+spec fn Pass.open_span(self, readings: Samples, end: Int) -> Span {
+  anchor = Anchor { time: end, readings: readings.readings }
+  Span { start: @anchors.last() else anchor, end: anchor }
+}
+
+// Whether the span has been charged up to the board's time.
+spec fn Pass.is_inside(self, span: Span, readings: Samples, start: Ticks, end: Ticks) -> Bool {
+  span.start.time == start <= @board.now <= end
+    and span.sums() == readings.window
+    and readings.window.last() == readings.sum
+    and @settled_energy
+      == clocks.rounded_until(readings.instrument, readings.window, @board.now - start, end - start)
+}
+
+// Whether all that has been charged since `earlier` was measured in this span.
+spec fn Pass.adds_stretches(self, earlier: Pass, span: Span, instrument: Instrument) -> Bool {
+  every stretch in @board.stretches {
+    earlier.board.stretches.has(stretch) or span.measures(stretch, instrument)
+  }
+}
+
+proof fn window_is_whole(pass: Pass, readings: Samples, end: Int) {
+  require pass.is_ready_for(readings), not pass.anchors.is_empty()
+
+  spec span = pass.open_span(readings, end)
+  claim if span.sample_count() <= pass.clocks.max_samples {
+    span.sums() == readings.window
+      and readings.window.first() == span.start.readings.sum()
+      and readings.window.last() == readings.sum
+      and readings.window.size == span.sample_count() + 1
+  }
+}
+
+proof fn difference_is_measured(span: Span, readings: Samples, stretch: Stretch) {
+  spec instrument = readings.instrument
+  spec from = stretch.from - span.start.time
+  spec to = stretch.to - span.start.time
+
+  require 0 <= from <= to <= span.ticks(),
+    span.sums() == readings.window,
+    not readings.window.is_empty()
+  require stretch.energy
+    == clocks.rounded_until(instrument, readings.window, to, span.ticks())
+      - clocks.rounded_until(instrument, readings.window, from, span.ticks())
+
+  claim span.measures(stretch, instrument)
+
+  clocks.rounding_is_close(instrument, readings.window, from, span.ticks())
+  clocks.rounding_is_close(instrument, readings.window, to, span.ticks())
+  unfold span.measures(stretch, instrument)
+}
+
+proof fn next_span_is_divided(pass: Pass, readings: Samples, end: Int, stretches: [Stretch]) {
+  spec span = pass.open_span(readings, end)
+  spec instrument = readings.instrument
+
+  require pass.is_settled(instrument)
+  require if not pass.anchors.is_empty() and pass.clocks.trusts(span.sample_count(), span.ticks()) {
+    stretches.sum(stretch => stretch.energy) == pass.board.charged() + span.energy(instrument)
+      and every stretch in stretches {
+        pass.board.stretches.has(stretch) or span.measures(stretch, instrument)
+      }
+  } else {
+    stretches == pass.board.stretches
+  }
+
+  claim spans.are_divided(
+    spans.aligned(pass.anchors + [span.end], pass.clocks),
+    stretches,
+    instrument,
+  )
+
+  earlier = spans.aligned(pass.anchors, pass.clocks)
+  prove (pass.anchors + [span.end])[..pass.anchors.size] == pass.anchors
+  if not pass.anchors.is_empty() and pass.clocks.trusts(span.sample_count(), span.ticks()) {
+    prove spans.aligned(pass.anchors + [span.end], pass.clocks) == earlier + [span]
+    prove (earlier + [span])[earlier.size] == span
+  } else {
+    prove spans.aligned(pass.anchors + [span.end], pass.clocks) == earlier
+  }
+}

@@ -1,0 +1,60 @@
+// Which samples belong to which of the board's ticks, as the claims use it. None of this is ever
+// run.
+import ./clocks { Clocks, sum_until }
+import ./history { Stretch }
+import ./samples { Instrument, Pulse }
+import ./trace { Marker }
+
+// A marker that both files have: its time on the board, and the readings that came before it.
+pub spec data Anchor { time: Int, readings: List<Int> }
+
+pub spec fn anchors(pulses: [Pulse], markers: [Marker]) -> [Anchor] {
+  last = markers.last() else return []
+  earlier = anchors(pulses, markers[..markers.size - 1])
+  pulse = pulses.first_where(each => each.number == last.number) else return earlier
+  earlier + [Anchor { time: last.time, readings: pulse.readings }]
+}
+
+pub spec data Span { start: Anchor, end: Anchor }
+
+pub spec fn Span.ticks(self) -> Int { @end.time - @start.time }
+pub spec fn Span.sample_count(self) -> Int { @end.readings.size - @start.readings.size }
+
+pub spec fn Span.energy(self, instrument: Instrument) -> Int {
+  instrument.energy_of(@end.readings.sum()) - instrument.energy_of(@start.readings.sum())
+}
+
+// The running sum of the readings at each boundary of the span's samples.
+pub spec fn Span.sums(self) -> [Int] {
+  range_list(@start.readings.size, @end.readings.size + 1)
+    .map(count => @end.readings.first_items(count).sum())
+}
+
+// The spans from one anchor to the next that can be aligned.
+pub spec fn aligned(shared: [Anchor], timing: Clocks) -> [Span] {
+  if shared.size < 2 { return [] }
+  last = Span { start: shared[shared.size - 2], end: shared[shared.size - 1] }
+  aligned(shared[..shared.size - 1], timing)
+    + if timing.trusts(last.sample_count(), last.ticks()) { [last] } else { [] }
+}
+
+// Whether a stretch is inside the span, and has the energy of its ticks to within 2 pJ.
+pub spec fn Span.measures(self, stretch: Stretch, instrument: Instrument) -> Bool {
+  opaque
+
+  if not @start.time <= stretch.from <= stretch.to <= @end.time { return false }
+  if stretch.from == stretch.to { return stretch.energy == 0 }
+
+  sum = sum_until(@sums(), stretch.to - @start.time, @ticks())
+    - sum_until(@sums(), stretch.from - @start.time, @ticks())
+  scale = @ticks() * instrument.rate_hz
+  (stretch.energy - 2) * scale < sum * instrument.supply_mv * 1000 < (stretch.energy + 2) * scale
+}
+
+// Whether the stretches have all the energy of these spans and no more, each at its own time.
+pub spec fn are_divided(spans: [Span], stretches: [Stretch], instrument: Instrument) -> Bool {
+  stretches.sum(stretch => stretch.energy) == spans.sum(span => span.energy(instrument))
+    and every stretch in stretches {
+      any span in spans { span.measures(stretch, instrument) }
+    }
+}
