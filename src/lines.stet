@@ -153,6 +153,8 @@ pub fn parse_positive(word: [u8], name: Str) -> Positive { Positive(parse_settin
 // Parses a marker's number. Both files number their markers in rising order, which is what lets one
 // pass pair them up.
 pub fn parse_marker(digits: [u8], previous: Int?) -> Int {
+  claim if succeeds and previous is some(last) { result > last }
+
   number = digits.parse_digits(10) else fail problem("expected a marker's number after mark")
   if previous is some(last) and number <= last {
     fail problem("marker {number} comes after marker {last}, but the numbers have to rise")

@@ -9,7 +9,7 @@ import ./history { Stretch }
 import ./ledger { Account, Ledger }
 import ./lines { numbers_in }
 import ./processor { Processor }
-import ./samples { Energy, Instrument, Samples }
+import ./samples { Energy, Instrument, Pulse, Samples }
 import ./spans { Anchor, Span }
 import ./trace { Event, Marker, Ticks, Trace }
 
@@ -29,11 +29,10 @@ pub data Profile {
   accounts: Ledger,
   unassigned: List<Unassigned>,
   stretches: ProofOnly<List<Stretch>>,  // all that was charged
-  anchors: ProofOnly<List<Anchor>>,
 }
 
 pub fn run(edit readings: Samples, edit events: Trace, tolerance: Tolerance) -> Profile {
-  proved require events.events.is_empty()
+  proved require readings.pulses.is_empty(), events.events.is_empty(), events.markers.is_empty()
   claim if succeeds {
     result.measured == readings.energy()
       and result.accounts.total + unassigned_sum(result.unassigned) == result.measured
@@ -42,12 +41,9 @@ pub fn run(edit readings: Samples, edit events: Trace, tolerance: Tolerance) -> 
   // What's charged is the energy of the spans that can be aligned, each part at its own time.
   claim if succeeds {
     timing = Clocks(readings.instrument.rate_hz, events.header.clock_hz, tolerance)
+    aligned = spans.aligned(spans.anchors(readings.pulses, events.markers), timing)
     result.accounts.total == result.stretches.sum(stretch => stretch.energy)
-      and spans.are_divided(
-        spans.aligned(result.anchors, timing),
-        result.stretches,
-        result.instrument,
-      )
+      and spans.are_divided(aligned, result.stretches, result.instrument)
   }
 
   // Every path and every cause pays what it owes, by what the trace says it was doing.
@@ -77,6 +73,11 @@ pub fn run(edit readings: Samples, edit events: Trace, tolerance: Tolerance) -> 
     invariant pass.is_settled(readings.instrument) and pass.is_ready_for(readings)
     invariant pass.has_read(events.events, events.time())
     invariant if mark is some(marker) { marker.time == events.time() }
+    invariant are_paired(pass.anchors, readings.pulses, pulse, events.markers, mark)
+    invariant if pulse is some(number) {
+      readings.pulses.last() == Pulse { number, readings: readings.readings }
+    }
+
     invariant readings.instrument == old readings.instrument
     invariant readings.file_name() == (old readings).file_name()
     invariant every contents: List<u8> {
@@ -114,7 +115,6 @@ pub fn run(edit readings: Samples, edit events: Trace, tolerance: Tolerance) -> 
     accounts: pass.board.finish(),
     unassigned: pass.unassigned,
     stretches: pass.board.stretches,
-    anchors: pass.anchors,
   }
 }
 
@@ -140,10 +140,17 @@ type Pass {
 fn Pass.read_to_marker(edit self, edit events: Trace) -> Marker? {
   proved require @has_read(events.events, events.time())
   claim if succeeds { @has_read(events.events, events.time()) }
-  claim if succeeds and result is some(marker) { marker.time == events.time() }
+  claim if succeeds {
+    match result {
+      some(marker) => marker.time == events.time()
+        and events.markers == old events.markers + [marker]
+        and every earlier in old events.markers { earlier.number < marker.number }
+      none => events.markers == old events.markers
+    }
+  }
 
   loop {
-    invariant @has_read(events.events, events.time())
+    invariant @has_read(events.events, events.time()) and events.markers == old events.markers
 
     match try events.next() {
       :event(event) => @add(event)

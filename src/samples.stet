@@ -51,7 +51,7 @@ fn parse_entry(line: [u8], last_marker: Int?, room: Int) -> Entry {
   claim if succeeds {
     match result {
       :reading(microamps) => line.parse_digits(10) == Int(microamps)
-      :marker(_) => line.parse_digits(10) is none
+      :marker(number) => line.parse_digits(10) is none and number > (last_marker else number - 1)
     }
   }
 
@@ -132,11 +132,13 @@ pub unique type Samples {
   pub readonly window: List<Sum> = [],
   window_room: Int = 0,
 
-  // Every reading so far, and how many of them came before the window.
+  // Every marker and reading so far, and how many of the readings came before the window.
+  pub readonly pulses: ProofOnly<List<Pulse>> = proof_only([]),
   pub readonly readings: ProofOnly<List<Sum>> = proof_only([]),
   pub readonly window_start: ProofOnly<Int> = proof_only(0),
 }
   claim @input.lines_read > 0
+  claim every pulse in @pulses { @last_marker is some(last) and pulse.number <= last }
   claim @count == @readings.size and @sum == @readings.sum()
   claim @window.is_sorted() and every sum in @window { sum <= @sum }
   claim 0 <= @window_start and @window_start + @window.size <= @count + 1
@@ -169,7 +171,10 @@ pub spec fn is_at_start(reader: io.Reader) -> Bool {
 }
 
 pub fn Samples.open(take reader: io.Reader) -> Samples {
-  claim if succeeds { result.file_name() == reader.name and result.count == 0 }
+  claim if succeeds {
+    result.file_name() == reader.name and result.pulses.is_empty()
+  }
+
   claim every contents: List<u8> {
     if succeeds and is_at_start(reader) and io.holds(reader.name, contents) {
       result.is_reading(contents)
@@ -198,6 +203,14 @@ pub fn Samples.start_window(edit self, max_samples: Int) {
 // Reads up to the next marker and returns its number, or none at the end of the file.
 pub fn Samples.next_marker(edit self) -> Int? {
   claim @continues(old self)
+  claim if succeeds {
+    match result {
+      some(number) => @pulses == old @pulses + [Pulse { number, readings: @readings }]
+        and every pulse in old @pulses { pulse.number < number }
+      none => @pulses == old @pulses
+    }
+  }
+
   claim every contents: List<u8> {
     if succeeds and io.holds(@file_name(), contents) and (old self).is_reading(contents) {
       @is_reading(contents) and (result is not none or @readings == numbers_in(contents, 0))
@@ -205,7 +218,7 @@ pub fn Samples.next_marker(edit self) -> Int? {
   }
 
   loop {
-    invariant @continues(old self)
+    invariant @continues(old self) and @pulses == old @pulses
     invariant every contents: List<u8> {
       if io.holds(@file_name(), contents) and (old self).is_reading(contents) {
         @is_reading(contents)
@@ -226,6 +239,7 @@ pub fn Samples.next_marker(edit self) -> Int? {
         }
       }
       :marker(number) => {
+        @pulses = proof_only(@pulses + [Pulse { number, readings: @readings }])
         @last_marker = number
         return number
       }

@@ -15,6 +15,20 @@ pub spec fn anchors(pulses: [Pulse], markers: [Marker]) -> [Anchor] {
   earlier + [Anchor { time: last.time, readings: pulse.readings }]
 }
 
+proof fn later_pulse_is_no_anchor(pulses: [Pulse], later: Pulse, markers: [Marker]) {
+  about anchors(pulses + [later], markers)
+
+  decreases markers.size
+
+  claim if every marker in markers { marker.number < later.number } {
+    anchors(pulses + [later], markers) == anchors(pulses, markers)
+  }
+
+  if not markers.is_empty() {
+    later_pulse_is_no_anchor(pulses, later, markers[..markers.size - 1])
+  }
+}
+
 pub spec data Span { start: Anchor, end: Anchor }
 
 pub spec fn Span.ticks(self) -> Int { @end.time - @start.time }

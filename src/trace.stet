@@ -104,8 +104,12 @@ pub unique type Trace {
   input: Lines,
   pub readonly header: Header,
   parser: Parser,
-  pub readonly events: ProofOnly<List<Event>> = proof_only([]),  // all that have been read
+
+  // All that has been read.
+  pub readonly events: ProofOnly<List<Event>> = proof_only([]),
+  pub readonly markers: ProofOnly<List<Marker>> = proof_only([]),
 }
+  claim every marker in @markers { @parser.last_marker is some(last) and marker.number <= last }
 
 // The time of the latest event or marker.
 pub spec fn Trace.time(self) -> Int { @parser.time }
@@ -121,15 +125,27 @@ pub fn Trace.processor(self) -> read Processor { @parser.processor }
 
 // Returns the next event or marker, or none at the end of the file.
 pub inline fn Trace.next(edit self) -> Entry? {
+  claim if succeeds { @time() >= (old self).time() }
   claim if succeeds {
-    @time() >= (old self).time() and match result {
-      some(:event(event)) => event.time == @time() and @events == old @events + [event]
-      some(:marker(marker)) => marker.time == @time() and @events == old @events
-      none => @events == old @events
+    if result is some(:event(event)) {
+      event.time == @time() and @events == old @events + [event]
+    } else {
+      @events == old @events
+    }
+  }
+
+  claim if succeeds {
+    if result is some(:marker(marker)) {
+      marker.time == @time()
+        and @markers == old @markers + [marker]
+        and every earlier in old @markers { earlier.number < marker.number }
+    } else {
+      @markers == old @markers
     }
   }
 
   entry = try @input.parse_next(line => @parser.parse(line))
   @events = proof_only(@events + if entry is :event(event) { [event] } else { [] })
+  @markers = proof_only(@markers + if entry is :marker(marker) { [marker] } else { [] })
   entry
 }

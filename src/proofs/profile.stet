@@ -114,3 +114,27 @@ proof fn next_span_is_divided(pass: Pass, readings: Samples, end: Int, stretches
     prove spans.aligned(pass.anchors + [span.end], pass.clocks) == earlier
   }
 }
+
+// Whether `shared` has all that the two files share before `pulse` and `mark`, which were read
+// last.
+spec fn are_paired(
+  shared: [Anchor],
+  pulses: [Pulse],
+  pulse: Int?,
+  markers: [Marker],
+  mark: Marker?,
+) -> Bool {
+  past_pulses = if pulse is none { pulses } else { pulses[..max(pulses.size - 1, 0)] }
+  past_markers = if mark is none { markers } else { markers[..max(markers.size - 1, 0)] }
+  shared == spans.anchors(pulses, past_markers)
+    and (if pulse is some(number) {
+      pulses.last()?.number == number
+        and (every each in past_pulses { each.number < number })
+        and every each in past_markers { each.number < number }
+    })
+    and (if mark is some(marker) {
+      markers.last() == marker
+        and (every each in past_pulses { each.number < marker.number })
+        and every each in past_markers { each.number < marker.number }
+    })
+}
