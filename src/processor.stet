@@ -2,6 +2,8 @@
 //
 // Energy is charged to a call path and not just to a routine. That lets the report show a caller
 // what its callees cost, as when a driver switches on the radio for it.
+part proofs/processor
+
 import ./lines { problem }
 
 // Who pays: an index into `paths` and an index into `causes`.
@@ -18,24 +20,56 @@ pub data CallPath {
   is_recursive: Bool = false,  // whether the routine is also one of its callers
 }
 
+// How often a routine is on the stack in a call path. The empty path doesn't count as a caller.
+pub spec fn calls_in(paths: [CallPath], path: Int, routine: Int) -> Int {
+  decreases max(path, 0)
+  claim result >= 0
+
+  last = paths.get(path) else return 0
+  caller = last.parent else 0
+  (if last.routine == routine { 1 } else { 0 })
+    + if 0 < caller < path { calls_in(paths, caller, routine) } else { 0 }
+}
+
 // `count` is how often the routine was called, or how often the cause woke the board.
 pub data Named { name: Text, count: Int = 0 }
 
 pub type Names { pub readonly items: List<Named>, indexes: Map<List<u8>, Size> = Map() }
+  claim @items.size >= 2 and every named in @items { named.count >= 0 }
+  claim every name, index in @indexes {
+    2 <= index < @items.size and @items[index].name.bytes == name
+  }
+  claim every index in 2..@items.size { @indexes.get(@items[index].name.bytes) == index }
+
+  // No name is listed twice.
+  claim every later in 0..@items.size {
+    every index in 0..later { @items[index].name != @items[later].name }
+  }
 
 // The built-in names aren't in `indexes`, so a trace that uses one is always noticed.
 fn Names.new(unknown_name: Str) -> Names {
+  proved require unknown_name != "(asleep)"
+
   Names { items: [Named { name: unknown_name }, Named { name: "(asleep)" }] }
 }
 
 // Counts one use of a name, and returns its index.
 fn Names.count(edit self, name: [u8]) -> Size {
+  claim if succeeds {
+    2 <= result < @items.size and @items[result].name.bytes == name
+  }
+
+  claim @items.size >= old @items.size
+    and every index, named in old @items { @items[index].name == named.name }
+
   index = @indexes.get(name) else @add(name)
   @items[index].count += 1
   index
 }
 
 fn Names.add(edit self, name: [u8]) -> Size {
+  proved require not @indexes.has(name)
+
   text = name.utf8() else fail problem("the name isn't UTF-8")
   if text == @items[0].name or text == @items[1].name or text == "(unassigned)" {
     fail problem("the name {text} is reserved")
@@ -59,6 +93,20 @@ pub type Processor {
   current: Owner = unknown,                   // kept through a sleep, since the stack is
   is_asleep: Bool = false,
 }
+  claim @current.path < @paths.size and @paths[0] == CallPath { parent: none, routine: 0 }
+  claim every index, path in @paths {
+    caller = path.parent else 0
+    (path.parent is none or caller < index)
+      and path.is_recursive == (caller > 0 and calls_in(@paths, caller, path.routine) > 0)
+  }
+
+  claim every (parent, routine), index in @children {
+    @paths.get(index) is some(path) and path.parent == parent and path.routine == routine
+  }
+
+  claim every routine: Size {
+    routine < 2 or (@open_calls.get(routine) else 0) == calls_in(@paths, @current.path, routine)
+  }
 
 pub fn Processor.new() -> Processor { Processor {} }
 
@@ -67,6 +115,15 @@ pub fn Processor.owner(self) -> Owner {
 }
 
 pub fn Processor.enter(edit self, name: [u8]) {
+  claim (old @paths).is_prefix_of(@paths)
+  claim if succeeds {
+    before = (old self).owner()
+    @owner().cause == before.cause
+      and @paths.get(@owner().path) is some(path)
+      and path.parent == before.path
+      and @routines.items.get(path.routine)?.name.bytes == name
+  }
+
   @expect_awake()
   routine = @routines.count(name)
   @open_calls.grow_to(@routines.items.size, 0)
@@ -75,6 +132,13 @@ pub fn Processor.enter(edit self, name: [u8]) {
   path = @children.get_or_insert((parent, routine), @paths.size)
   if path == @paths.size {
     @paths.push(CallPath { parent, routine, is_recursive: @open_calls[routine] > 0 })
+    prove every index in 0..path {
+      every each: Size {
+        calls_in(@paths, index, each) == calls_in(old @paths, index, each)
+      }
+    } by {
+      new_path_changes_no_other(old @paths, @paths[path], index)
+    }
   }
 
   @open_calls[routine] += 1
@@ -82,6 +146,11 @@ pub fn Processor.enter(edit self, name: [u8]) {
 }
 
 pub fn Processor.exit(edit self, name: [u8]) {
+  claim if succeeds {
+    before = (old self).owner()
+    @owner() == Owner { ..before, path: @paths.get(before.path)?.parent else before.path }
+  }
+
   @expect_awake()
   path = @paths[@current.path]
 
@@ -98,6 +167,10 @@ pub fn Processor.exit(edit self, name: [u8]) {
 
 // If the board is already awake, the new cause takes over.
 pub fn Processor.wake(edit self, cause: [u8]) {
+  claim if succeeds {
+    @owner().path == old @current.path and @causes.items.get(@owner().cause)?.name.bytes == cause
+  }
+
   @current.cause = @causes.count(cause)
   @is_asleep = false
 }
