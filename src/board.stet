@@ -21,6 +21,7 @@ pub type Board {
   pub readonly stretches: ProofOnly<List<Stretch>> = proof_only([]),
 }
   claim every account: Account { history.is_fair(@owed(account), @stretches, account) }
+  claim every account: Account { history.spares_bystander(@owed(account), @events, account) }
   claim @charged() == @stretches.sum(stretch => stretch.energy)
   claim history.follow_trace(@stretches, @header, @events)
   claim every stretch in @stretches { stretch.to <= @now }
@@ -38,7 +39,6 @@ pub type Board {
 
 pub fn Board.new(header: Header) -> Board {
   claim result.charged() == 0 and every account: Account { result.owed(account) == 0 }
-  claim every path: Size { result.is_bystander(path) }
 
   Board { header }
 }
@@ -59,22 +59,11 @@ pub spec fn Board.load(self) -> Load {
   }
 }
 
-// Whether a call path is keeping no device awake, and has paid for none. The claims below say that
-// every path starts that way, and stays so until it switches a device on.
-pub spec fn Board.is_bystander(self, path: Size) -> Bool {
-  @accounts.device_cost(path) == 0 and @devices.all(state => not state.is_kept_awake_by(path))
-}
-
 pub fn Board.apply(edit self, event: Event) {
   proved require event.time >= @now
   claim @events == old @events + [event] and @now == event.time
   claim @charged() == (old self).charged()
   claim every account: Account { @owed(account) == (old self).owed(account) }
-  claim every path: Size {
-    if (old self).is_bystander(path) {
-      @is_bystander(path) or (event.change is :on(_) and path == old @running.path)
-    }
-  }
 
   @end_tails(event.time)
   match event.change {
@@ -117,9 +106,6 @@ pub fn Board.end_tails(edit self, now: Ticks) {
   claim @now == now
   claim @charged() == (old self).charged()
   claim every account: Account { @owed(account) == (old self).owed(account) }
-  claim every path: Size {
-    if (old self).is_bystander(path) { @is_bystander(path) }
-  }
 
   for edit state in @devices { state.end_tails(now, edit @accounts) }
   @now = proof_only(now)
@@ -130,7 +116,10 @@ fn Board.processor_ua(self) -> Int {
 }
 
 spec fn Board.usual_ua(self) -> Int { @processor_ua() + @devices.sum(state => state.usual_ua()) }
-spec fn Board.running_cost(self) -> Int { @accounts.code_cost(@running.path) }
+
+spec fn Board.running_cost(self) -> Int {
+  @accounts.paid(Account { payer: :path(@running.path), purpose: :code })
+}
 
 // Charges the energy that was used from now until `time`, while nothing on the board changed.
 //
@@ -148,15 +137,17 @@ pub fn Board.charge(edit self, energy: Energy, time: ProofOnly<Ticks>) {
       <= load.due(energy, account, :up)
   }
 
-  claim every path: Size {
-    if (old self).is_bystander(path) { @is_bystander(path) }
-  }
-
   // The running code pays at most its own share, and a picojoule of rounding for each device.
   claim (@running_cost() - (old self).running_cost() - @devices.size) * (old self).usual_ua()
     <= energy * @processor_ua()
 
   proof load_is_true(self, time, energy)
+  prove every account: Account {
+    history.spares_bystander(load.due(energy, account, :up), @events, account)
+  } by {
+    bystander_owes_nothing(self, energy, account)
+  }
+
   usual_total = @processor_ua() + @devices.sum(state => Int(state.usual_ua()))
   prove usual_total == load.usual_ua()
   var left = energy
@@ -187,9 +178,6 @@ pub fn Board.charge(edit self, energy: Energy, time: ProofOnly<Ticks>) {
 pub fn Board.finish(edit self) -> Ledger {
   claim result.total == (old self).charged()
   claim every account: Account { result.paid(account) == (old self).owed(account) }
-  claim every path: Size {
-    if (old self).is_bystander(path) { result.device_cost(path) == 0 }
-  }
 
   for edit state in @devices { state.bill(edit @accounts) }
   @accounts

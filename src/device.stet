@@ -42,15 +42,6 @@ pub spec fn DeviceState.follows(self, events: [Event], index: Int, now: Int) -> 
   }
 }
 
-// Whether a call path isn't keeping this device awake, and has paid for no device.
-pub spec fn DeviceState.is_bystander(self, path: Size, accounts: Ledger) -> Bool {
-  not @is_kept_awake_by(path) and accounts.device_cost(path) == 0
-}
-
-pub spec fn DeviceState.is_kept_awake_by(self, path: Size) -> Bool {
-  @holders.any(owner => owner.path == path) or @lingering.any(owner => owner.path == path)
-}
-
 pub spec fn DeviceState.draw(self) -> Draw {
   if @holders.is_empty() {
     Draw { usual_ua: @usual_ua(), purpose: :idle_tail, users: @lingering }
@@ -105,9 +96,6 @@ pub fn DeviceState.collect(edit self, energy: Energy) {
 pub fn DeviceState.bill(edit self, edit accounts: Ledger) {
   claim @unbilled == 0 and accounts.total == old accounts.total + old @unbilled
   claim @keeps_debts(accounts, old self, old accounts)
-  claim every path: Size {
-    if (old self).is_bystander(path, old accounts) { @is_bystander(path, accounts) }
-  }
 
   if @unbilled == 0 { return }
   if @holders.is_empty() {
@@ -122,11 +110,6 @@ pub fn DeviceState.bill(edit self, edit accounts: Ledger) {
 pub fn DeviceState.switch_on(edit self, owner: Owner, edit accounts: Ledger) {
   claim accounts.total + @unbilled == old accounts.total + old @unbilled
   claim @keeps_debts(accounts, old self, old accounts)
-  claim every path: Size {
-    if path != owner.path and (old self).is_bystander(path, old accounts) {
-      @is_bystander(path, accounts)
-    }
-  }
 
   claim every each: Owner {
     @holders.has(each) == (each == owner or (old @holders).has(each))
@@ -150,9 +133,6 @@ pub fn DeviceState.switch_off(edit self, now: Ticks, edit accounts: Ledger) {
 
   claim accounts.total + @unbilled == old accounts.total + old @unbilled
   claim @keeps_debts(accounts, old self, old accounts)
-  claim every path: Size {
-    if (old self).is_bystander(path, old accounts) { @is_bystander(path, accounts) }
-  }
 
   prove every at, owner in @lingering { @tail_start(owner) == @released_at[at] }
   @bill(edit accounts)
@@ -210,9 +190,6 @@ pub fn DeviceState.end_tails(edit self, now: Ticks, edit accounts: Ledger) {
 
   claim accounts.total + @unbilled == old accounts.total + old @unbilled
   claim @keeps_debts(accounts, old self, old accounts)
-  claim every path: Size {
-    if (old self).is_bystander(path, old accounts) { @is_bystander(path, accounts) }
-  }
 
   var ended = 0
   while ended < @released_at.size and now - @released_at[ended] >= @device.tail { ended += 1 }

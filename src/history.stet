@@ -1,5 +1,5 @@
 // What a trace's events say about the board, as the claims use it. None of this is ever run.
-import ./ledger { Account }
+import ./ledger { Account, Payer }
 import ./processor { Owner }
 import ./shares { Draw, Load, Rounding }
 import ./trace { Device, Event, Header }
@@ -34,6 +34,18 @@ pub spec fn released_at(events: [Event], device: Int, owner: Owner) -> Int? {
   } else {
     released_at(earlier, device, owner)
   }
+}
+
+// Whether a path or a cause has ever switched any device on.
+pub spec fn has_switched_on(events: [Event], payer: Payer) -> Bool {
+  last = events.last() else return false
+  earlier = events[..events.size - 1]
+  (last.change is :on(_) and payer.includes(running(earlier))) or has_switched_on(earlier, payer)
+}
+
+// Whether only those who switched a device on have paid for one.
+pub spec fn spares_bystander(amount: Int, events: [Event], account: Account) -> Bool {
+  account.purpose == :code or amount <= 0 or has_switched_on(events, account.payer)
 }
 
 pub spec fn has_no_repeats(owners: [Owner]) -> Bool {

@@ -99,13 +99,6 @@ pub spec fn Account.shares(
     + if @takes(owners[count - 1], purpose) { (energy + count - 1) / owners.size } else { 0 }
 }
 
-// What a call path has paid for running, and what it has paid for devices.
-pub spec fn Ledger.code_cost(self, path: Size) -> Int { cost_at(@by_path, path).code }
-
-pub spec fn Ledger.device_cost(self, path: Size) -> Int {
-  cost_at(@by_path, path).device_on + cost_at(@by_path, path).idle_tail
-}
-
 pub fn Ledger.new() -> Ledger { Ledger {} }
 
 pub fn Ledger.charge(edit self, owner: Owner, purpose: Purpose, energy: Energy) {
@@ -113,14 +106,6 @@ pub fn Ledger.charge(edit self, owner: Owner, purpose: Purpose, energy: Energy) 
   claim every account: Account {
     @paid(account)
       == (old self).paid(account) + if account.takes(owner, purpose) { energy } else { 0 }
-  }
-
-  claim every path: Size {
-    if path != owner.path or purpose == :code { @device_cost(path) == (old self).device_cost(path) }
-  }
-
-  claim if purpose == :code {
-    @code_cost(owner.path) == (old self).code_cost(owner.path) + energy
   }
 
   cost = Cost.of(purpose, energy)
@@ -136,12 +121,6 @@ pub fn Ledger.charge_equally(edit self, owners: [Owner], purpose: Purpose, energ
   claim every account: Account {
     @paid(account)
       == (old self).paid(account) + account.shares(owners, owners.size, purpose, energy)
-  }
-
-  claim every path: Size {
-    if owners.all(owner => owner.path != path) {
-      @device_cost(path) == (old self).device_cost(path)
-    }
   }
 
   var left = energy

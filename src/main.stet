@@ -2,7 +2,7 @@
 import cli
 import io
 import system
-import ./clocks { Ppm, Tolerance }
+import ./clocks { Clocks, Ppm, Tolerance }
 import ./lines { Positive, numbers_in }
 import ./profile
 import ./report { Report }
@@ -48,6 +48,20 @@ fn report_error(exit_code: u8, message: Str) -> u8 {
 fn read_report(options: ProfileOptions) -> Report {
   claim never uses files except [files.read]
   claim never uses io.Reader.seek
+
+  // Each row has what it owes of the samples that can be aligned, by what the trace says.
+  claim if succeeds {
+    any profile.run(readings, events, _) returned found {
+      limits = Tolerance { max_span: options.max_span, max_drift: options.max_drift }
+      found.is_true_to(
+        readings,
+        events,
+        Clocks(readings.instrument.rate_hz, events.header.clock_hz, limits),
+      )
+        and result.is_fair(found)
+        and result.charged() == found.accounts.total
+    }
+  }
 
   // The total is the energy of every reading in the file, if that doesn't change meanwhile.
   claim if succeeds {

@@ -28,7 +28,26 @@ pub data Profile {
   processor: Processor,
   accounts: Ledger,
   unassigned: List<Unassigned>,
+  events: ProofOnly<List<Event>>,
   stretches: ProofOnly<List<Stretch>>,  // all that was charged
+}
+
+// Whether every path and every cause has paid what it owes for the stretches.
+pub spec fn Profile.is_fair(self) -> Bool {
+  every account: Account {
+    history.is_fair(@accounts.paid(account), @stretches, account)
+      and history.spares_bystander(@accounts.paid(account), @events, account)
+  }
+}
+
+// Whether the stretches are the spans that can be aligned, each part with the energy that was
+// measured at its time and with what the trace says the board was doing.
+pub spec fn Profile.is_true_to(self, readings: Samples, events: Trace, timing: Clocks) -> Bool {
+  aligned = spans.aligned(spans.anchors(readings.pulses, events.markers), timing)
+  @events == events.events
+    and history.follow_trace(@stretches, events.header, @events)
+    and spans.are_divided(aligned, @stretches, readings.instrument)
+    and @accounts.total == aligned.sum(span => span.energy(readings.instrument))
 }
 
 pub fn run(edit readings: Samples, edit events: Trace, tolerance: Tolerance) -> Profile {
@@ -38,20 +57,13 @@ pub fn run(edit readings: Samples, edit events: Trace, tolerance: Tolerance) -> 
       and result.accounts.total + unassigned_sum(result.unassigned) == result.measured
   }
 
-  // What's charged is the energy of the spans that can be aligned, each part at its own time.
   claim if succeeds {
-    timing = Clocks(readings.instrument.rate_hz, events.header.clock_hz, tolerance)
-    aligned = spans.aligned(spans.anchors(readings.pulses, events.markers), timing)
-    result.accounts.total == result.stretches.sum(stretch => stretch.energy)
-      and spans.are_divided(aligned, result.stretches, result.instrument)
-  }
-
-  // Every path and every cause pays what it owes, by what the trace says it was doing.
-  claim if succeeds {
-    history.follow_trace(result.stretches, events.header, events.events)
-      and every account: Account {
-        history.is_fair(result.accounts.paid(account), result.stretches, account)
-      }
+    result.is_fair()
+      and result.is_true_to(
+        readings,
+        events,
+        Clocks(readings.instrument.rate_hz, events.header.clock_hz, tolerance),
+      )
   }
 
   claim if succeeds { result.instrument == old readings.instrument }
@@ -114,6 +126,7 @@ pub fn run(edit readings: Samples, edit events: Trace, tolerance: Tolerance) -> 
     processor: events.processor(),
     accounts: pass.board.finish(),
     unassigned: pass.unassigned,
+    events: pass.board.events,
     stretches: pass.board.stretches,
   }
 }

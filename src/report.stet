@@ -1,6 +1,7 @@
 // What the profiler found, and how it's shown.
 import json { Json }
 import unicode
+import ./fairness
 import ./profile { MarkerCounts, Profile, Unassigned, unassigned_sum }
 import ./ranking { Row, is_biggest_first, rows_sum }
 import ./samples { Energy, Instrument }
@@ -18,11 +19,34 @@ pub type Report {
   claim rows_sum(@causes) + unassigned_sum(@unassigned) == @measured
   claim is_biggest_first(@routines) and is_biggest_first(@causes)
 
+// What each ranking adds up to. All the rest is shown as unassigned.
+pub spec fn Report.charged(self) -> Int { rows_sum(@routines) }
+
+// Whether each row of both rankings is one routine's or one cause's, and has what that owes.
+pub spec fn Report.is_fair(self, found: Profile) -> Bool {
+  cpu = found.processor
+  (every row in @routines {
+    any routine in 0..cpu.routines.items.size {
+      row.shows_routine(routine, cpu, found.accounts)
+        and fairness.is_fair_to_routine(row.cost, routine, found)
+    }
+  })
+    and every row in @causes {
+      any cause in 0..cpu.causes.items.size {
+        row.shows_cause(cause, cpu, found.accounts)
+          and fairness.is_fair_to_cause(row.cost, cause, found)
+      }
+    }
+}
+
 pub fn Report.new(found: Profile) -> Report {
+  proved require found.is_fair()
   proved require found.accounts.total + unassigned_sum(found.unassigned) == found.measured
   claim result.measured == found.measured and result.instrument == found.instrument
-  claim result.sample_count == found.sample_count
+  claim result.sample_count == found.sample_count and result.charged() == found.accounts.total
+  claim result.is_fair(found)
 
+  proof fairness.every_row_is_fair(found)
   Report {
     instrument: found.instrument,
     sample_count: found.sample_count,

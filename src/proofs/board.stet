@@ -34,3 +34,30 @@ proof fn later_event_changes_nothing(
       == events.filter(event => event.time <= time)
   }
 }
+
+proof fn user_has_switched_on(events: [Event], index: Int, owner: Owner, payer: ledger.Payer) {
+  require payer.includes(owner)
+  decreases events.size
+  claim if history.is_holding(events, index, owner)
+      or history.released_at(events, index, owner) is not none {
+    history.has_switched_on(events, payer)
+  }
+
+  if not events.is_empty() {
+    user_has_switched_on(events[..events.size - 1], index, owner, payer)
+  }
+}
+
+proof fn bystander_owes_nothing(board: Board, energy: Int, account: Account) {
+  claim history.spares_bystander(board.load().due(energy, account, :up), board.events, account)
+
+  if not history.has_switched_on(board.events, account.payer) {
+    prove every index, draw in board.load().draws {
+      every user in draw.users { not account.payer.includes(user) }
+    } by {
+      if account.payer.includes(user) {
+        user_has_switched_on(board.events, index, user, account.payer)
+      }
+    }
+  }
+}
