@@ -51,6 +51,71 @@ test "the options decide what can be aligned" with scenarios {
   })
 }
 
+test "by default, a span may last a minute, and the clocks may differ by 0.1%" with scenarios {
+  with_tool(() => {
+    (samples, ticks, reason) = each(
+      (6000, 60_000, ""),
+      (6000, 60_001, "markers too far apart"),
+      (5006, 50_000, ""),  // 60 ms apart, where the drift, a sample and a tick allow 61
+      (5006, 49_999, "the clocks disagree"),
+    )
+
+    write_file("samples", "samples rate_hz=100 supply_mv=1\nmark 1\n{"1\n".repeat(samples)}mark 2")
+    write_file("trace", "trace clock_hz=1000 awake_ua=1 asleep_ua=1\n0 mark 1\n{ticks} mark 2")
+    result = run_command("profile samples trace")
+    expect result.exit_code == 0 and result.stdout.contains(reason)
+    expect result.stdout.contains("(no routine)") == reason.is_empty()
+  })
+}
+
+// A reading of 1 is 1 pJ and a sample is one tick, so the report can be checked by hand.
+const busy_samples = "samples rate_hz=1000 supply_mv=1,1,mark 1,100,11,200,60,30,12,5,"
+  + "mark 2,2,2,mark 3,3,3,3,3,3,3,mark 4,3,3,3,3,3,3,mark 7,4,4,4,4,4,mark 8,7,7,7"
+
+const busy_trace = "trace clock_hz=1000 awake_ua=10 asleep_ua=5,"
+  + "device radio on_ua=90 tail_ua=50 tail_ms=1,0 mark 1,0 wake timer,0 enter main,1 enter log,"
+  + "2 exit log,2 enter send,2 on radio,3 off radio,3 exit send,3 wake key,3 enter draw,4 exit draw,"
+  + "4 wake timer,4 enter log,5 exit log,5 enter beep,6 exit beep,6 sleep,7 mark 2,16 mark 3,"
+  + "20 mark 5,24 mark 6,28 mark 7,29 mark 8"
+
+const busy_report = """
+  Measured 500 pJ over 0.030 s, at 1,000 Hz and 1 mV.
+  Markers: 5 shared, 1 only in the samples, 2 only in the trace.
+
+  routine       energy (pJ)   share  own code  devices on  idle tails  with callees  calls
+  send                  250   50.0%     20 pJ      180 pJ       50 pJ        250 pJ      1
+  main                  100   20.0%    100 pJ           -           -        413 pJ      1
+  log                    41    8.2%     41 pJ           -           -         41 pJ      2
+  beep                   12    2.4%     12 pJ           -           -         12 pJ      1
+  draw                   10    2.0%     10 pJ           -           -         10 pJ      1
+  (asleep)                5    1.0%      5 pJ           -           -          5 pJ      -
+  (unassigned)           82   16.4%
+  total                 500  100.0%
+
+  wakeup cause  energy (pJ)   share  own code  devices on  idle tails  wakeups
+  timer                 403   80.6%    173 pJ      180 pJ       50 pJ        2
+  key                    10    2.0%     10 pJ           -           -        1
+  (asleep)                5    1.0%      5 pJ           -           -        -
+  (unassigned)           82   16.4%
+  total                 500  100.0%
+
+  unassigned                              energy (pJ)  share  samples  first at
+  before the first shared marker                    1   0.2%        1   0.000 s
+  the clocks disagree (see --max-drift)            24   4.8%        7   0.008 s
+  markers too far apart (see --max-span)           36   7.2%       12   0.010 s
+  after the last shared marker                     21   4.2%        3   0.027 s
+
+  """
+
+test "a report with callees, repeated calls, missed markers and each kind of gap" with scenarios {
+  with_tool(() => {
+    write_file("samples", busy_samples.replace(",", "\n"))
+    write_file("trace", busy_trace.replace(",", "\n"))
+    expect run_command("profile samples trace --max-span 10ms")
+      == CommandResult { stdout: busy_report }
+  })
+}
+
 test "a recording with no samples has an empty report" with scenarios {
   with_tool(() => {
     write_file("samples", "samples rate_hz=1 supply_mv=1")

@@ -86,6 +86,24 @@ test "with no shared marker, everything is unassigned" {
     == [Unassigned { reason: :no_shared_marker, first_sample: 0, sample_count: 2, energy: 7 }]
 }
 
+test "the largest and smallest numbers that the files allow are charged in full" {
+  most = 4_294_967_295
+  (rate_hz, clock_hz, usual) = (each(1, most), each(1, most), each(1, most))
+  (supply_mv, reading) = each((1, most), (most, 1))
+  ticks = 2 * clock_hz / rate_hz + 1
+  start = each(0, Int.max_value() - ticks)
+  found = recordings.profile_of(
+    "samples rate_hz={rate_hz} supply_mv={supply_mv}\nmark 0\n{reading}\n{reading}\nmark 1",
+    "trace clock_hz={clock_hz} awake_ua={usual} asleep_ua={usual}\n"
+      + "device radio on_ua={most} tail_ua={most} tail_ms={most}\n"
+      + "{start} mark 0\n{start} enter a\n{start} on radio\n{start + ticks / 3} off radio\n"
+      + "{start + ticks} mark 1",
+    Tolerance { max_span: 1_000_000h, max_drift: 1_000_000 },
+  )
+
+  expect found.charges() == "a={2000 * most / rate_hz}" and found.unassigned.is_empty()
+}
+
 test "events don't pile up once the markers have stopped" {
   header = trace.Header { clock_hz: 1000, awake_ua: 1, asleep_ua: 1 }
   timing = Clocks(1000, 1000, Tolerance { max_span: 10ms, max_drift: 0 })

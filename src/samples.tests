@@ -73,6 +73,8 @@ test "a mistake is refused with its line" {
     == "3: marker 2 comes after marker 2, but the numbers have to rise"
 }
 
+test "a reading may be 4294967295" { expect read_all("{header}4294967295").sum == 4_294_967_295 }
+
 test "energy is counted up to the largest integer, and refused beyond it" {
   huge = "samples rate_hz=1 supply_mv=1000000000\n9223372\n"
   expect read_all(huge).energy() == 9_223_372_000_000_000_000

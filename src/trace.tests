@@ -92,6 +92,21 @@ test "a malformed line is refused" {
   expect refusal("{header}1 enter (asleep)") == "2: the name (asleep) is reserved"
 }
 
+test "a built-in name is refused only in the ranking that has it" {
+  name = each("(asleep)", "(unassigned)", "(no routine)", "(unknown)")
+  reserved = "2: the name {name} is reserved"
+  expect refusal("{header}1 enter {name}")
+    == if name == "(unknown)" { "accepted" } else { reserved }
+  expect refusal("{header}1 wake {name}")
+    == if name == "(no routine)" { "accepted" } else { reserved }
+}
+
+test "a setting is at most 4294967295" {
+  expect refusal("{header}device a on_ua=4294967295 tail_ua=0 tail_ms=0") == "accepted"
+  expect refusal("{header}device a on_ua=4294967296 tail_ua=0 tail_ms=0")
+    == "2: expected on_ua=N, with N from 0 to 4294967295"
+}
+
 test "a trace that contradicts itself is refused" {
   expect refusal("{header}5 sleep\n4 wake a") == "3: time goes back from 5 to 4"
   expect refusal("{header}1 enter a\n2 enter b\n3 exit a") == "4: a can't exit while b is running"
