@@ -91,13 +91,7 @@ pub fn Board.next_tail_end(self, limit: Ticks) -> Ticks {
   claim @is_steady_until(result)
 
   var earliest = limit
-  for at, state in @devices {
-    invariant earliest <= limit and (earliest >= @now or limit < @now)
-    invariant every each in @devices[..at] { each.is_steady_until(earliest) }
-
-    earliest = state.next_tail_end(earliest)
-  }
-
+  for state in @devices { earliest = state.next_tail_end(earliest) }
   earliest
 }
 

@@ -125,17 +125,14 @@ pub fn Ledger.charge_equally(edit self, owners: [Owner], purpose: Purpose, energ
 
   var left = energy
   for at, owner in owners {
+    // Each owner who's left gets `least`, and the last `spare` of them get one more.
     spec least = energy / owners.size
     spec spare = energy % owners.size
 
     invariant left == least * (owners.size - at) + min(spare, owners.size - at)
-    invariant every account: Account {
-      @paid(account) == (old self).paid(account) + account.shares(owners, at, purpose, energy)
-    }
 
     share = left / (owners.size - at)
     prove share == least + if spare >= owners.size - at { 1 } else { 0 }
-    prove share == (energy + at) / owners.size
     @charge(owner, purpose, share)
     left -= share
   }

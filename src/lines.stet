@@ -112,8 +112,6 @@ fn Lines.buffer_line(edit self) -> Int {
 
   var searched = 0
   loop {
-    invariant @reader.name == old @reader.name and @reader.position() == (old @reader).position()
-    invariant 0 <= searched <= @reader.buffered().size
     invariant every at in 0..searched { @reader.buffered()[at] != '\n' }
     invariant every contents: List<u8> {
       if io.holds(@reader.name, contents) and (old self).is_reading(contents) {

@@ -2,8 +2,6 @@
 //
 // Energy is charged to a call path and not just to a routine. That lets the report show a caller
 // what its callees cost, as when a driver switches on the radio for it.
-part proofs/processor
-
 import ./lines { problem }
 
 // Who pays: an index into `paths` and an index into `causes`.
@@ -136,8 +134,6 @@ pub fn Processor.enter(edit self, name: [u8]) {
       every each: Size {
         calls_in(@paths, index, each) == calls_in(old @paths, index, each)
       }
-    } by {
-      new_path_changes_no_other(old @paths, @paths[path], index)
     }
   }
 

@@ -191,13 +191,7 @@ fn Pass.apply_waiting(edit self) {
   claim @waiting.is_empty() and @board.events == old @board.events + old @waiting
   claim @board.now == ((old @waiting).last()?.time else old @board.now)
 
-  for at, event in @waiting {
-    invariant @board.events == old @board.events + @waiting[..at]
-    invariant @board.now == if at == 0 { old @board.now } else { @waiting[at - 1].time }
-
-    @board.apply(event)
-  }
-
+  for event in @waiting { @board.apply(event) }
   @waiting.clear()
 }
 
@@ -268,8 +262,6 @@ fn Pass.charge_span(edit self, readings: Samples, start: Ticks, end: Ticks) {
   for at in 0..@waiting.size {
     invariant @is_inside(span, readings, start, end)
       and @adds_stretches(old self, span, readings.instrument)
-    invariant @board.events == old @board.events + @waiting[..at]
-    invariant @board.now == if at == 0 { old @board.now } else { @waiting[at - 1].time }
 
     event = @waiting[at]
     @charge_until(event.time, readings, start, end)

@@ -260,7 +260,6 @@ fn Samples.read_short_lines(edit self) {
   var at = 0, count = 0, sum = @sum
   while at + 8 <= bytes.size and sum <= safe_sum {
     invariant @readings.size == @count + count and sum == @readings.sum() and count >= 0
-    invariant (old @readings).is_prefix_of(@readings)
     invariant @window.size == old @window.size + min(count, room)
     invariant @window.is_sorted() and every each in @window { each <= sum }
     invariant every index, each in @window { each == @readings[..@window_start + index].sum() }

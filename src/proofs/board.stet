@@ -6,18 +6,6 @@ proof fn load_is_true(board: Board, until: Int, energy: Int) {
   claim Stretch { from: board.now, to: until, energy, load: board.load() }.agrees_with(
     board.header, board.events,
   )
-
-  prove every time in board.now..until {
-    history.is_true_load(
-      board.load(),
-      board.header,
-      board.events.filter(event => event.time <= time),
-      time,
-    )
-  } by {
-    prove board.events.filter(event => event.time <= time) == board.events
-    prove history.is_true_load(board.load(), board.header, board.events, time)
-  }
 }
 
 proof fn later_event_changes_nothing(
@@ -28,11 +16,6 @@ proof fn later_event_changes_nothing(
 ) {
   require stretch.agrees_with(header, events), stretch.to <= later.time
   claim stretch.agrees_with(header, events + [later])
-
-  prove every time in stretch.from..stretch.to {
-    (events + [later]).filter(event => event.time <= time)
-      == events.filter(event => event.time <= time)
-  }
 }
 
 proof fn user_has_switched_on(events: [Event], index: Int, owner: Owner, payer: ledger.Payer) {

@@ -49,15 +49,7 @@ proof fn passed_parts(sums: [Sum], ticks: Int, index: Int, into: Int, count: Int
   if count > 0 {
     passed_parts(sums, ticks, index, into, count - 1)
     part = passed_part(sums, count - 1, index * ticks + into, ticks)
-    if count - 1 < index {
-      prove (count - 1) * ticks + ticks <= index * ticks
-      prove part == (sums[count] - sums[count - 1]) * ticks
-    } else if count - 1 > index {
-      prove (count - 1) * ticks >= index * ticks + ticks
-      prove part == 0
-    } else {
-      prove part == (sums[index + 1] - sums[index]) * into
-    }
+    if count - 1 < index { prove part == (sums[count] - sums[count - 1]) * ticks }
   }
 }
 
@@ -70,13 +62,10 @@ proof fn rounding_is_small(low: Int, high: Int, divisor: Int, into: Int, ticks: 
   claim low * ticks + (high - low) * into < (rounded + 2) * ticks * divisor
 
   (before, after) = (low / divisor, high / divisor)
-  prove before <= after
   between = before * (ticks - into) + after * into
   prove rounded * ticks <= between < rounded * ticks + ticks
   prove before * divisor * (ticks - into) <= low * (ticks - into)
-  prove low * (ticks - into) < (before + 1) * divisor * (ticks - into)
   prove after * divisor * into <= high * into <= (after + 1) * divisor * into
-  prove rounded * ticks * divisor <= between * divisor <= (rounded + 1) * ticks * divisor
 }
 
 proof fn is_interpolated(
@@ -104,15 +93,10 @@ proof fn is_interpolated(
   }
 
   scale = instrument.supply_mv * 1000
-  if sums.size == 1 {
-    rounding_is_small(sums[0] * scale, sums[0] * scale, instrument.rate_hz, 0, ticks)
-  } else {
-    prove index < sums.size - 1
+  if sums.size > 1 {
     passed_parts(sums, ticks, index, into, sums.size - 1)
     prove sum_until(sums, elapsed, ticks)
       == sums[index] * ticks + (sums[index + 1] - sums[index]) * into
-    prove sums[index] <= sums[index + 1]
-    prove sums[index] * scale <= sums[index + 1] * scale
     rounding_is_small(sums[index] * scale, sums[index + 1] * scale, instrument.rate_hz, into, ticks)
   }
 }
@@ -124,8 +108,4 @@ proof fn all_has_passed(instrument: Instrument, sums: [Sum], ticks: Int) {
   if sums.size > 1 {
     passed_parts(sums, ticks, sums.size - 2, ticks, sums.size - 1)
   }
-
-  prove sum_until(sums, ticks, ticks) == sums[sums.size - 1] * ticks
-  whole = sums[sums.size - 1] * instrument.supply_mv * 1000
-  rounding_is_small(whole, whole, instrument.rate_hz, 0, ticks)
 }

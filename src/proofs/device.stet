@@ -24,13 +24,5 @@ proof fn first_shares_grow(account: Account, draw: Draw, count: Int, had: Int, m
       - account.shares(draw.users, count, draw.purpose, had)
     <= (more + size - 1) / size * taken
 
-  if count > 0 {
-    first_shares_grow(account, draw, count - 1, had, more)
-    quotient_grows(had + count - 1, more, size)
-  }
-}
-
-proof fn quotient_grows(had: Int, more: Int, size: Int) {
-  require had >= 0, more >= 0, size > 0
-  claim more / size <= (had + more) / size - had / size <= (more + size - 1) / size
+  if count > 0 { first_shares_grow(account, draw, count - 1, had, more) }
 }

@@ -33,29 +33,11 @@ proof fn routine_row_is_fair(found: Profile, row: Row, routine: Int) {
   } by {
     paths_add_up(found, routine, purpose, found.processor.paths.size)
   }
-
-  prove paths_are_fair(found, routine, :device_on, found.processor.paths.size)
-  prove paths_are_fair(found, routine, :idle_tail, found.processor.paths.size)
-  prove row.cost.device_on == row.cost.part(:device_on)
-    and row.cost.idle_tail == row.cost.part(:idle_tail)
-
-  unfold is_fair_to_routine(row.cost, routine, found)
 }
 
 proof fn cause_row_is_fair(found: Profile, row: Row, cause: Size) {
   require found.is_fair(), row.shows_cause(cause, found.processor, found.accounts)
   claim is_fair_to_cause(row.cost, cause, found)
-
-  prove every purpose: Purpose {
-    row.cost.part(purpose) == found.accounts.paid(Account { payer: :cause(cause), purpose })
-  }
-
-  prove row.cost.device_on
-    == found.accounts.paid(Account { payer: :cause(cause), purpose: :device_on })
-  prove row.cost.idle_tail
-    == found.accounts.paid(Account { payer: :cause(cause), purpose: :idle_tail })
-
-  unfold is_fair_to_cause(row.cost, cause, found)
 }
 
 spec fn paths_are_fair(found: Profile, routine: Int, purpose: Purpose, end: Size) -> Bool {

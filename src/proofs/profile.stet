@@ -82,7 +82,6 @@ proof fn difference_is_measured(span: Span, readings: Samples, stretch: Stretch)
 
   clocks.rounding_is_close(instrument, readings.window, from, span.ticks())
   clocks.rounding_is_close(instrument, readings.window, to, span.ticks())
-  unfold span.measures(stretch, instrument)
 }
 
 proof fn next_span_is_divided(pass: Pass, readings: Samples, end: Int, stretches: [Stretch]) {
