@@ -9,6 +9,7 @@ SPEC.md is a brief, so these were decided here. Each is the owner's to overrule.
 - **How is one current shared, when code runs while a device is on?** In proportion to the usual currents that the trace declares for the processor and for each device.
 - **Who pays for a tail that several routines caused?** At each moment, those whose own use would still have kept the device awake, in equal shares. Some profilers charge only the last user.
 - **What is the whole unit?** The picojoule.
+- **How long may a line be?** 1 MiB with its ending, in either file. Rules 6 and 7 need some limit, since a damaged file may have no line endings.
 
 ## Rules that must always hold
 1. The energy that is charged, with what is unassigned, adds up to exactly the measured total. That goes for the ranking of routines and for the ranking of wakeup causes.
@@ -31,6 +32,5 @@ SPEC.md is a brief, so these were decided here. Each is the owner's to overrule.
 - Events where the samples are unassigned still take effect, and count as calls and wakeups.
 - Samples between two markers at the same tick are unassigned.
 - A negative reading is refused, and so is a recording of over 9.2 MJ, which 64 bits can't count in picojoules. Readings and settings are at most 4294967295.
-- A line of over 1 MiB, with its ending, is refused in either file.
 - Unassigned samples aren't an error: the exit code is 0.
 - `simulate` replaces its two files, and takes at most 10 million samples a second.

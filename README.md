@@ -61,16 +61,25 @@ The `_ua` settings are the usual currents of the processor and of each device, a
 4. The processor's part goes to the running routine and to the latest wakeup cause, or to `(asleep)`.
 5. While a device is on, those who switched it on pay equal shares. When it's switched off, each of them goes on paying for `tail_ms`, sharing equally with any others whose tails are still running. Tails cost nothing while the device is on again.
 
-On one core it reads about 150 million samples or 9 million events a second. An hour at 100 kHz (1.3 GB) took 2 s and 13 MB. Memory grows with the distance between markers, up to `--max-span`, and with the number of distinct call paths. Each switch of a device takes time in proportion to the number of users that share it.
+On one core it reads about 150 million samples or 9 million events a second. An hour at 100 kHz (1.3 GB) took 2 s and 13 MB. Memory grows with the samples and events between two markers, up to `--max-span` of each, and with the number of distinct names and call paths. Each switch of a device takes time in proportion to the number of users that share it.
 
 ## What's proved
-These hold for every report that's made:
-- Each ranking, with the unassigned energy, adds up to exactly the measured total, and has its biggest row first. Working that total out from the file, and printing the report, are only tested.
-- A call path that has never switched a device on pays for no device and no tail. Each time that energy is divided, the running code pays at most its proportional share, plus a picojoule of rounding for each device. Following which path is running and which devices are awake, how a device's users share its cost, and the name and wakeup cause under which a charge is listed, are only tested.
-- Nobody is charged for a span that's judged unalignable, and a span that's judged alignable leaves nothing unassigned. The judging is only tested.
+These hold for every report that's made, before it's printed. The claims are on `Report` and on `read_report` in src/main.stet. The terms that they use are defined in src/spans.stet, history.stet, shares.stet and fairness.stet, none of which is ever run.
+
+- **The total.** The measured total is the energy of every reading in the samples file, rounded down once, if the file doesn't change while it's read. That goes down to the file's bytes, and includes the fast parser. Reading the rate and the voltage from the header is only tested.
+- **The sums.** Each ranking, with the unassigned energy, adds up to exactly that total, and has its biggest row first.
+- **What's unassigned.** The energy that's charged is exactly that of the spans that step 2 above accepts, from each marker that both files have to the next. All the rest is unassigned. How it's split by reason, and the counts of unassigned samples and of markers, are only tested.
+- **The alignment.** Those spans are cut into stretches in which nothing on the board changes. Each stretch has the energy of the samples that step 1 puts at its ticks, to within 2 pJ.
+- **Who pays.** In each stretch, each device's part goes in equal shares to those who are holding it on, or else to those whose own tails haven't ended, and to nobody else. The running code pays the rest. Every row's own code, devices and tails are the sums of those amounts, for routines and for wakeup causes alike. Each device's part is rounded down, and a user's share of it may be rounded either way, in each stretch.
+- **Bystanders.** A routine or a cause that never switched a device on pays for no device and no tail.
+- **With callees.** That column is what was charged while the routine was anywhere on the stack, counted once even in a recursion.
+
+The proofs start from the trace's events and both files' markers, as they were parsed. Turning lines into those is only tested, and so is printing the report, as text or JSON. The proofs say nothing of a run that fails or crashes.
+
+The compiler also checks that reading the two files changes no file, and never seeks back in its reader.
 
 ## What's only tested
-- The pairing of markers, the alignment and all the figures in both rankings are compared with a slow model on random recordings.
+- The whole profile, from the files' text to the rankings, is compared with a slow model on random recordings. Two printed reports are compared with ones that can be checked by hand.
 - On the simulated tracker, the radios' users are charged within 1% of what those really drew.
-- Damaged files are refused with their line, and don't crash it. Overflow and indexes are checked at run time.
-- The fast parser for samples is compared with a plain one, and test/large.py checks the totals of large recordings. Speed and memory were measured by hand.
+- Valid files are accepted, even with the largest numbers. Damaged ones are refused with their line, and don't crash it. Overflow and indexes are checked at run time.
+- test/memory.py fails if a recording that's 31 times as long needs over 1 MB more, whether its markers are shared, missing or too far apart. test/large.py checks the totals of large recordings. Speed was measured by hand.
