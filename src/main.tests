@@ -144,6 +144,19 @@ test "a mistake is refused with no report, even after the last marker" with scen
   })
 }
 
+test "zeros in place of some lines are refused, even in a name or a comment" with scenarios {
+  with_tool(() => {
+    zeros = "\u{0}".repeat(80)
+    radio_use = "7000 enter send_position\n7000 on radio\n7100 off radio\n7100 exit send_position\n"
+    expect run_command(
+      "profile samples -",
+      input: example_trace.replace("\n{radio_use}", "{zeros}\n"),
+    ) == refused(1, "standard input:4: the line has a 0x00 or 0xFF byte, so it's damaged")
+    expect run_command("profile - trace", input: example_samples.replace("\n100000\n", zeros))
+      == refused(1, "standard input:5: the line has a 0x00 or 0xFF byte, so it's damaged")
+  })
+}
+
 test "a wrong command line exits with 2" with scenarios {
   with_tool(() => {
     expect run_command("profile x trace") == refused(2, "x: no such file or folder")
