@@ -113,3 +113,42 @@ test "events don't pile up once the markers have stopped" {
     expect pass.waiting.size <= 11
   }
 }
+
+// Between them, these have every kind of line.
+const whole_samples =
+  "# A\nsamples rate_hz=1000 supply_mv=1\nmark 1\n10\n# B\n\n 20\r\n30\nmark 2\n4"
+
+const whole_trace = "# A\ntrace clock_hz=1000 awake_ua=1 asleep_ua=1\n"
+  + "device radio on_ua=9 tail_ua=4 tail_ms=1\n0 exit boot\n0 mark 1\n0 wake timer\n0 enter send\n"
+  + "# B\n\n1 on radio\r\n2 off radio\n2 exit send\n2 sleep\n3 mark 2\n3 wake key"
+
+// Returns the file and the line at which a recording is refused.
+fn refusal(samples_file: [u8], trace_file: [u8]) -> Text {
+  tolerance = Tolerance { max_span: 1m, max_drift: 0 }
+  _ = recordings.profile_of(samples_file, trace_file, tolerance) catch lines.Invalid(bad) {
+    return "{bad.file}:{bad.line_number}"
+  }
+
+  "accepted"
+}
+
+test "a file that's wiped anywhere is refused, at the line where the damage begins" {
+  expect refusal(whole_samples, whole_trace) == "accepted"
+
+  (name, whole) = each(("samples", whole_samples), ("trace", whole_trace))
+  blank: u8 = each(0x00, 0xff)
+  for from in 0..whole.size {
+    line_number = whole[..from].count("\n") + 1
+    for to in from + 1..=whole.size {
+      var wiped = copy whole.bytes
+      wiped[from..to].fill(blank)
+      found = if name == "trace" {
+        refusal(whole_samples, wiped)
+      } else {
+        refusal(wiped, whole_trace)
+      }
+
+      expect found == "{name}:{line_number}"
+    }
+  }
+}
