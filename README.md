@@ -33,7 +33,7 @@ In the JSON, each row of `routines` and `causes` has a `cost` in three parts, `c
 It exits with 1 for a mistake in a file, 2 for a wrong command line or a file that can't be read, and 3 if it can't write.
 
 ## The files
-Both are text. Blank lines, and lines that start with `#`, are skipped.
+Both are text. Blank lines, and lines that start with `#`, are skipped. A file with a 0x00 or 0xFF byte anywhere, as a power cut can leave, is refused as damaged.
 
     samples rate_hz=100000 supply_mv=3300
     4012

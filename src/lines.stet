@@ -62,6 +62,10 @@ pub inline fn Lines.parse_next<T: Owned>(edit self, parse: fn([u8]) -> T fails P
     if size > max_line_bytes { fail @invalid("the line is longer than 1 MiB") }
 
     var line = @reader.buffered()[..size]
+    if is_wiped(line) {
+      fail @invalid("the line has a 0x00 or 0xFF byte, so it's damaged")
+    }
+
     if @lines_read == 1 { line = line.strip_prefix(byte_order_mark) else line }
     line = line.trim()
     if line.is_empty() or line[0] == '#' {
@@ -74,6 +78,10 @@ pub inline fn Lines.parse_next<T: Owned>(edit self, parse: fn([u8]) -> T fails P
     return parsed
   }
 }
+
+// A power cut can leave zeros on a disk, or 0xFF in flash, in place of many lines. Those would pass
+// for part of a name or a comment, and the lines would be lost unnoticed.
+fn is_wiped(line: [u8]) -> Bool { line.any(byte => byte is 0x00 | 0xff) }
 
 // Parses the first line, which every file has to have.
 pub fn Lines.parse_header<T: Owned>(edit self, parse: fn([u8]) -> T fails Problem) -> T {

@@ -88,8 +88,12 @@ test "a malformed line is refused" {
   expect refusal("{header}1 {each("", "enter", "sleep now", "on", "jump a")}")
     == "2: expected enter, exit, wake, on or off with a name, mark N, or sleep"
   expect refusal("{header}device radio") == "2: expected: device NAME on_ua=N tail_ua=N tail_ms=N"
-  expect refusal(concat([header, "1 enter ", [0xff]])) == "2: the name isn't UTF-8"
+  expect refusal(concat([header, "1 enter ", [0xb5]])) == "2: the name isn't UTF-8"
   expect refusal("{header}1 enter (asleep)") == "2: the name (asleep) is reserved"
+}
+
+test "a comment needn't be UTF-8" {
+  expect refusal(concat([header, "# in ", [0xb5], "A"])) == "accepted"
 }
 
 test "a built-in name is refused only in the ranking that has it" {
