@@ -32,20 +32,27 @@ KINDS = {
     "samples lost": (lambda s: True, lambda s: True, 5, "clocks_disagree"),
 }
 
+# What the board's clock shows when a perfect one would show `tick`.
+CLOCKS = {
+    "steady": lambda tick: tick,
+    "stops": lambda tick: min(tick, 150),
+}
 
-def record(seconds, in_samples, in_trace, sample_count):
+
+def record(seconds, in_samples, in_trace, sample_count, clock):
     # The reading with a space before it takes the slow parser.
     readings = "4000\n" * (sample_count - 1) + " 4000\n"
     with open("s", "w") as samples, open("t", "w") as trace:
         samples.write(SAMPLES_HEADER)
         trace.write(TRACE_HEADER)
         for second in range(seconds):
-            t, routine = second * 100, f"task{second % 7}"
+            t, off, done = (clock(second * 100 + ticks) for ticks in (0, 10, 20))
+            routine = f"task{second % 7}"
             samples.write(f"mark {second}\n" * in_samples(second) + readings)
             trace.write(
                 f"{t} mark {second}\n" * in_trace(second)
                 + f"{t} wake cause{second % 3}\n{t} enter {routine}\n{t} on radio\n{t} on lamp\n"
-                + f"{t + 10} off radio\n{t + 20} exit {routine}\n{t + 20} sleep\n"
+                + f"{off} off radio\n{done} exit {routine}\n{done} sleep\n"
             )
 
 
@@ -66,16 +73,16 @@ def profile():
     return report, peak_kb
 
 
-def test_a_longer_recording(kind):
+def test_a_longer_recording(kind, clock):
     in_samples, in_trace, sample_count, reason = KINDS[kind]
     peaks_kb = []
     for seconds in (SHORT, LONG):
-        record(seconds, in_samples, in_trace, sample_count)
+        record(seconds, in_samples, in_trace, sample_count, CLOCKS[clock])
         report, peak_kb = profile()
         assert report["sample_count"] == seconds * sample_count, kind
         assert reason in [each["reason"] for each in report["unassigned"]], kind
         peaks_kb.append(peak_kb)
-    assert peaks_kb[1] <= peaks_kb[0] + SLACK_KB, (kind, peaks_kb)
+    assert peaks_kb[1] <= peaks_kb[0] + SLACK_KB, (kind, clock, peaks_kb)
 
 
 if not os.path.exists("/proc/self/status"):
@@ -84,4 +91,6 @@ if not os.path.exists("/proc/self/status"):
     sys.exit()
 
 for kind in KINDS:
-    test_a_longer_recording(kind)
+    test_a_longer_recording(kind, "steady")
+
+test_a_longer_recording("all markers stop", "stops")
