@@ -21,12 +21,20 @@ TRACE_HEADER = (
     f"0 wake {'x' * 100_000}\n"
 )
 
+
+def around_silence(second):
+    """Leaves a gap that's longer in the long recording."""
+    return second in (0, 1, SHORT - 1, LONG - 1)
+
+
 # For each kind of recording: whether a second has a marker in the samples, whether it has one in
 # the trace, how many samples it has, and why some samples should be unassigned.
 KINDS = {
     "aligned": (lambda s: True, lambda s: True, 10, "after_last_marker"),
     "pulses stop": (lambda s: s < 2, lambda s: True, 10, "after_last_marker"),
+    "marks stop": (lambda s: True, lambda s: s < 2, 10, "after_last_marker"),
     "all markers stop": (lambda s: s < 2, lambda s: s < 2, 10, "after_last_marker"),
+    "long silence": (around_silence, around_silence, 10, "markers_too_far"),
     "nothing shared": (lambda s: s % 2 == 0, lambda s: s % 2 == 1, 10, "no_shared_marker"),
     "far apart": (lambda s: s % 100 == 0, lambda s: s % 100 == 0, 10, "markers_too_far"),
     "samples lost": (lambda s: True, lambda s: True, 5, "clocks_disagree"),
@@ -36,6 +44,7 @@ KINDS = {
 CLOCKS = {
     "steady": lambda tick: tick,
     "stops": lambda tick: min(tick, 150),
+    "crawls": lambda tick: tick // 1000,
 }
 
 
@@ -91,6 +100,7 @@ if not os.path.exists("/proc/self/status"):
     sys.exit()
 
 for kind in KINDS:
-    test_a_longer_recording(kind, "steady")
-
-test_a_longer_recording("all markers stop", "stops")
+    # While the trace may yet have the mark for a pulse, only its own clock ends the wait. NOTES.md
+    # asks the owner about that.
+    for clock in ["steady"] if kind == "marks stop" else CLOCKS:
+        test_a_longer_recording(kind, clock)
