@@ -10,6 +10,7 @@ SPEC.md is a brief, so these were decided here. Each is the owner's to overrule.
 - **Who pays for a tail that several routines caused?** At each moment, those whose own use would still have kept the device awake, in equal shares. Some profilers charge only the last user.
 - **What is the whole unit?** The picojoule.
 - **How long may a line be?** 1 MiB with its ending, in either file. Rules 6 and 7 need some limit, since a damaged file may have no line endings.
+- **Should there be a limit on the events between two markers?** There's none, which leaves one exception to rule 7. If the board's clock stops, and the instrument sees a pulse that the trace doesn't mark, events are kept at about 24 bytes each until the trace's next marker, since they may yet be charged. A limit would end that, but would leave a very busy span unassigned.
 
 ## Rules that must always hold
 1. The energy that is charged, with what is unassigned, adds up to exactly the measured total. That goes for the ranking of routines and for the ranking of wakeup causes.

@@ -61,7 +61,7 @@ The `_ua` settings are the usual currents of the processor and of each device, a
 4. The processor's part goes to the running routine and to the latest wakeup cause, or to `(asleep)`.
 5. While a device is on, those who switched it on pay equal shares. When it's switched off, each of them goes on paying for `tail_ms`, sharing equally with any others whose tails are still running. Tails cost nothing while the device is on again.
 
-On one core it reads about 150 million samples or 9 million events a second. An hour at 100 kHz (1.3 GB) took 2 s and 13 MB. Memory grows with the samples and events between two markers, up to `--max-span` of each, and with the number of distinct names and call paths. Each switch of a device takes time in proportion to the number of users that share it.
+On one core it reads about 150 million samples or 9 million events a second. An hour at 100 kHz (1.3 GB) took 2 s and 13 MB. Memory grows with the samples and events between two markers, up to `--max-span` of each, and with the number of distinct names and call paths. If the board's clock stops while its pulses go on, all the events up to the trace's next marker are kept. Each switch of a device takes time in proportion to the number of users that share it.
 
 ## What's proved
 These hold for every report that's made, before it's printed. The claims are on `Report` and on `read_report` in src/main.stet. The terms that they use are defined in src/spans.stet, history.stet, shares.stet and fairness.stet, none of which is ever run.
@@ -82,4 +82,4 @@ The compiler also checks that reading the two files changes no file, and never s
 - The whole profile, from the files' text to the rankings, is compared with a slow model on random recordings. Two printed reports are compared with ones that can be checked by hand.
 - On the simulated tracker, the radios' users are charged within 1% of what those really drew.
 - Valid files are accepted, even with the largest numbers. Damaged ones are refused with their line, and don't crash it. Overflow and indexes are checked at run time.
-- test/memory.py fails if a recording that's 31 times as long needs over 1 MB more, whether its markers are shared, missing or too far apart. test/large.py checks the totals of large recordings. Speed was measured by hand.
+- test/memory.py fails if a recording that's 31 times as long needs over 1 MB more, whether its markers are shared, missing or too far apart, and whether the board's clock is steady, stops or crawls, but for the case above. test/large.py checks the totals of large recordings. Speed was measured by hand.

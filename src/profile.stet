@@ -78,12 +78,13 @@ pub fn run(edit readings: Samples, edit events: Trace, tolerance: Tolerance) -> 
 
   timing = Clocks(readings.instrument.rate_hz, events.header.clock_hz, tolerance)
   var pass = Pass { clocks: timing, board: Board(events.header) }, markers = MarkerCounts {}
-  var pulse = readings.next_marker(), mark = pass.read_to_marker(edit events)
+  var pulse = pass.read_to_pulse(edit readings), mark = pass.read_to_marker(edit events)
 
   // The numbers rise in both files, so the lower of the two can have no partner.
   while pulse is not none or mark is not none {
     invariant pass.is_settled(readings.instrument) and pass.is_ready_for(readings)
     invariant pass.has_read(events.events, events.time())
+    invariant if pass.is_span_lost and pulse is not none { pass.has_too_many(readings) }
     invariant if mark is some(marker) { marker.time == events.time() }
     invariant are_paired(pass.anchors, readings.pulses, pulse, events.markers, mark)
     invariant if pulse is some(number) {
@@ -103,11 +104,11 @@ pub fn run(edit readings: Samples, edit events: Trace, tolerance: Tolerance) -> 
       markers.shared += 1
       pass.end_span(readings, marker.time)
       readings.start_window(timing.max_samples)
-      pulse = readings.next_marker()
+      pulse = pass.read_to_pulse(edit readings)
       mark = pass.read_to_marker(edit events)
     } else if is_earlier(pulse, mark?.number) {
       markers.only_in_samples += 1
-      pulse = readings.next_marker()
+      pulse = pass.read_to_pulse(edit readings)
     } else {
       markers.only_in_trace += 1
       mark = pass.read_to_marker(edit events)
@@ -141,13 +142,26 @@ type Pass {
   clocks: Clocks,
   board: Board,
   unassigned: List<Unassigned> = [],
-  span_start: Ticks? = none,  // the time of the last shared marker
-  waiting: List<Event> = [],  // the events since then, which can't be placed until the next one
-  settled_samples: Int = 0,   // what has been charged or left unassigned
+  span_start: Ticks? = none,   // the time of the last shared marker
+  waiting: List<Event> = [],   // the events since then, which can't be placed until the next one
+  is_span_lost: Bool = false,  // whether the samples already show that this span can't be aligned
+  settled_samples: Int = 0,    // what has been charged or left unassigned
   settled_energy: Energy = 0,
   anchors: ProofOnly<List<Anchor>> = proof_only([]),
 }
   claim @board.charged() + unassigned_sum(@unassigned) == @settled_energy
+
+// Takes the samples up to the next marker and returns its number, or none at the end of the file.
+inline fn Pass.read_to_pulse(edit self, edit readings: Samples) -> Int? {
+  pulse = readings.next_marker()
+  @is_span_lost = pulse is none or @has_too_many(readings)
+  pulse
+}
+
+// Whether more samples have been read since the last shared marker than a trusted span can have.
+fn Pass.has_too_many(self, readings: Samples) -> Bool {
+  readings.count - @settled_samples > @clocks.max_samples
+}
 
 // Takes the events up to the next marker and returns that, or none at the end of the file.
 fn Pass.read_to_marker(edit self, edit events: Trace) -> Marker? {
@@ -172,13 +186,14 @@ fn Pass.read_to_marker(edit self, edit events: Trace) -> Marker? {
   }
 }
 
-// An event that can't be in a trusted span doesn't wait. It still takes effect, since a radio that
-// it switches on may draw current in a later span.
+// An event that can't be in a trusted span doesn't wait. Either clock can show that, since the
+// board's may have stopped. The event still takes effect, since a radio that it switches on may
+// draw current in a later span.
 fn Pass.add(edit self, event: Event) {
   proved require @is_in_order_until(event.time)
   claim @has_read(old @board.events + old @waiting + [event], event.time)
 
-  if @span_start is some(start) and event.time - start <= @clocks.max_ticks {
+  if not @is_span_lost and @span_start is some(start) and event.time - start <= @clocks.max_ticks {
     @waiting.push(event)
   } else {
     @apply_waiting()
@@ -198,7 +213,9 @@ fn Pass.apply_waiting(edit self) {
 // Settles the samples that have been read, which end at a shared marker at the time `end`.
 fn Pass.end_span(edit self, readings: Samples, end: Ticks) {
   proved require @is_in_order_until(end), @is_settled(readings.instrument), @is_ready_for(readings)
+  proved require if @is_span_lost { @has_too_many(readings) }
   claim @has_read(old @board.events + old @waiting, end) and @is_settled(readings.instrument)
+  claim @board.now == end
   claim @anchors == old @anchors + [Anchor { time: end, readings: readings.readings }]
 
   // Nobody is charged for a span that can't be aligned, and nothing else is left unassigned.

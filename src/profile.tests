@@ -79,6 +79,17 @@ test "a span that's too long is unassigned, and the next one is charged" {
     == [Unassigned { reason: :markers_too_far, first_sample: 0, sample_count: 30, energy: 30 }]
 }
 
+test "a radio that's switched on while the board's clock is stopped still finds its owner" {
+  found = small_profile(
+    "mark 1, {"1,".repeat(21)} mark 2, 100, mark 3",
+    "0 mark 1, 5 enter send, 5 on radio, 5 exit send, 5 enter blink, 5 mark 2, 15 mark 3",
+  )
+
+  expect found.charges() == "send=90 blink=10"
+  expect found.unassigned
+    == [Unassigned { reason: :markers_too_far, first_sample: 0, sample_count: 21, energy: 21 }]
+}
+
 test "with no shared marker, everything is unassigned" {
   found = small_profile("3, mark 1, 4", each("", "0 enter a", "0 mark 2, 1 enter a, 10 mark 3"))
   expect found.charges() == ""

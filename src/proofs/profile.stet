@@ -9,7 +9,7 @@ spec fn Pass.has_read(self, events: [Event], time: Int) -> Bool {
 spec fn Pass.is_in_order_until(self, time: Int) -> Bool {
   @board.now <= time
     and (if @span_start is some(start) {
-      @board.now == start or @board.now > start + max(@clocks.max_ticks, 0)
+      @is_span_lost or @board.now == start or @board.now > start + max(@clocks.max_ticks, 0)
     })
     and (every event in @waiting { @board.now <= event.time <= time })
     and every at in 1..@waiting.size { @waiting[at - 1].time <= @waiting[at].time }
