@@ -41,10 +41,12 @@ pub spec fn Profile.is_fair(self) -> Bool {
 }
 
 // Whether the stretches are the spans that can be aligned, each part with the energy that was
-// measured at its time and with what the trace says the board was doing.
+// measured at its time and with what the whole trace says the board was doing, under its names.
 pub spec fn Profile.is_true_to(self, readings: Samples, events: Trace, timing: Clocks) -> Bool {
   aligned = spans.aligned(spans.anchors(readings.pulses, events.markers), timing)
-  @events == events.events
+  events.is_at_end
+    and @events == events.events
+    and identical(@processor, events.processor())
     and history.follow_trace(@stretches, events.header, @events)
     and spans.are_divided(aligned, @stretches, readings.instrument)
     and @accounts.total == aligned.sum(span => span.energy(readings.instrument))
@@ -85,7 +87,7 @@ pub fn run(edit readings: Samples, edit events: Trace, tolerance: Tolerance) -> 
     invariant pass.is_settled(readings.instrument) and pass.is_ready_for(readings)
     invariant pass.has_read(events.events, events.time())
     invariant if pass.is_span_lost and pulse is not none { pass.has_too_many(readings) }
-    invariant if mark is some(marker) { marker.time == events.time() }
+    invariant if mark is some(marker) { marker.time == events.time() } else { events.is_at_end }
     invariant are_paired(pass.anchors, readings.pulses, pulse, events.markers, mark)
     invariant if pulse is some(number) {
       readings.pulses.last() == Pulse { number, readings: readings.readings }
@@ -172,7 +174,7 @@ fn Pass.read_to_marker(edit self, edit events: Trace) -> Marker? {
       some(marker) => marker.time == events.time()
         and events.markers == old events.markers + [marker]
         and every earlier in old events.markers { earlier.number < marker.number }
-      none => events.markers == old events.markers
+      none => events.is_at_end and events.markers == old events.markers
     }
   }
 

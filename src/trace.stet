@@ -105,9 +105,10 @@ pub unique type Trace {
   pub readonly header: Header,
   parser: Parser,
 
-  // All that has been read.
+  // All that has been read, and whether that's the whole file.
   pub readonly events: ProofOnly<List<Event>> = proof_only([]),
   pub readonly markers: ProofOnly<List<Marker>> = proof_only([]),
+  pub readonly is_at_end: ProofOnly<Bool> = proof_only(false),
 }
   claim every marker in @markers { @parser.last_marker is some(last) and marker.number <= last }
 
@@ -125,7 +126,10 @@ pub fn Trace.processor(self) -> read Processor { @parser.processor }
 
 // Returns the next event or marker, or none at the end of the file.
 pub inline fn Trace.next(edit self) -> Entry? {
-  claim if succeeds { @time() >= (old self).time() }
+  claim if succeeds {
+    @time() >= (old self).time() and @is_at_end == (result is none)
+  }
+
   claim if succeeds {
     if result is some(:event(event)) {
       event.time == @time() and @events == old @events + [event]
@@ -144,7 +148,9 @@ pub inline fn Trace.next(edit self) -> Entry? {
     }
   }
 
-  entry = try @input.parse_next(line => @parser.parse(line))
+  parsed = @input.parse_next(line => @parser.parse(line))
+  @is_at_end = proof_only(parsed is none)
+  entry = try parsed
   @events = proof_only(@events + if entry is :event(event) { [event] } else { [] })
   @markers = proof_only(@markers + if entry is :marker(marker) { [marker] } else { [] })
   entry
