@@ -18,6 +18,8 @@ total          43,212,000,000  100.0%
 
 That's the first table of [the report](example/report.txt). `blink` ran during the radio's tail, but `send_position` pays for it. The first column of numbers is exact, and the others are rounded. "With callees" adds all that a routine called, so look there if a driver switches the radio on for its callers.
 
+Either file may be a named pipe. Two pipes need separate writers, since one program that writes both can wait forever.
+
 To record ten minutes of a simulated ocean tracker, and profile that:
 
     tmp/main simulate tmp/samples.txt tmp/trace.txt
@@ -56,12 +58,12 @@ The `_ua` settings are the usual currents of the processor and of each device, a
 
 ## How energy is charged
 1. Between two markers that both files have, the board's time is stretched evenly over the samples. An event inside a sample divides it by time, so the picture is only as sharp as the sample rate.
-2. Samples are unassigned if they aren't between two such markers, if those are more than `--max-span` apart, or if the clocks differ there by more than `--max-drift`, one sample and one tick.
+2. Samples are unassigned if they aren't between two such markers, if those are more than `--max-span` apart, or if the clocks differ there by more than `--max-drift`, one sample and one tick. So are samples between two markers at the same tick.
 3. What was measured is divided between the processor and the devices that are awake, in proportion to their usual currents.
 4. The processor's part goes to the running routine and to the latest wakeup cause, or to `(asleep)`.
-5. While a device is on, those who switched it on pay equal shares. When it's switched off, each of them goes on paying for `tail_ms`, sharing equally with any others whose tails are still running. Tails cost nothing while the device is on again.
+5. While a device is on, those who switched it on pay equal shares. When it's switched off, each of them goes on paying for `tail_ms`, sharing equally with any others whose tails are still running. Tails cost nothing while the device is on again. There's a share for each call path and wakeup cause, so a routine that switched it on by two paths pays two.
 
-On one core it reads about 150 million samples or 9 million events a second. An hour at 100 kHz (1.3 GB) took 2 s and 13 MB. Memory grows with the samples and events between two markers, up to `--max-span` of each, and with the number of distinct names and call paths. If the board's clock stops while its pulses go on, all the events up to the trace's next marker are kept. Each switch of a device takes time in proportion to the number of users that share it.
+On one core it reads about 150 million samples or 9 million events a second. An hour at 100 kHz (1.3 GB) took 2 s and 13 MB. Memory grows with the samples and events between two markers, up to `--max-span` of each, and with the number of distinct names and call paths. If the board's clock stops while its pulses go on, all the events up to the trace's next marker are kept. On average, each switch of a device takes time in proportion to the number of users that share it.
 
 ## What's proved
 These hold for every report that's made, before it's printed. The claims are on `Report` and on `read_report` in src/main.stet. The terms that they use are defined in src/spans.stet, history.stet, shares.stet and fairness.stet, none of which is ever run.
@@ -71,15 +73,15 @@ These hold for every report that's made, before it's printed. The claims are on 
 - **What's unassigned.** The energy that's charged is exactly that of the spans that step 2 above accepts, from each marker that both files have to the next. All the rest is unassigned. How it's split by reason, and the counts of unassigned samples and of markers, are only tested.
 - **The alignment.** Those spans are cut into stretches in which nothing on the board changes. Each stretch has the energy of the samples that step 1 puts at its ticks, to within 2 pJ.
 - **Who pays.** In each stretch, each device's part goes in equal shares to those who are holding it on, or else to those whose own tails haven't ended, and to nobody else. The running code pays the rest. Every row's own code, devices and tails are the sums of those amounts, for routines and for wakeup causes alike. Each device's part is rounded down, and a user's share of it may be rounded either way, in each stretch.
-- **Bystanders.** A routine or a cause that never switched a device on pays for no device and no tail.
-- **With callees.** That column is what was charged while the routine was anywhere on the stack, counted once even in a recursion.
+- **Bystanders.** A routine or a cause that never switched a device on pays for no device and no tail. But if a device draws more than the trace declares, or for longer, some or all of the extra shows as the running code's own.
+- **With callees.** That column is what was charged to the routine and to all that ran inside its calls, counted once even in a recursion. It has their devices and tails, even after they return. It leaves out the energy of a sleep, even one inside the call.
 
-The proofs start from the trace's events and both files' markers, as they were parsed. Turning lines into those is only tested, and so is printing the report, as text or JSON. The proofs say nothing of a run that fails or crashes.
+The proofs start from the trace's events and both files' markers, as they were parsed. Turning lines into those is only tested, which includes finding the routine or device that a line means, and a tail's length in ticks. So are the counts of calls and wakeups, and printing the report, as text or JSON. The proofs say nothing of a run that fails or crashes.
 
 The compiler also checks that reading the two files changes no file, and never seeks back in its reader.
 
 ## What's only tested
 - The whole profile, from the files' text to the rankings, is compared with a slow model on random recordings. Two printed reports are compared with ones that can be checked by hand.
 - On the simulated tracker, the radios' users are charged within 1% of what those really drew.
-- Valid files are accepted, even with the largest numbers. Damaged ones are refused with their line, and don't crash it. Overflow and indexes are checked at run time.
+- Valid files are accepted, even with the largest numbers. Malformed or wiped ones are refused with their line, and don't crash it. Damage that leaves valid lines, such as a changed digit or a file that's cut short, isn't noticed. Overflow and indexes are checked at run time.
 - test/memory.py fails if a recording that's 31 times as long needs over 1 MB more, whether its markers are shared, missing or too far apart, and whether the board's clock is steady, stops or crawls, but for the case above. test/large.py checks the totals of large recordings. Speed was measured by hand.
