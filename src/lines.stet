@@ -121,11 +121,6 @@ fn Lines.buffer_line(edit self) -> Int {
   var searched = 0
   loop {
     invariant every at in 0..searched { @reader.buffered()[at] != '\n' }
-    invariant every contents: List<u8> {
-      if io.holds(@reader.name, contents) and (old self).is_reading(contents) {
-        @is_reading(contents)
-      }
-    }
 
     if @reader.buffered()[searched..].find('\n') is some(at) { return searched + at + 1 }
     searched = @reader.buffered().size

@@ -279,9 +279,6 @@ fn Pass.charge_span(edit self, readings: Samples, start: Ticks, end: Ticks) {
   claim @adds_stretches(old self, span, readings.instrument)
 
   for at in 0..@waiting.size {
-    invariant @is_inside(span, readings, start, end)
-      and @adds_stretches(old self, span, readings.instrument)
-
     event = @waiting[at]
     @charge_until(event.time, readings, start, end)
     @board.apply(event)

@@ -46,11 +46,7 @@ proof fn passed_parts(sums: [Sum], ticks: Int, index: Int, into: Int, count: Int
       (sums[index] - sums[0]) * ticks + (sums[index + 1] - sums[index]) * into
     }
 
-  if count > 0 {
-    passed_parts(sums, ticks, index, into, count - 1)
-    part = passed_part(sums, count - 1, index * ticks + into, ticks)
-    if count - 1 < index { prove part == (sums[count] - sums[count - 1]) * ticks }
-  }
+  if count > 0 { passed_parts(sums, ticks, index, into, count - 1) }
 }
 
 // Rounding the two ends down loses under 1, and so does rounding what's between them.
@@ -95,6 +91,8 @@ proof fn is_interpolated(
   scale = instrument.supply_mv * 1000
   if sums.size > 1 {
     passed_parts(sums, ticks, index, into, sums.size - 1)
+
+    // The samples before `index` count in full, and that one for as much of it as has passed.
     prove sum_until(sums, elapsed, ticks)
       == sums[index] * ticks + (sums[index + 1] - sums[index]) * into
     rounding_is_small(sums[index] * scale, sums[index + 1] * scale, instrument.rate_hz, into, ticks)
