@@ -116,6 +116,47 @@ test "a report with callees, repeated calls, missed markers and each kind of gap
   })
 }
 
+// The radio is sending when this recording begins, and blink never touches it.
+fn write_late_recording(start: Str) {
+  write_file(
+    "samples",
+    "samples rate_hz=10 supply_mv=3000\nmark 1\n100000\n24000\n20010\n10\nmark 2\n",
+  )
+  write_file(
+    "trace",
+    "trace clock_hz=1000 awake_ua=4000 asleep_ua=10\n"
+      + "device radio on_ua=96000 tail_ua=20000 tail_ms=200 {start}\n7000 mark 1\n7000 wake button\n"
+      + "7000 enter blink\n7100 off radio\n7200 exit blink\n7200 sleep\n7400 mark 2\n",
+  )
+}
+
+const started_on_report = """
+  Measured 43.2 mJ over 0.400 s, at 10 Hz and 3,000 mV.
+  Markers: 2 shared, 0 only in the samples, 0 only in the trace.
+
+  routine          energy (pJ)   share  own code  devices on  idle tails  with callees  calls
+  (no routine)  40,800,000,000   94.4%         -     28.8 mJ     12.0 mJ       40.8 mJ      -
+  blink          2,400,000,000    5.6%   2.40 mJ           -           -       2.40 mJ      1
+  (asleep)           6,000,000    0.0%   6.00 µJ           -           -       6.00 µJ      -
+  (unassigned)               0    0.0%
+  total         43,206,000,000  100.0%
+
+  wakeup cause     energy (pJ)   share  own code  devices on  idle tails  wakeups
+  (unknown)     40,800,000,000   94.4%         -     28.8 mJ     12.0 mJ        -
+  button         2,400,000,000    5.6%   2.40 mJ           -           -        1
+  (asleep)           6,000,000    0.0%   6.00 µJ           -           -        -
+  (unassigned)               0    0.0%
+  total         43,206,000,000  100.0%
+
+  """
+
+test "a bystander doesn't pay for a radio that started on" with scenarios {
+  with_tool(() => {
+    write_late_recording("start=on")
+    expect run_command("profile samples trace") == CommandResult { stdout: started_on_report }
+  })
+}
+
 test "a recording with no samples has an empty report" with scenarios {
   with_tool(() => {
     write_file("samples", "samples rate_hz=1 supply_mv=1")
