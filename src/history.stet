@@ -14,12 +14,15 @@ pub spec fn devices(events: [Event]) -> [Device] {
   devices(events[..events.size - 1]) + if last.change is :declares(device) { [device] } else { [] }
 }
 
-// Whether an owner has switched a device on, and nobody has switched it off since.
+// Whether an owner has switched a device on, and nobody has switched it off since. A device that
+// starts on counts as switched on by the unknown owner, at its declaration.
 pub spec fn is_holding(events: [Event], device: Int, owner: Owner) -> Bool {
   last = events.last() else return false
   earlier = events[..events.size - 1]
   match last.change {
     :on(index) if index == device and running(earlier) == owner => true
+    :declares(declared) if devices(earlier).size == device =>
+      declared.starts_on and owner == processor.unknown
     :off(index) if index == device => false
     else => is_holding(earlier, device, owner)
   }
@@ -40,7 +43,11 @@ pub spec fn released_at(events: [Event], device: Int, owner: Owner) -> Int? {
 pub spec fn has_switched_on(events: [Event], payer: Payer) -> Bool {
   last = events.last() else return false
   earlier = events[..events.size - 1]
-  (last.change is :on(_) and payer.includes(running(earlier))) or has_switched_on(earlier, payer)
+  has_switched_on(earlier, payer) or match last.change {
+    :on(_) => payer.includes(running(earlier))
+    :declares(declared) => declared.starts_on and payer.includes(processor.unknown)
+    else => false
+  }
 }
 
 // Whether only those who switched a device on have paid for one.

@@ -25,21 +25,44 @@ table Part | on_ua: Int | tail_ua: Int | tail_ms: Int {
 data Payer { stack: List<Text>, cause: Text }
 data Use { part: Part, payer: Payer, off_at: Int? }
 
+const nobody = Payer { stack: [], cause: "(unknown)" }
+const starts: [Str] = ["", "start=on", "start=off"]
+
 // The board during one tick, with every use of a device so far.
-data State { running: Payer, is_asleep: Bool = false, uses: List<Use> = [] }
+data State {
+  running: Payer,
+  is_asleep: Bool = false,
+  declared: List<Part> = [],
+  uses: List<Use> = [],
+}
 
 fn State.payer(self) -> Payer {
   if @is_asleep { Payer { stack: ["(asleep)"], cause: "(asleep)" } } else { @running }
+}
+
+// Declares some of the parts that are left, each with a random start, and returns their lines.
+fn State.declare_some(edit self, edit rng: Rng, one_in: Int) -> Text {
+  var lines = ""
+  for part in Part.all {
+    if @declared.has(part) or rng.below(one_in) > 0 { continue }
+    @declared.push(part)
+    start = starts[rng.below(3)]
+    if start == "start=on" { @uses.push(Use { part, payer: nobody, off_at: none }) }
+    lines.add("device {part.name} on_ua={part.on_ua} tail_ua={part.tail_ua} ")
+    lines.add("tail_ms={part.tail_ms} {start}\n")
+  }
+
+  lines
 }
 
 // Makes a random change, and returns its words in the trace.
 fn State.step(edit self, edit rng: Rng, tick: Int) -> Text {
   part = Part.all[rng.below(3)]
   choice = rng.below(20)
-  if choice < 2 {
+  if choice < 2 and @declared.has(part) {
     @uses.push(Use { part, payer: @payer(), off_at: none })
     return "on {part.name}"
-  } else if choice < 7 {
+  } else if choice < 7 and @declared.has(part) {
     for edit use in @uses {
       if use.part == part and use.off_at is none { use.off_at = tick }
     }
@@ -80,13 +103,9 @@ fn random_recording(edit rng: Rng) -> Recording {
     trace_file: "trace clock_hz=1000 awake_ua={awake_ua} asleep_ua={asleep_ua}\n",
   }
 
-  for part in Part.all {
-    made.trace_file.add("device {part.name} on_ua={part.on_ua} tail_ua={part.tail_ua} ")
-    made.trace_file.add("tail_ms={part.tail_ms}\n")
-  }
-
   offset = rng.below(1 << 40)
-  var state = State { running: Payer { stack: [], cause: "(unknown)" } }, samples_due = 0.0
+  var state = State { running: nobody }, samples_due = 0.0
+  made.trace_file.add(state.declare_some(edit rng, one_in: 2))
   for tick in 0..tick_count {
     // Either side may miss a marker.
     has_marker = rng.below(20) == 0
@@ -95,6 +114,7 @@ fn random_recording(edit rng: Rng) -> Recording {
     if in_samples { made.samples_file.add("mark {tick}\n") }
     while rng.below(3) == 0 {
       made.trace_file.add("{offset + tick} {state.step(edit rng, tick)}\n")
+      made.trace_file.add(state.declare_some(edit rng, one_in: 20))
     }
 
     if in_trace { made.trace_file.add("{offset + tick} mark {tick}\n") }

@@ -1,7 +1,7 @@
 // Reads the board's file. Each event begins with its time, in ticks of the board's clock.
 //
 //   trace clock_hz=32768 awake_ua=4000 asleep_ua=8
-//   device radio on_ua=120000 tail_ua=15000 tail_ms=2000
+//   device radio on_ua=120000 tail_ua=15000 tail_ms=2000 start=off
 //   100 mark 7
 //   110 wake timer
 //   112 enter send
@@ -19,7 +19,7 @@ pub type Ticks = Int where it >= 0
 // what was measured.
 pub data Header { clock_hz: Positive, awake_ua: Positive, asleep_ua: Positive }
 
-pub data Device { on_ua: u32, tail_ua: u32, tail: Ticks }
+pub data Device { on_ua: u32, tail_ua: u32, tail: Ticks, starts_on: Bool = false }
 
 // A device is known by its position among the declarations.
 pub type Change = runs(Owner) | declares(Device) | on(Size) | off(Size)
@@ -36,6 +36,16 @@ fn parse_header(line: [u8]) -> Header {
     clock_hz: lines.parse_positive(clock, "clock_hz"),
     awake_ua: lines.parse_positive(awake, "awake_ua"),
     asleep_ua: lines.parse_positive(asleep, "asleep_ua"),
+  }
+}
+
+// Parses the words after a device's settings, which may say whether it starts on.
+fn parse_start(words: [[u8]]) -> Bool? {
+  match words {
+    [] => none
+    ["start=on"] => true
+    ["start=off"] => false
+    else => fail problem("expected start=on, start=off or nothing after tail_ms=N")
   }
 }
 
@@ -81,8 +91,9 @@ fn Parser.parse_change(edit self, verb: [u8], name: [u8]) -> Change {
 }
 
 fn Parser.declare(edit self, declaration: [u8]) -> Change {
-  [name, on, tail, tail_time] = declaration.words().list()
-    else fail problem("expected: device NAME on_ua=N tail_ua=N tail_ms=N")
+  words = declaration.words().list()
+  [name, on, tail, tail_time, ..] =
+    words else fail problem("expected: device NAME on_ua=N tail_ua=N tail_ms=N")
 
   if @devices.has(name) {
     fail problem("the device {name.utf8_lossy()} is declared twice")
@@ -93,6 +104,7 @@ fn Parser.declare(edit self, declaration: [u8]) -> Change {
     on_ua: lines.parse_setting(on, "on_ua", 0),
     tail_ua: lines.parse_setting(tail, "tail_ua", 0),
     tail: Ticks(i128(lines.parse_setting(tail_time, "tail_ms", 0)) * @clock_hz / 1000),
+    starts_on: parse_start(words[4..]) == true,
   })
 }
 

@@ -92,6 +92,16 @@ test "a malformed line is refused" {
   expect refusal("{header}1 enter (asleep)") == "2: the name (asleep) is reserved"
 }
 
+test "a declaration may end with its start, and with nothing else" {
+  declaration = "{header}{radio.trim()}"
+  expect refusal("{declaration} {each("start=on", "start=off")}") == "accepted"
+  extra = each("start=idle", "start=", "start=ON", "on", "start=on start=on", "start=off # why")
+  expect refusal("{declaration} {extra}")
+    == "2: expected start=on, start=off or nothing after tail_ms=N"
+  expect refusal("{header}device radio on_ua=1 tail_ua=1 start=on tail_ms=1")
+    == "2: expected tail_ms=N, with N from 0 to 4294967295"
+}
+
 test "a comment needn't be UTF-8" {
   expect refusal(concat([header, "# in ", [0xb5], "A"])) == "accepted"
 }
