@@ -44,7 +44,7 @@ Both are text. Blank lines, and lines that start with `#`, are skipped. A file w
 Each number is one sample's average current, in whole microamps. `mark N` is a pulse between two samples. Marker numbers rise, and either file may miss some.
 
     trace clock_hz=32768 awake_ua=4000 asleep_ua=8
-    device radio on_ua=120000 tail_ua=15000 tail_ms=2000
+    device radio on_ua=120000 tail_ua=15000 tail_ms=2000 start=off
     100 mark 7
 
 The `_ua` settings are the usual currents of the processor and of each device, as a data sheet gives them. Each event starts with its time in ticks, which never goes back:
@@ -55,6 +55,10 @@ The `_ua` settings are the usual currents of the processor and of each device, a
 | `enter NAME`, `exit NAME` | A routine was called, or returned. |
 | `wake CAUSE`, `sleep` | The processor woke for that cause, or went to sleep. |
 | `on DEVICE`, `off DEVICE` | The running routine switched a device on, or someone switched it off. |
+
+A device's declaration may end with `start=on` or `start=off`, and with neither it's taken to start off. With `start=on` it's on from its declaration, and its user is `(no routine)`, for the cause `(unknown)`, whatever is running then, and even if the board is asleep. That user shares the device, and pays its tail, like any other.
+
+A tail that began before the trace goes unnoticed, and so does a device that's on throughout without `start=on`. Their energy is divided among whatever else is drawing current, so it can show as the running code's own.
 
 ## How energy is charged
 1. Between two markers that both files have, the board's time is stretched evenly over the samples. An event inside a sample divides it by time, so the picture is only as sharp as the sample rate.
@@ -73,7 +77,7 @@ These hold for every report that's made, before it's printed. The claims are on 
 - **What's unassigned.** The energy that's charged is exactly that of the spans that step 2 above accepts, from each marker that both files have to the next. All the rest is unassigned. How it's split by reason, and the counts of unassigned samples and of markers, are only tested.
 - **The alignment.** Those spans are cut into stretches in which nothing on the board changes. Each stretch has the energy of the samples that step 1 puts at its ticks, to within 2 pJ.
 - **Who pays.** In each stretch, each device's part goes in equal shares to those who are holding it on, or else to those whose own tails haven't ended, and to nobody else. The running code pays the rest. Every row's own code, devices and tails are the sums of those amounts, for routines and for wakeup causes alike. Each device's part is rounded down, and a user's share of it may be rounded either way, in each stretch.
-- **Bystanders.** A routine or a cause that never switched a device on pays for no device and no tail. But if a device draws more than the trace declares, or for longer, some or all of the extra shows as the running code's own.
+- **Bystanders.** A routine or a cause that never switched a device on pays for no device and no tail. A device with `start=on` counts as switched on by `(no routine)` and `(unknown)` alone. But if a device draws more than the trace declares, or for longer, some or all of the extra shows as the running code's own.
 - **With callees.** That column is what was charged to the routine and to all that ran inside its calls, counted once even in a recursion. It has their devices and tails, even after they return. It leaves out the energy of a sleep, even one inside the call.
 
 The proofs start from the trace's events and both files' markers, as they were parsed. Turning lines into those is only tested, which includes finding the routine or device that a line means, and a tail's length in ticks. So are the counts of calls and wakeups, and printing the report, as text or JSON. The proofs say nothing of a run that fails or crashes.

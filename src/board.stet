@@ -68,7 +68,11 @@ pub fn Board.apply(edit self, event: Event) {
   @end_tails(event.time)
   match event.change {
     :runs(owner) => @running = owner
-    :declares(declared) => @devices.push(DeviceState(declared))
+    :declares(declared) => {
+      var state = DeviceState(declared)
+      if declared.starts_on { state.switch_on(processor.unknown, edit @accounts) }
+      @devices.push(state)
+    }
     :on(index) => @devices[index].switch_on(@running, edit @accounts)
     :off(index) => @devices[index].switch_off(event.time, edit @accounts)
   }

@@ -157,6 +157,44 @@ test "a bystander doesn't pay for a radio that started on" with scenarios {
   })
 }
 
+const shared_start_report = """
+  Measured 72.0 mJ over 0.500 s, at 10 Hz and 3,000 mV.
+  Markers: 2 shared, 0 only in the samples, 0 only in the trace.
+
+  routine          energy (pJ)   share  own code  devices on  idle tails  with callees  calls
+  (no routine)  49,200,000,000   68.3%         -     43.2 mJ     6.00 mJ       49.2 mJ      -
+  send          22,800,000,000   31.7%   2.40 mJ     14.4 mJ     6.00 mJ       22.8 mJ      1
+  (asleep)           9,000,000    0.0%   9.00 µJ           -           -       9.00 µJ      -
+  (unassigned)               0    0.0%
+  total         72,009,000,000  100.0%
+
+  wakeup cause     energy (pJ)   share  own code  devices on  idle tails  wakeups
+  (unknown)     49,200,000,000   68.3%         -     43.2 mJ     6.00 mJ        -
+  report_timer  22,800,000,000   31.7%   2.40 mJ     14.4 mJ     6.00 mJ        1
+  (asleep)           9,000,000    0.0%   9.00 µJ           -           -        -
+  (unassigned)               0    0.0%
+  total         72,009,000,000  100.0%
+
+  """
+
+test "a routine that's running at a device's declaration pays only for its own use" with scenarios {
+  with_tool(() => {
+    write_file(
+      "samples",
+      "samples rate_hz=10 supply_mv=3000\nmark 1\n100000\n100000\n20010\n20010\n10\nmark 2\n",
+    )
+    write_file(
+      "trace",
+      "trace clock_hz=1000 awake_ua=4000 asleep_ua=10\n"
+        + "device gps on_ua=25000 tail_ua=6000 tail_ms=500 start=off\n"
+        + "7000 mark 1\n7000 wake report_timer\n7000 enter send\n"
+        + "device radio on_ua=96000 tail_ua=20000 tail_ms=200 start=on\n"
+        + "7000 off gps\n7100 on radio\n7200 off radio\n7200 exit send\n7200 sleep\n7500 mark 2\n",
+    )
+    expect run_command("profile samples trace") == CommandResult { stdout: shared_start_report }
+  })
+}
+
 test "a recording with no samples has an empty report" with scenarios {
   with_tool(() => {
     write_file("samples", "samples rate_hz=1 supply_mv=1")
