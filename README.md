@@ -58,6 +58,12 @@ The `_ua` settings are the usual currents of the processor and of each device, a
 
 A device's declaration may end with `start=on` or `start=off`, and with neither it's taken to start off. With `start=on` it's on from its declaration, and its user is `(no routine)`, for the cause `(unknown)`, whatever is running then, and even if the board is asleep. That user shares the device, and pays its tail, like any other.
 
+With neither, a device whose first switch is `off` gets one warning on standard error, with the line of that `off`:
+
+    drain: trace.txt:6: warning: radio may have been on already; declare it with start=on or start=off
+
+Warnings come before the report, in order of line, with or without `--json`, and never when a file is refused. They change neither the report nor the exit code.
+
 A tail that began before the trace goes unnoticed, and so does a device that's on throughout without `start=on`. Their energy is divided among whatever else is drawing current, so it can show as the running code's own.
 
 ## How energy is charged

@@ -7,7 +7,7 @@ import ./lines { Positive, numbers_in }
 import ./profile
 import ./report { Report }
 import ./samples { Samples }
-import ./trace { Trace }
+import ./trace { Trace, Warning }
 import ./tracker
 
 // Finds out which code drains a battery.
@@ -45,7 +45,15 @@ fn report_error(exit_code: u8, message: Str) -> u8 {
   io.report(exit_code, "drain: {system.unquoted_line(message)}")
 }
 
-fn read_report(options: ProfileOptions) -> Report {
+fn warn(warning: Warning) {
+  message =
+    "{warning.file}:{warning.line_number}: warning: {warning.device} may have been on already"
+  Log.line("drain: {system.unquoted_line(message)}; declare it with start=on or start=off")
+}
+
+data Findings { report: Report, warnings: List<Warning> }
+
+fn read_report(options: ProfileOptions) -> Findings {
   claim never uses files except [files.read]
   claim never uses io.Reader.seek
 
@@ -58,8 +66,8 @@ fn read_report(options: ProfileOptions) -> Report {
         events,
         Clocks(readings.instrument.rate_hz, events.header.clock_hz, limits),
       )
-        and result.is_fair(found)
-        and result.charged() == found.accounts.total
+        and result.report.is_fair(found)
+        and result.report.charged() == found.accounts.total
     }
   }
 
@@ -68,8 +76,9 @@ fn read_report(options: ProfileOptions) -> Report {
     any io.reader_or_stdin(path) returned reader {
       identical(path, options.samples.path()) and every contents: List<u8> {
         if io.holds(reader.name, contents) {
-          result.sample_count == numbers_in(contents, 0).size
-            and result.measured == result.instrument.energy_of(numbers_in(contents, 0).sum())
+          result.report.sample_count == numbers_in(contents, 0).size
+            and result.report.measured
+              == result.report.instrument.energy_of(numbers_in(contents, 0).sum())
         }
       }
     }
@@ -78,7 +87,8 @@ fn read_report(options: ProfileOptions) -> Report {
   var readings = Samples.open(io.reader_or_stdin(options.samples.path()))
   var events = Trace.open(io.reader_or_stdin(options.trace.path()))
   tolerance = Tolerance { max_span: options.max_span, max_drift: options.max_drift }
-  Report(profile.run(edit readings, edit events, tolerance))
+  found = profile.run(edit readings, edit events, tolerance)
+  Findings { report: Report(found), warnings: events.warnings }
 }
 
 fn run_profile(options: ProfileOptions) -> u8 {
@@ -93,7 +103,8 @@ fn run_profile(options: ProfileOptions) -> u8 {
     }
   }
 
-  output = if options.json { found.json() } else { found.text() }
+  for warning in found.warnings { warn(warning) }
+  output = if options.json { found.report.json() } else { found.report.text() }
   io.with_stdout(add => add(output)) catch e {
     return report_error(3, "the output is incomplete: {e.text()}")
   }

@@ -157,6 +157,61 @@ test "a bystander doesn't pay for a radio that started on" with scenarios {
   })
 }
 
+const started_off_report = """
+  Measured 43.2 mJ over 0.400 s, at 10 Hz and 3,000 mV.
+  Markers: 2 shared, 0 only in the samples, 0 only in the trace.
+
+  routine          energy (pJ)   share  own code  devices on  idle tails  with callees  calls
+  blink         37,200,000,000   86.1%   37.2 mJ           -           -       37.2 mJ      1
+  (asleep)       6,006,000,000   13.9%   6.01 mJ           -           -       6.01 mJ      -
+  (unassigned)               0    0.0%
+  total         43,206,000,000  100.0%
+
+  wakeup cause     energy (pJ)   share  own code  devices on  idle tails  wakeups
+  button        37,200,000,000   86.1%   37.2 mJ           -           -        1
+  (asleep)       6,006,000,000   13.9%   6.01 mJ           -           -        -
+  (unassigned)               0    0.0%
+  total         43,206,000,000  100.0%
+
+  """
+
+fn warning_at(place: Str, device: Str) -> Text {
+  "drain: {place}: warning: {device} may have been on already; "
+    + "declare it with start=on or start=off\n"
+}
+
+test "a radio with no start is charged as if it started off, with a warning" with scenarios {
+  with_tool(() => {
+    write_late_recording("start=off")
+    expect run_command("profile samples trace") == CommandResult { stdout: started_off_report }
+    as_json = run_command("profile samples trace --json").stdout
+
+    write_late_recording("")
+    stderr = warning_at("trace:6", "radio")
+    expect run_command("profile samples trace")
+      == CommandResult { stdout: started_off_report, stderr }
+    expect run_command("profile samples trace --json") == CommandResult { stdout: as_json, stderr }
+  })
+}
+
+test "there's no warning when either file is refused" with scenarios {
+  with_tool(() => {
+    doubtful = example_trace.replace("on radio", "off radio")
+    expect run_command("profile samples -", input: doubtful).stderr
+      == warning_at("standard input:6", "radio")
+    expect run_command("profile samples -", input: "{doubtful}0 sleep")
+      == refused(1, "standard input:15: time goes back from 7400 to 0")
+
+    write_file("samples", "{example_samples}mark 3\nmark")
+    expect run_command("profile samples -", input: doubtful)
+      == refused(1, "samples:15: expected a marker's number after mark")
+
+    write_late_recording("start=idle")
+    expect run_command("profile samples trace")
+      == refused(1, "trace:2: expected start=on, start=off or nothing after tail_ms=N")
+  })
+}
+
 const shared_start_report = """
   Measured 72.0 mJ over 0.500 s, at 10 Hz and 3,000 mV.
   Markers: 2 shared, 0 only in the samples, 0 only in the trace.
@@ -207,6 +262,11 @@ test "a name can't send escapes to the terminal" with scenarios {
   with_tool(() => {
     write_file("trace", example_trace.replace("blink", "\u{1b}[2J"))
     expect run_command("profile samples trace").stdout.contains("\u{fffd}[2J")
+    write_file(
+      "trace",
+      example_trace.replace("on radio", "off radio").replace("radio", "\u{1b}[2J"),
+    )
+    expect run_command("profile samples trace").stderr == warning_at("trace:6", `\x1b[2J`)
   })
 }
 

@@ -28,6 +28,9 @@ pub data Event { time: Ticks, change: Change }
 pub data Marker { time: Ticks, number: Int }
 pub type Entry = event(Event) | marker(Marker)
 
+// A device with no declared start, whose first switch is the `off` on this line.
+pub data Warning { file: Text, line_number: Int, device: Text }
+
 fn parse_header(line: [u8]) -> Header {
   ["trace", clock, awake, asleep] = line.words().list()
     else fail problem("expected the header: trace clock_hz=N awake_ua=N asleep_ua=N")
@@ -56,6 +59,9 @@ type Parser {
   devices: Map<List<u8>, Size> = Map(),
   time: Ticks = 0,
   last_marker: Int? = none,
+
+  // For each device, its name while neither its declaration nor a switch has shown how it started.
+  unknown_starts: List<Text?> = [],
 }
 
 fn Parser.parse(edit self, line: [u8]) -> Entry {
@@ -99,13 +105,16 @@ fn Parser.declare(edit self, declaration: [u8]) -> Change {
     fail problem("the device {name.utf8_lossy()} is declared twice")
   }
 
-  @devices[copy name] = @devices.size
-  :declares(Device {
+  device = Device {
     on_ua: lines.parse_setting(on, "on_ua", 0),
     tail_ua: lines.parse_setting(tail, "tail_ua", 0),
     tail: Ticks(i128(lines.parse_setting(tail_time, "tail_ms", 0)) * @clock_hz / 1000),
-    starts_on: parse_start(words[4..]) == true,
-  })
+  }
+
+  starts_on = parse_start(words[4..])
+  @devices[copy name] = @devices.size
+  @unknown_starts.push(if starts_on is none { name.utf8_lossy() } else { none })
+  :declares(Device { ..device, starts_on: starts_on == true })
 }
 
 fn Parser.find_device(self, name: [u8]) -> Size {
@@ -116,6 +125,7 @@ pub unique type Trace {
   input: Lines,
   pub readonly header: Header,
   parser: Parser,
+  pub readonly warnings: List<Warning> = [],  // in order of line
 
   // All that has been read, and whether that's the whole file.
   pub readonly events: ProofOnly<List<Event>> = proof_only([]),
@@ -163,7 +173,16 @@ pub inline fn Trace.next(edit self) -> Entry? {
   parsed = @input.parse_next(line => @parser.parse(line))
   @is_at_end = proof_only(parsed is none)
   entry = try parsed
+  if entry is :event(event) { @check_first_switch(event.change) }
   @events = proof_only(@events + if entry is :event(event) { [event] } else { [] })
   @markers = proof_only(@markers + if entry is :marker(marker) { [marker] } else { [] })
   entry
+}
+
+fn Trace.check_first_switch(edit self, change: Change) {
+  if change is :on(index) | :off(index)
+      and @parser.unknown_starts[index].take() is some(device)
+      and change is :off(_) {
+    @warnings.push(Warning { file: @input.reader.name, line_number: @input.lines_read, device })
+  }
 }

@@ -39,5 +39,14 @@ if [ -c /dev/full ]; then
   expect_text err 'the output is incomplete'
 fi
 
+# A warning that can't be written changes neither the report nor the exit code.
+sed '/on radio/d' "$example/trace.txt" > doubtful
+expect_exit 0 "$PROGRAM" profile "$example/samples.txt" doubtful
+expect_text err 'doubtful:6: warning: radio may have been on already'
+if [ -c /dev/full ]; then
+  "$PROGRAM" profile "$example/samples.txt" doubtful > again 2> /dev/full
+  diff out again
+fi
+
 expect_exit 0 "$PROGRAM" --help
 expect_text out usage
