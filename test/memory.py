@@ -94,11 +94,29 @@ def test_a_longer_recording(kind, clock):
     assert peaks_kb[1] <= peaks_kb[0] + SLACK_KB, (kind, clock, peaks_kb)
 
 
+def test_a_board_that_hangs_while_its_pulses_go_on():
+    with open("s", "w") as samples:
+        samples.write(SAMPLES_HEADER)
+        samples.writelines(f"mark {second}\n" + "4000\n" * 10 for second in range(1, 100))
+
+    peaks_kb = []
+    for calls in (2_100_000, 6_000_000):  # Both have more events than the default limit.
+        with open("t", "w") as trace:
+            trace.write(TRACE_HEADER + "0 mark 1\n")
+            trace.writelines(["500 enter f\n500 exit f\n" * 1000] * (calls // 1000))
+        report, peak_kb = profile()
+        assert [(row["name"], row["count"]) for row in report["routines"]] == [("f", calls)]
+        assert [each["reason"] for each in report["unassigned"]] == ["after_last_marker"]
+        peaks_kb.append(peak_kb)
+    assert peaks_kb[1] <= peaks_kb[0] + SLACK_KB, peaks_kb
+
+
 if not os.path.exists("/proc/self/status"):
     with open(os.environ["SKIP_FILE"], "w") as skip:
         skip.write("measuring memory needs /proc")
     sys.exit()
 
+test_a_board_that_hangs_while_its_pulses_go_on()
 for kind in KINDS:
     # While the trace may yet have the mark for a pulse, only its own clock ends the wait. NOTES.md
     # asks the owner about that.
