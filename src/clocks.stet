@@ -10,7 +10,7 @@ import ./trace { Ticks }
 
 pub type Ppm = Int where 0 <= it <= 1_000_000
 
-pub data Tolerance { max_span: Duration, max_drift: Ppm } where max_span >= 0s
+pub data Tolerance { max_span: Duration, max_drift: Ppm, max_events: Positive } where max_span >= 0s
 
 // Why some samples can't be aligned.
 pub table Reason      | description: Str {
@@ -27,11 +27,12 @@ pub data Clocks {
   max_drift: Ppm,
   max_samples: Int,  // the longest span that's trusted, by each clock
   max_ticks: Int,
+  max_events: Positive,
 }
 
 pub fn Clocks.new(rate_hz: Positive, clock_hz: Positive, tolerance: Tolerance) -> Clocks {
   claim result.rate_hz == rate_hz and result.clock_hz == clock_hz
-  claim result.max_drift == tolerance.max_drift
+  claim result.max_drift == tolerance.max_drift and result.max_events == tolerance.max_events
   claim every count: Ticks {
     (count <= result.max_samples) == lasts_at_most(count, rate_hz, tolerance.max_span)
       and (count <= result.max_ticks) == lasts_at_most(count, clock_hz, tolerance.max_span)
@@ -43,6 +44,7 @@ pub fn Clocks.new(rate_hz: Positive, clock_hz: Positive, tolerance: Tolerance) -
     max_drift: tolerance.max_drift,
     max_samples: periods_in(tolerance.max_span, rate_hz),
     max_ticks: periods_in(tolerance.max_span, clock_hz),
+    max_events: tolerance.max_events,
   }
 }
 

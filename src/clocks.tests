@@ -1,6 +1,7 @@
 // A sample is a millisecond, and a tick is a microsecond.
 fn refusal(sample_count: Int, ticks: Ticks) -> Reason? {
-  Clocks(1000, 1_000_000, Tolerance { max_span: 1m, max_drift: 1000 }).refusal(sample_count, ticks)
+  Clocks(1000, 1_000_000, Tolerance { max_span: 1m, max_drift: 1000, max_events: 1000 })
+    .refusal(sample_count, ticks)
 }
 
 test "the clocks may differ by the drift, one sample and one tick" {
@@ -22,8 +23,12 @@ test "samples in a span of no ticks belong to nobody" {
 }
 
 test "the largest numbers don't overflow" {
-  fastest =
-    Clocks(0xffff_ffff, 0xffff_ffff, Tolerance { max_span: 1_000_000h, max_drift: 1_000_000 })
+  fastest = Clocks(0xffff_ffff, 0xffff_ffff, Tolerance {
+    max_span: 1_000_000h,
+    max_drift: 1_000_000,
+    max_events: 1000,
+  })
+
   expect fastest.refusal(Int.max_value(), Int.max_value()) is none
   expect fastest.refusal(Int.max_value(), 1) == :clocks_disagree
 }

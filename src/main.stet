@@ -16,11 +16,12 @@ type Command =
   | simulate(SimulateOptions)  // record a simulated tracker, to try the profiler on
 
 data ProfileOptions {
-  samples: cli.FileOrDash,  // the instrument's readings, or - for standard input
-  trace: cli.FileOrDash,    // the board's events, or - for standard input
-  max_span: Duration = 1m,  // don't align between markers that are further apart
-  max_drift: Ppm = 1000,    // nor where the clocks differ by more parts per million
-  json: Bool,               // print JSON, with every energy in picojoules
+  samples: cli.FileOrDash,           // the instrument's readings, or - for standard input
+  trace: cli.FileOrDash,             // the board's events, or - for standard input
+  max_span: Duration = 1m,           // don't align between markers that are further apart
+  max_drift: Ppm = 1000,             // nor where the clocks differ by more parts per million
+  max_events: Positive = 4_000_000,  // nor where the trace has more events between them
+  json: Bool,                        // print JSON, with every energy in picojoules
 }
 
 type SimulatedRate = Int where 1 <= it <= 10_000_000  // A second's samples are held in memory.
@@ -37,7 +38,10 @@ Command is cli.Cli
 SimulateOptions is cli.Cli { samples as "SAMPLES", trace as "TRACE", rate as "--rate HZ" }
 
 ProfileOptions is cli.Cli {
-  samples as "SAMPLES", trace as "TRACE", max_drift as "--max-drift PPM"
+  samples as "SAMPLES",
+  trace as "TRACE",
+  max_drift as "--max-drift PPM",
+  max_events as "--max-events N"
 }
 
 // Prints the message on standard error, with any control characters escaped, and returns the code.
@@ -60,7 +64,12 @@ fn read_report(options: ProfileOptions) -> Findings {
   // Each row has what it owes of the samples that can be aligned, by what the trace says.
   claim if succeeds {
     any profile.run(readings, events, _) returned found {
-      limits = Tolerance { max_span: options.max_span, max_drift: options.max_drift }
+      limits = Tolerance {
+        max_span: options.max_span,
+        max_drift: options.max_drift,
+        max_events: options.max_events,
+      }
+
       found.is_true_to(
         readings,
         events,
@@ -86,7 +95,12 @@ fn read_report(options: ProfileOptions) -> Findings {
 
   var readings = Samples.open(io.reader_or_stdin(options.samples.path()))
   var events = Trace.open(io.reader_or_stdin(options.trace.path()))
-  tolerance = Tolerance { max_span: options.max_span, max_drift: options.max_drift }
+  tolerance = Tolerance {
+    max_span: options.max_span,
+    max_drift: options.max_drift,
+    max_events: options.max_events,
+  }
+
   found = profile.run(edit readings, edit events, tolerance)
   Findings { report: Report(found), warnings: events.warnings }
 }

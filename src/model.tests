@@ -228,7 +228,12 @@ const rounding_pj = 8.0 * F64(tick_count)
 test "the profiler agrees with a plain model" (seed: u32) {
   var rng = random.new(seed)
   made = random_recording(edit rng)
-  tolerance = Tolerance { max_span: Duration.from_ms(max_span_ms), max_drift: 50_000 }
+  tolerance = Tolerance {
+    max_span: Duration.from_ms(max_span_ms),
+    max_drift: 50_000,
+    max_events: 1000,
+  }
+
   found = recordings.profile_of(made.samples_file, made.trace_file, tolerance)
   (expected, aligned) = model(made)
 

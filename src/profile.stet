@@ -153,6 +153,9 @@ type Pass {
 }
   claim @board.charged() + unassigned_sum(@unassigned) == @settled_energy
 
+  // Whatever either clock does, only so many events are ever kept.
+  claim @waiting.size <= @clocks.max_events
+
 // Takes the samples up to the next marker and returns its number, or none at the end of the file.
 inline fn Pass.read_to_pulse(edit self, edit readings: Samples) -> Int? {
   pulse = readings.next_marker()

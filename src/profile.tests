@@ -109,7 +109,7 @@ test "the largest and smallest numbers that the files allow are charged in full"
       + "device radio on_ua={most} tail_ua={most} tail_ms={most}\n"
       + "{start} mark 0\n{start} enter a\n{start} on radio\n{start + ticks / 3} off radio\n"
       + "{start + ticks} mark 1",
-    Tolerance { max_span: 1_000_000h, max_drift: 1_000_000 },
+    Tolerance { max_span: 1_000_000h, max_drift: 1_000_000, max_events: 1000 },
   )
 
   expect found.charges() == "a={2000 * most / rate_hz}" and found.unassigned.is_empty()
@@ -117,7 +117,7 @@ test "the largest and smallest numbers that the files allow are charged in full"
 
 test "events don't pile up once the markers have stopped" {
   header = trace.Header { clock_hz: 1000, awake_ua: 1, asleep_ua: 1 }
-  timing = Clocks(1000, 1000, Tolerance { max_span: 10ms, max_drift: 0 })
+  timing = Clocks(1000, 1000, Tolerance { max_span: 10ms, max_drift: 0, max_events: 1000 })
   var pass = Pass { clocks: timing, board: Board(header), span_start: 0 }
   for time in 0..100 {
     pass.add(Event { time, change: :runs(processor.unknown) })
@@ -135,7 +135,7 @@ const whole_trace = "# A\ntrace clock_hz=1000 awake_ua=1 asleep_ua=1\n"
 
 // Returns the file and the line at which a recording is refused.
 fn refusal(samples_file: [u8], trace_file: [u8]) -> Text {
-  tolerance = Tolerance { max_span: 1m, max_drift: 0 }
+  tolerance = Tolerance { max_span: 1m, max_drift: 0, max_events: 1000 }
   _ = recordings.profile_of(samples_file, trace_file, tolerance) catch lines.Invalid(bad) {
     return "{bad.file}:{bad.line_number}"
   }

@@ -19,6 +19,6 @@ pub fn small_profile(readings: Str, events: Str) -> Profile {
     "samples rate_hz=1000 supply_mv=1\n{readings.replace(",", "\n")}",
     "trace clock_hz=10000 awake_ua=10 asleep_ua=10\n"
       + "device radio on_ua=90 tail_ua=40 tail_ms=2\n{events.replace(",", "\n")}",
-    Tolerance { max_span: 20ms, max_drift: 100_000 },
+    Tolerance { max_span: 20ms, max_drift: 100_000, max_events: 1000 },
   )
 }

@@ -14,7 +14,11 @@ fn profile_tracker(seconds: Int, rate_hz: Positive, seed: u32) -> Profile {
     trace_file.extend(trace)
   })
 
-  recordings.profile_of(samples_file, trace_file, Tolerance { max_span: 1m, max_drift: 1000 })
+  recordings.profile_of(samples_file, trace_file, Tolerance {
+    max_span: 1m,
+    max_drift: 1000,
+    max_events: 1000,
+  })
 }
 
 fn row(rows: [Row], name: Str) -> Row {

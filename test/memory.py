@@ -32,12 +32,19 @@ def around_silence(second):
 KINDS = {
     "aligned": (lambda s: True, lambda s: True, 10, "after_last_marker"),
     "pulses stop": (lambda s: s < 2, lambda s: True, 10, "after_last_marker"),
-    "marks stop": (lambda s: True, lambda s: s < 2, 10, "after_last_marker"),
     "all markers stop": (lambda s: s < 2, lambda s: s < 2, 10, "after_last_marker"),
     "long silence": (around_silence, around_silence, 10, "markers_too_far"),
     "nothing shared": (lambda s: s % 2 == 0, lambda s: s % 2 == 1, 10, "no_shared_marker"),
     "far apart": (lambda s: s % 100 == 0, lambda s: s % 100 == 0, 10, "markers_too_far"),
     "samples lost": (lambda s: True, lambda s: True, 5, "clocks_disagree"),
+}
+
+# In these the samples don't rule the open span out. So if the board's clock doesn't either, only
+# --max-events ends the wait.
+OPEN_KINDS = {
+    "marks stop": (lambda s: True, lambda s: s < 2, 10, "after_last_marker"),
+    "marks pause": (lambda s: True, around_silence, 10, "markers_too_far"),
+    "the instrument's clock stops": (around_silence, lambda s: True, 0, None),
 }
 
 # What the board's clock shows when a perfect one would show `tick`.
@@ -50,7 +57,7 @@ CLOCKS = {
 
 def record(seconds, in_samples, in_trace, sample_count, clock):
     # The reading with a space before it takes the slow parser.
-    readings = "4000\n" * (sample_count - 1) + " 4000\n"
+    readings = "4000\n" * (sample_count - 1) + " 4000\n" if sample_count else ""
     with open("s", "w") as samples, open("t", "w") as trace:
         samples.write(SAMPLES_HEADER)
         trace.write(TRACE_HEADER)
@@ -65,11 +72,11 @@ def record(seconds, in_samples, in_trace, sample_count, clock):
             )
 
 
-def profile():
+def profile(*options):
     """Returns the report, and the most memory that the program had used by the time it printed."""
     ours, theirs = socket.socketpair()
     theirs.setsockopt(socket.SOL_SOCKET, socket.SO_SNDBUF, 4096)
-    command = [PROGRAM, "profile", "s", "t", "--json"]
+    command = [PROGRAM, "profile", "s", "t", "--json", *options]
     with subprocess.Popen(command, stdout=theirs) as program, ours, ours.makefile("rb") as output:
         theirs.close()
         start = output.read(1)
@@ -82,14 +89,15 @@ def profile():
     return report, peak_kb
 
 
-def test_a_longer_recording(kind, clock):
-    in_samples, in_trace, sample_count, reason = KINDS[kind]
+def test_a_longer_recording(kind, clock, *options):
+    in_samples, in_trace, sample_count, reason = (KINDS | OPEN_KINDS)[kind]
     peaks_kb = []
     for seconds in (SHORT, LONG):
         record(seconds, in_samples, in_trace, sample_count, CLOCKS[clock])
-        report, peak_kb = profile()
+        report, peak_kb = profile(*options)
         assert report["sample_count"] == seconds * sample_count, kind
-        assert reason in [each["reason"] for each in report["unassigned"]], kind
+        reasons = [each["reason"] for each in report["unassigned"]]
+        assert (reason in reasons) if reason else (reasons == []), kind
         peaks_kb.append(peak_kb)
     assert peaks_kb[1] <= peaks_kb[0] + SLACK_KB, (kind, clock, peaks_kb)
 
@@ -117,8 +125,10 @@ if not os.path.exists("/proc/self/status"):
     sys.exit()
 
 test_a_board_that_hangs_while_its_pulses_go_on()
-for kind in KINDS:
-    # While the trace may yet have the mark for a pulse, only its own clock ends the wait. NOTES.md
-    # asks the owner about that.
-    for clock in ["steady"] if kind == "marks stop" else CLOCKS:
+for clock in CLOCKS:
+    for kind in KINDS:
         test_a_longer_recording(kind, clock)
+
+    options = [] if clock == "steady" else ["--max-events=1000"]
+    for kind in OPEN_KINDS:
+        test_a_longer_recording(kind, clock, *options)
