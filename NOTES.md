@@ -13,7 +13,6 @@ SPEC.md is a brief, so these were decided here. Each is the owner's to overrule.
 - **How many users may share a device?** Any number, but it gets slow. Ten minutes at 1,000 uses a second took 0.5 s with 100 call paths, 3 s with 1,000 and 17 s with 10,000.
 - **What is the whole unit?** The picojoule.
 - **How long may a line be?** 1 MiB with its ending, in either file. Rules 6 and 7 need some limit, since a damaged file may have no line endings.
-- **Should there be a limit on the events between two markers?** There's none, which leaves one exception to rule 7. If the board's clock stops, and the instrument sees a pulse that the trace doesn't mark, events are kept at about 24 bytes each until the trace's next marker, since they may yet be charged. A limit would end that, but would leave a very busy span unassigned.
 
 ## Rules that must always hold
 1. The energy that is charged, with what is unassigned, adds up to exactly the measured total. That goes for the ranking of routines and for the ranking of wakeup causes.
@@ -22,7 +21,7 @@ SPEC.md is a brief, so these were decided here. Each is the owner's to overrule.
 4. A sample that can be aligned is charged to what the board was doing at that time, though the clocks start apart and drift.
 5. The biggest drain is listed first.
 6. A damaged file is refused, with its name and line. It never gives a crash or half a report.
-7. Each file is read once, front to back, and a longer recording needs no more memory.
+7. Each file is read once, front to back, and a longer recording needs no more memory, once its spans reach the limits, whatever either clock does. Only new names and call paths add to it.
 
 ## Other rules
 - Routines are ranked by what they were charged themselves, without their callees. Ties are in order of name.
@@ -33,6 +32,7 @@ SPEC.md is a brief, so these were decided here. Each is the owner's to overrule.
 - A device has to be declared before it's used, and only once. A declaration takes effect at the time of the event or mark before it, or at tick 0 if there's none. Any word after its settings but one `start=on` or `start=off` is refused. Its tail is rounded down to whole ticks.
 - One `off` switches a device off for all its users, and an `off` for a device that's off does nothing. A device that's switched on during a sleep is charged to `(asleep)`.
 - Events where the samples are unassigned still take effect, and count as calls and wakeups.
+- A span with no samples adds nothing to the unassigned table, even if it has too many events.
 - A negative reading is refused, and so is a recording of over 9.2 MJ, which 64 bits can't count in picojoules. Readings and settings are at most 4294967295.
 - Unassigned samples aren't an error: the exit code is 0.
 - `simulate` replaces its two files, and takes at most 10 million samples a second. Two names for one file are refused, but if that file is new, only after the samples have been written to it.

@@ -27,7 +27,7 @@ To record ten minutes of a simulated ocean tracker, and profile that:
 
 | Command | Options |
 |-|-|
-| `profile SAMPLES TRACE` | `--json` prints every energy exactly, in picojoules. `--max-span TIME` (60s) and `--max-drift PPM` (1000) say what can be aligned. Either file may be `-`, for standard input. |
+| `profile SAMPLES TRACE` | `--json` prints every energy exactly, in picojoules. `--max-span TIME` (60s), `--max-drift PPM` (1000) and `--max-events N` (4000000, from 1 to 4294967295) say what can be aligned. Either file may be `-`, for standard input. |
 | `simulate SAMPLES TRACE` | `--seconds N` (600), `--rate HZ` (10000), `--seed N` (1) |
 
 In the JSON, each row of `routines` and `causes` has a `cost` in three parts, `code`, `device_on` and `idle_tail`. Those, with each `energy` in `unassigned`, add up to `measured`.
@@ -68,12 +68,12 @@ A tail that began before the trace goes unnoticed, and so does a device that's o
 
 ## How energy is charged
 1. Between two markers that both files have, the board's time is stretched evenly over the samples. An event inside a sample divides it by time, so the picture is only as sharp as the sample rate.
-2. Samples are unassigned if they aren't between two such markers, if those are more than `--max-span` apart, or if the clocks differ there by more than `--max-drift`, one sample and one tick. So are samples between two markers at the same tick.
+2. Samples are unassigned if they aren't between two such markers, if those are more than `--max-span` apart, or if the clocks differ there by more than `--max-drift`, one sample and one tick. So are samples between two markers at the same tick. Any other span's samples are unassigned, as `too many events` (`too_many_events` in JSON), if the trace has more than `--max-events` events between the lines of its two markers. Every line counts, declarations too, except marks, comments and blank lines.
 3. What was measured is divided between the processor and the devices that are awake, in proportion to their usual currents.
 4. The processor's part goes to the running routine and to the latest wakeup cause, or to `(asleep)`.
 5. While a device is on, those who switched it on pay equal shares. When it's switched off, each of them goes on paying for `tail_ms`, sharing equally with any others whose tails are still running. Tails cost nothing while the device is on again. There's a share for each call path and wakeup cause, so a routine that switched it on by two paths pays two.
 
-On one core it reads about 150 million samples or 9 million events a second. An hour at 100 kHz (1.3 GB) took 2 s and 13 MB. Memory grows with the samples and events between two markers, up to `--max-span` of each, and with the number of distinct names and call paths. If the board's clock stops while its pulses go on, all the events up to the trace's next marker are kept. On average, each switch of a device takes time in proportion to the number of users that share it.
+On one core it reads about 150 million samples or 9 million events a second. An hour at 100 kHz (1.3 GB) took 2 s and 13 MB. Memory grows with the samples and events between two markers, up to `--max-span` and `--max-events`, whatever either clock does. An event takes 32 bytes, so the default limit allows about 130 MB of them. Memory also grows with the number of distinct names and call paths. On average, each switch of a device takes time in proportion to the number of users that share it.
 
 ## What's proved
 These hold for every report that's made, before it's printed. The claims are on `Report` and on `read_report` in src/main.stet. The terms that they use are defined in src/spans.stet, history.stet, shares.stet and fairness.stet, none of which is ever run.
@@ -81,6 +81,7 @@ These hold for every report that's made, before it's printed. The claims are on 
 - **The total.** The measured total is the energy of every reading in the samples file, rounded down once, if the file doesn't change while it's read. That goes down to the file's bytes, and includes the fast parser. Reading the rate and the voltage from the header is only tested.
 - **The sums.** Each ranking, with the unassigned energy, adds up to exactly that total, and has its biggest row first.
 - **What's unassigned.** The energy that's charged is exactly that of the spans that step 2 above accepts, from each marker that both files have to the next. All the rest is unassigned. How it's split by reason, and the counts of unassigned samples and of markers, are only tested.
+- **Events in memory.** No more than `--max-events` events are ever waiting for a marker. That claim is on `Pass` in src/profile.stet. The program's memory as a whole is only tested.
 - **The alignment.** Those spans are cut into stretches in which nothing on the board changes. Each stretch has the energy of the samples that step 1 puts at its ticks, to within 2 pJ.
 - **Who pays.** In each stretch, each device's part goes in equal shares to those who are holding it on, or else to those whose own tails haven't ended, and to nobody else. The running code pays the rest. Every row's own code, devices and tails are the sums of those amounts, for routines and for wakeup causes alike. Each device's part is rounded down, and a user's share of it may be rounded either way, in each stretch.
 - **Bystanders.** A routine or a cause that never switched a device on pays for no device and no tail. A device with `start=on` counts as switched on by `(no routine)` and `(unknown)` alone. But if a device draws more than the trace declares, or for longer, some or all of the extra shows as the running code's own.
@@ -94,4 +95,4 @@ The compiler also checks that reading the two files changes no file, and never s
 - The whole profile, from the files' text to the rankings, is compared with a slow model on random recordings. Two printed reports are compared with ones that can be checked by hand.
 - On the simulated tracker, the radios' users are charged within 1% of what those really drew.
 - Valid files are accepted, even with the largest numbers. Malformed or wiped ones are refused with their line, and don't crash it. Damage that leaves valid lines, such as a changed digit or a file that's cut short, isn't noticed. Overflow and indexes are checked at run time.
-- test/memory.py fails if a recording that's 31 times as long needs over 1 MB more, whether its markers are shared, missing or too far apart, and whether the board's clock is steady, stops or crawls, but for the case above. test/large.py checks the totals of large recordings. Speed was measured by hand.
+- test/memory.py fails if a recording that's 31 times as long needs over 1 MB more, whether its markers are shared, missing or too far apart, whether the board's clock is steady, stops or crawls, and if the instrument's stops. It also compares 12 million events at one tick with 4.2 million, under the default limit. test/large.py checks the totals of large recordings, and that default. Speed was measured by hand.

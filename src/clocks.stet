@@ -19,6 +19,7 @@ pub table Reason      | description: Str {
   after_last_marker   | "after the last shared marker"
   markers_too_far     | "markers too far apart (see --max-span)"
   clocks_disagree     | "the clocks disagree (see --max-drift)"
+  too_many_events     | "too many events (see --max-events)"
 }
 
 pub data Clocks {
@@ -67,24 +68,30 @@ spec fn Clocks.agree(self, sample_count: Int, ticks: Int) -> Bool {
     <= board_time * (1_000_000 + @max_drift) + rounding
 }
 
-// Whether the samples of a span with these lengths can be aligned.
-pub spec fn Clocks.trusts(self, sample_count: Int, ticks: Int) -> Bool {
+spec fn Clocks.trusts_lengths(self, sample_count: Int, ticks: Int) -> Bool {
   sample_count <= @max_samples
     and ticks <= @max_ticks
     and @agree(sample_count, ticks)
     and (ticks > 0 or sample_count == 0)
 }
 
-// Says why a span can't be trusted, given its length on each clock.
-pub fn Clocks.refusal(self, sample_count: Int, ticks: Ticks) -> Reason? {
+// Whether the samples of a span with these lengths, and this many events, can be aligned.
+pub spec fn Clocks.trusts(self, sample_count: Int, ticks: Int, event_count: Int) -> Bool {
+  @trusts_lengths(sample_count, ticks) and event_count <= @max_events
+}
+
+// Says why a span can't be trusted, given its length on each clock and its number of events.
+pub fn Clocks.refusal(self, sample_count: Int, ticks: Ticks, event_count: Int) -> Reason? {
   require sample_count >= 0
-  claim (result is none) == @trusts(sample_count, ticks)
+  claim (result is none) == @trusts(sample_count, ticks, event_count)
   claim result is none
     or result
       == if sample_count > @max_samples or ticks > @max_ticks {
         :markers_too_far
-      } else {
+      } else if not @trusts_lengths(sample_count, ticks) {
         :clocks_disagree
+      } else {
+        :too_many_events
       }
 
   // An instrument that lost a second's samples is never trusted, at the usual drift and span.
@@ -103,7 +110,8 @@ pub fn Clocks.refusal(self, sample_count: Int, ticks: Ticks) -> Reason? {
   by_instrument = i128(sample_count) * @clock_hz
   by_board = i128(ticks) * @rate_hz
   excess = (by_instrument - by_board).abs() - @clock_hz - @rate_hz
-  if excess * 1_000_000 > by_board * @max_drift { :clocks_disagree } else { none }
+  if excess * 1_000_000 > by_board * @max_drift { return :clocks_disagree }
+  if event_count > @max_events { :too_many_events } else { none }
 }
 
 // The sum of the readings until `elapsed` ticks into a span, times `ticks`. Each reading counts for

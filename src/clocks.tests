@@ -1,7 +1,7 @@
 // A sample is a millisecond, and a tick is a microsecond.
 fn refusal(sample_count: Int, ticks: Ticks) -> Reason? {
   Clocks(1000, 1_000_000, Tolerance { max_span: 1m, max_drift: 1000, max_events: 1000 })
-    .refusal(sample_count, ticks)
+    .refusal(sample_count, ticks, 0)
 }
 
 test "the clocks may differ by the drift, one sample and one tick" {
@@ -29,8 +29,8 @@ test "the largest numbers don't overflow" {
     max_events: 1000,
   })
 
-  expect fastest.refusal(Int.max_value(), Int.max_value()) is none
-  expect fastest.refusal(Int.max_value(), 1) == :clocks_disagree
+  expect fastest.refusal(Int.max_value(), Int.max_value(), 0) is none
+  expect fastest.refusal(Int.max_value(), 1, 0) == :clocks_disagree
 }
 
 // With these, a reading of 1 is 1 pJ.

@@ -250,6 +250,105 @@ test "a routine that's running at a device's declaration pays only for its own u
   })
 }
 
+// The first span has five events, and the second has four.
+const crowded_samples =
+  "samples rate_hz=10 supply_mv=3000,mark 1,4000,100000,mark 3,24000,20010,10,mark 4"
+
+const crowded_trace = "trace clock_hz=1000 awake_ua=4000 asleep_ua=10,"
+  + "device radio on_ua=96000 tail_ua=20000 tail_ms=200,7000 mark 1,7000 wake report_timer,"
+  + "7000 enter send,7100 on radio,7100 mark 2,7200 off radio,7200 exit send,7200 mark 3,"
+  + "7200 wake button,# not an event,7200 enter blink,,7300 exit blink,7300 sleep,7500 mark 4"
+
+const over_limit_report = """
+  Measured 44.4 mJ over 0.500 s, at 10 Hz and 3,000 mV.
+  Markers: 3 shared, 0 only in the samples, 1 only in the trace.
+
+  routine          energy (pJ)   share  own code  devices on  idle tails  with callees  calls
+  send          12,000,000,000   27.0%         -           -     12.0 mJ       12.0 mJ      1
+  blink          1,200,000,000    2.7%   1.20 mJ           -           -       1.20 mJ      1
+  (asleep)           6,000,000    0.0%   6.00 µJ           -           -       6.00 µJ      -
+  (unassigned)  31,200,000,000   70.3%
+  total         44,406,000,000  100.0%
+
+  wakeup cause     energy (pJ)   share  own code  devices on  idle tails  wakeups
+  report_timer  12,000,000,000   27.0%         -           -     12.0 mJ        1
+  button         1,200,000,000    2.7%   1.20 mJ           -           -        1
+  (asleep)           6,000,000    0.0%   6.00 µJ           -           -        -
+  (unassigned)  31,200,000,000   70.3%
+  total         44,406,000,000  100.0%
+
+  unassigned                             energy (pJ)  share  samples  first at
+  too many events (see --max-events)  31,200,000,000  70.3%        2   0.000 s
+
+  """
+
+const at_limit_report = """
+  Measured 44.4 mJ over 0.500 s, at 10 Hz and 3,000 mV.
+  Markers: 3 shared, 0 only in the samples, 1 only in the trace.
+
+  routine          energy (pJ)   share  own code  devices on  idle tails  with callees  calls
+  send          43,200,000,000   97.3%   2.40 mJ     28.8 mJ     12.0 mJ       43.2 mJ      1
+  blink          1,200,000,000    2.7%   1.20 mJ           -           -       1.20 mJ      1
+  (asleep)           6,000,000    0.0%   6.00 µJ           -           -       6.00 µJ      -
+  (unassigned)               0    0.0%
+  total         44,406,000,000  100.0%
+
+  wakeup cause     energy (pJ)   share  own code  devices on  idle tails  wakeups
+  report_timer  43,200,000,000   97.3%   2.40 mJ     28.8 mJ     12.0 mJ        1
+  button         1,200,000,000    2.7%   1.20 mJ           -           -        1
+  (asleep)           6,000,000    0.0%   6.00 µJ           -           -        -
+  (unassigned)               0    0.0%
+  total         44,406,000,000  100.0%
+
+  """
+
+test "a span over --max-events is unassigned, but its events take effect" with scenarios {
+  with_tool(() => {
+    write_file("samples", crowded_samples.replace(",", "\n"))
+    write_file("trace", crowded_trace.replace(",", "\n"))
+    expect run_command("profile samples trace --max-events 4")
+      == CommandResult { stdout: over_limit_report }
+    expect run_command("profile samples trace --max-events {each(5, 4_294_967_295)}")
+      == CommandResult { stdout: at_limit_report }
+  })
+}
+
+test "a span that's unassigned for another reason too keeps that one" with scenarios {
+  with_tool(() => {
+    write_file(
+      "samples",
+      "samples rate_hz=10 supply_mv=3000\n"
+        + "mark 1\n4000\n4000\n4000\nmark 2\n5000\nmark 3\n6000\nmark 4\n",
+    )
+    write_file(
+      "trace",
+      "trace clock_hz=1000 awake_ua=4000 asleep_ua=10\n0 mark 1\n50 enter f\n50 exit f\n"
+        + "50 mark 2\n50 enter f\n150 exit f\n150 mark 3\n150 enter f\n250 mark 4\n",
+    )
+
+    output = run_command("profile samples trace --max-events 1 --json").stdout
+    found = json.parse(output)
+    expect found.at("routines").item(0).at("count").int() == 3
+    expect found.at("routines").item(0).at("cost").at("code").int() == 1_800_000_000
+    expect output.words()
+      .list()
+      .join("")
+      .contains(
+        `"unassigned":[{"reason":"clocks_disagree","first_sample":0,"sample_count":3,"energy":3600000000},`
+          + `{"reason":"too_many_events","first_sample":3,"sample_count":1,"energy":1500000000}]`
+      )
+  })
+}
+
+test "--max-events is a number from 1 to 4294967295" with scenarios {
+  with_tool(() => {
+    result = run_command(
+      "profile samples trace --max-events {each("0", "-1", "4294967296", "1.5", "many", "")}"
+    )
+    expect result.exit_code == 2 and result.stdout == "" and result.stderr.contains("max-events")
+  })
+}
+
 test "a recording with no samples has an empty report" with scenarios {
   with_tool(() => {
     write_file("samples", "samples rate_hz=1 supply_mv=1")

@@ -84,7 +84,7 @@ fn State.step(edit self, edit rng: Rng, tick: Int) -> Text {
   "enter {routine}"
 }
 
-data SharedMarker { tick: Int, sample: Int }
+data SharedMarker { tick: Int, sample: Int, trace_offset: Int }
 
 data Recording {
   rate_hz: Int,
@@ -119,7 +119,11 @@ fn random_recording(edit rng: Rng) -> Recording {
 
     if in_trace { made.trace_file.add("{offset + tick} mark {tick}\n") }
     if in_samples and in_trace {
-      made.markers.push(SharedMarker { tick, sample: made.readings.size })
+      made.markers.push(SharedMarker {
+        tick,
+        sample: made.readings.size,
+        trace_offset: made.trace_file.size,
+      })
     }
 
     made.states.push(state)
@@ -186,14 +190,21 @@ fn is_aligned(ticks: Int, sample_count: Int, rate_hz: Int) -> Bool {
     and difference_ms <= F64(ticks) * max_drift + sample_ms + 1.0 + 1e-9
 }
 
-// Returns the totals, and the number of samples that were aligned.
-fn model(made: Recording) -> (Totals, Int) {
-  var totals = Totals(), aligned = 0
+// Returns the totals, the number of samples that were aligned, and the number that would have been
+// with fewer events.
+fn model(made: Recording, max_events: Int) -> (Totals, Int, Int) {
+  var totals = Totals(), aligned = 0, too_busy = 0
   for at in 1..made.markers.size {
     (from, to) = (made.markers[at - 1], made.markers[at])
     readings = made.readings[from.sample..to.sample]
     ticks = to.tick - from.tick
     if not is_aligned(ticks, readings.size, made.rate_hz) { continue }
+
+    between = made.trace_file[from.trace_offset..to.trace_offset]
+    if between.lines().count(line => not line.contains(" mark ")) > max_events {
+      too_busy += readings.size
+      continue
+    }
 
     // In these units, a sample is `ticks` long and a tick is `readings.size` long.
     aligned += readings.size
@@ -210,7 +221,7 @@ fn model(made: Recording) -> (Totals, Int) {
     }
   }
 
-  (totals, aligned)
+  (totals, aligned, too_busy)
 }
 
 fn add_rows(edit totals: Totals, kind: Str, rows: [Row]) {
@@ -228,17 +239,18 @@ const rounding_pj = 8.0 * F64(tick_count)
 test "the profiler agrees with a plain model" (seed: u32) {
   var rng = random.new(seed)
   made = random_recording(edit rng)
-  tolerance = Tolerance {
-    max_span: Duration.from_ms(max_span_ms),
-    max_drift: 50_000,
-    max_events: 1000,
-  }
+  max_events = each(1000, rng.between(1, 20))
+  tolerance = Tolerance { max_span: Duration.from_ms(max_span_ms), max_drift: 50_000, max_events }
 
   found = recordings.profile_of(made.samples_file, made.trace_file, tolerance)
-  (expected, aligned) = model(made)
+  (expected, aligned, too_busy) = model(made, max_events)
 
   expect found.measured == made.readings.sum() * supply_mv * 1000 / made.rate_hz
   expect found.unassigned.sum(each => each.sample_count) == made.readings.size - aligned
+  expect found.unassigned
+      .filter(each => each.reason == :too_many_events)
+      .sum(each => each.sample_count)
+    == too_busy
 
   var actual = Totals()
   add_rows(edit actual, "routine", ranking.routines(found.processor, found.accounts))

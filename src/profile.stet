@@ -11,7 +11,7 @@ import ./lines { numbers_in }
 import ./processor { Processor }
 import ./samples { Energy, Instrument, Pulse, Samples }
 import ./spans { Anchor, Span }
-import ./trace { Event, Marker, Ticks, Trace }
+import ./trace { Event, Mark, Marker, Ticks, Trace }
 
 // All the samples that couldn't be aligned for one reason. Samples are counted from 0.
 pub data Unassigned { reason: Reason, first_sample: Int, sample_count: Int, energy: Energy }
@@ -88,6 +88,7 @@ pub fn run(edit readings: Samples, edit events: Trace, tolerance: Tolerance) -> 
     invariant pass.has_read(events.events, events.time())
     invariant if pass.is_span_lost and pulse is not none { pass.has_too_many(readings) }
     invariant if mark is some(marker) { marker.time == events.time() } else { events.is_at_end }
+    invariant if mark is some(marker) { events.markers.last() == marker.after(events.events) }
     invariant are_paired(pass.anchors, readings.pulses, pulse, events.markers, mark)
     invariant if pulse is some(number) {
       readings.pulses.last() == Pulse { number, readings: readings.readings }
@@ -146,6 +147,7 @@ type Pass {
   unassigned: List<Unassigned> = [],
   span_start: Ticks? = none,   // the time of the last shared marker
   waiting: List<Event> = [],   // the events since then, which can't be placed until the next one
+  event_count: Int = 0,        // how many there have been, with those that didn't wait
   is_span_lost: Bool = false,  // whether the samples already show that this span can't be aligned
   settled_samples: Int = 0,    // what has been charged or left unassigned
   settled_energy: Energy = 0,
@@ -154,7 +156,7 @@ type Pass {
   claim @board.charged() + unassigned_sum(@unassigned) == @settled_energy
 
   // Whatever either clock does, only so many events are ever kept.
-  claim @waiting.size <= @clocks.max_events
+  claim @waiting.size <= min(@event_count, @clocks.max_events)
 
 // Takes the samples up to the next marker and returns its number, or none at the end of the file.
 inline fn Pass.read_to_pulse(edit self, edit readings: Samples) -> Int? {
@@ -175,7 +177,7 @@ fn Pass.read_to_marker(edit self, edit events: Trace) -> Marker? {
   claim if succeeds {
     match result {
       some(marker) => marker.time == events.time()
-        and events.markers == old events.markers + [marker]
+        and events.markers == old events.markers + [marker.after(events.events)]
         and every earlier in old events.markers { earlier.number < marker.number }
       none => events.is_at_end and events.markers == old events.markers
     }
@@ -191,14 +193,18 @@ fn Pass.read_to_marker(edit self, edit events: Trace) -> Marker? {
   }
 }
 
-// An event that can't be in a trusted span doesn't wait. Either clock can show that, since the
-// board's may have stopped. The event still takes effect, since a radio that it switches on may
-// draw current in a later span.
+// An event that can't be in a trusted span doesn't wait. Either clock can show that, and so can the
+// number of events, since both may have stopped. The event still takes effect, since a radio that
+// it switches on may draw current in a later span.
 fn Pass.add(edit self, event: Event) {
-  proved require @is_in_order_until(event.time)
+  proved require @has_read(@board.events + @waiting, event.time)
   claim @has_read(old @board.events + old @waiting + [event], event.time)
 
-  if not @is_span_lost and @span_start is some(start) and event.time - start <= @clocks.max_ticks {
+  @event_count += 1
+  if not @is_span_lost
+      and @event_count <= @clocks.max_events
+      and @span_start is some(start)
+      and event.time - start <= @clocks.max_ticks {
     @waiting.push(event)
   } else {
     @apply_waiting()
@@ -217,15 +223,17 @@ fn Pass.apply_waiting(edit self) {
 
 // Settles the samples that have been read, which end at a shared marker at the time `end`.
 fn Pass.end_span(edit self, readings: Samples, end: Ticks) {
-  proved require @is_in_order_until(end), @is_settled(readings.instrument), @is_ready_for(readings)
+  proved require @has_read(@board.events + @waiting, end)
+  proved require @is_settled(readings.instrument), @is_ready_for(readings)
   proved require if @is_span_lost { @has_too_many(readings) }
   claim @has_read(old @board.events + old @waiting, end) and @is_settled(readings.instrument)
   claim @board.now == end
-  claim @anchors == old @anchors + [Anchor { time: end, readings: readings.readings }]
+  claim @anchors == old @anchors + [(old self).open_span(readings, end).end]
 
   // Nobody is charged for a span that can't be aligned, and nothing else is left unassigned.
   claim if old @span_start is some(start)
-      and @clocks.refusal(readings.count - old @settled_samples, end - start) is none {
+      and @clocks.refusal(readings.count - old @settled_samples, end - start, old @event_count)
+        is none {
     @unassigned == old @unassigned
   } else {
     @board.charged() == (old self).board.charged()
@@ -233,7 +241,7 @@ fn Pass.end_span(edit self, readings: Samples, end: Ticks) {
 
   if @span_start is some(start) {
     proof window_is_whole(self, readings, end)
-    match @clocks.refusal(readings.count - @settled_samples, end - start) {
+    match @clocks.refusal(readings.count - @settled_samples, end - start, @event_count) {
       some(reason) => @leave_unassigned(readings, reason)
       none => @charge_span(readings, start, end)
     }
@@ -244,7 +252,8 @@ fn Pass.end_span(edit self, readings: Samples, end: Ticks) {
   @board.end_tails(end)
   @span_start = end
   proof next_span_is_divided(old self, readings, end, @board.stretches)
-  @anchors = proof_only(@anchors + [Anchor { time: end, readings: readings.readings }])
+  @anchors = proof_only(@anchors + [@open_span(readings, end).end])
+  @event_count = 0
 }
 
 fn Pass.leave_unassigned(edit self, readings: Samples, reason: Reason) {

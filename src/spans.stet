@@ -3,19 +3,19 @@
 import ./clocks { Clocks, sum_until }
 import ./history { Stretch }
 import ./samples { Instrument, Pulse }
-import ./trace { Marker }
+import ./trace { Mark }
 
-// A marker that both files have: its time on the board, and the readings that came before it.
-pub spec data Anchor { time: Int, readings: List<Int> }
+// A marker that both files have: its time on the board, and what came before it in each file.
+pub spec data Anchor { time: Int, readings: List<Int>, event_count: Int }
 
-pub spec fn anchors(pulses: [Pulse], markers: [Marker]) -> [Anchor] {
+pub spec fn anchors(pulses: [Pulse], markers: [Mark]) -> [Anchor] {
   last = markers.last() else return []
   earlier = anchors(pulses, markers[..markers.size - 1])
   pulse = pulses.first_where(each => each.number == last.number) else return earlier
-  earlier + [Anchor { time: last.time, readings: pulse.readings }]
+  earlier + [Anchor { time: last.time, readings: pulse.readings, event_count: last.event_count }]
 }
 
-proof fn later_pulse_is_no_anchor(pulses: [Pulse], later: Pulse, markers: [Marker]) {
+proof fn later_pulse_is_no_anchor(pulses: [Pulse], later: Pulse, markers: [Mark]) {
   about anchors(pulses + [later], markers)
 
   decreases markers.size
@@ -33,6 +33,7 @@ pub spec data Span { start: Anchor, end: Anchor }
 
 pub spec fn Span.ticks(self) -> Int { @end.time - @start.time }
 pub spec fn Span.sample_count(self) -> Int { @end.readings.size - @start.readings.size }
+pub spec fn Span.event_count(self) -> Int { @end.event_count - @start.event_count }
 
 pub spec fn Span.energy(self, instrument: Instrument) -> Int {
   instrument.energy_of(@end.readings.sum()) - instrument.energy_of(@start.readings.sum())
@@ -49,7 +50,7 @@ pub spec fn aligned(shared: [Anchor], timing: Clocks) -> [Span] {
   if shared.size < 2 { return [] }
   last = Span { start: shared[shared.size - 2], end: shared[shared.size - 1] }
   aligned(shared[..shared.size - 1], timing)
-    + if timing.trusts(last.sample_count(), last.ticks()) { [last] } else { [] }
+    + if timing.trusts(last.sample_count(), last.ticks(), last.event_count()) { [last] } else { [] }
 }
 
 // Whether a stretch is inside the span, and has the energy of its ticks to within 2 pJ.

@@ -121,6 +121,13 @@ fn Parser.find_device(self, name: [u8]) -> Size {
   @devices.get(name) else fail problem("the device {name.utf8_lossy()} hasn't been declared")
 }
 
+// A marker in the file, with the number of events that came before it.
+pub spec data Mark { time: Int, number: Int, event_count: Int }
+
+pub spec fn Marker.after(self, events: [Event]) -> Mark {
+  Mark { time: @time, number: @number, event_count: events.size }
+}
+
 pub unique type Trace {
   input: Lines,
   pub readonly header: Header,
@@ -129,7 +136,7 @@ pub unique type Trace {
 
   // All that has been read, and whether that's the whole file.
   pub readonly events: ProofOnly<List<Event>> = proof_only([]),
-  pub readonly markers: ProofOnly<List<Marker>> = proof_only([]),
+  pub readonly markers: ProofOnly<List<Mark>> = proof_only([]),
   pub readonly is_at_end: ProofOnly<Bool> = proof_only(false),
 }
   claim every marker in @markers { @parser.last_marker is some(last) and marker.number <= last }
@@ -163,7 +170,7 @@ pub inline fn Trace.next(edit self) -> Entry? {
   claim if succeeds {
     if result is some(:marker(marker)) {
       marker.time == @time()
-        and @markers == old @markers + [marker]
+        and @markers == old @markers + [marker.after(@events)]
         and every earlier in old @markers { earlier.number < marker.number }
     } else {
       @markers == old @markers
@@ -175,7 +182,8 @@ pub inline fn Trace.next(edit self) -> Entry? {
   entry = try parsed
   if entry is :event(event) { @check_first_switch(event.change) }
   @events = proof_only(@events + if entry is :event(event) { [event] } else { [] })
-  @markers = proof_only(@markers + if entry is :marker(marker) { [marker] } else { [] })
+  @markers =
+    proof_only(@markers + if entry is :marker(marker) { [marker.after(@events)] } else { [] })
   entry
 }
 

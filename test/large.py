@@ -48,5 +48,19 @@ def test_a_deep_stack():
     assert (row["count"], energy(row), row["with_callees"]) == (depth, 7 * depth, 7 * depth)
 
 
+def test_the_default_limit_on_events():
+    with open("s", "w") as samples:
+        samples.write("samples rate_hz=1000 supply_mv=1\nmark 1\n7\nmark 2\n20\nmark 3\n")
+    with open("t", "w") as trace:
+        trace.write("trace clock_hz=1000 awake_ua=1 asleep_ua=1\n0 mark 1\n")
+        trace.write("0 wake a\n" * 4_000_001 + "1 mark 2\n")
+        trace.write("1 wake b\n" * 4_000_000 + "2 mark 3\n")
+    report = profile("s", "t", 27)
+    causes = [(row["name"], row["count"], energy(row)) for row in report["causes"]]
+    assert causes == [("b", 4_000_000, 20), ("a", 4_000_001, 0)], causes
+    assert [each["reason"] for each in report["unassigned"]] == ["too_many_events"]
+
+
 test_an_hour_of_the_tracker()
 test_a_deep_stack()
+test_the_default_limit_on_events()

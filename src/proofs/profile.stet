@@ -3,13 +3,18 @@ part of profile
 
 // Whether each of these events has been applied or is waiting its turn, with none after `time`.
 spec fn Pass.has_read(self, events: [Event], time: Int) -> Bool {
-  @board.events + @waiting == events and @is_in_order_until(time)
+  @board.events + @waiting == events and @events_read() == events.size and @is_in_order_until(time)
 }
+
+spec fn Pass.events_read(self) -> Int { (@anchors.last()?.event_count else 0) + @event_count }
 
 spec fn Pass.is_in_order_until(self, time: Int) -> Bool {
   @board.now <= time
     and (if @span_start is some(start) {
-      @is_span_lost or @board.now == start or @board.now > start + max(@clocks.max_ticks, 0)
+      @is_span_lost
+        or @event_count > @clocks.max_events
+        or @board.now == start
+        or @board.now > start + max(@clocks.max_ticks, 0)
     })
     and (every event in @waiting { @board.now <= event.time <= time })
     and every at in 1..@waiting.size { @waiting[at - 1].time <= @waiting[at].time }
@@ -34,7 +39,7 @@ spec fn Pass.is_ready_for(self, readings: Samples) -> Bool {
 
 // The span from the last shared marker to one that has just been read.
 spec fn Pass.open_span(self, readings: Samples, end: Int) -> Span {
-  anchor = Anchor { time: end, readings: readings.readings }
+  anchor = Anchor { time: end, readings: readings.readings, event_count: @events_read() }
   Span { start: @anchors.last() else anchor, end: anchor }
 }
 
@@ -87,9 +92,11 @@ proof fn difference_is_measured(span: Span, readings: Samples, stretch: Stretch)
 proof fn next_span_is_divided(pass: Pass, readings: Samples, end: Int, stretches: [Stretch]) {
   spec span = pass.open_span(readings, end)
   spec instrument = readings.instrument
+  spec is_aligned = not pass.anchors.is_empty()
+    and pass.clocks.trusts(span.sample_count(), span.ticks(), span.event_count())
 
   require pass.is_settled(instrument)
-  require if not pass.anchors.is_empty() and pass.clocks.trusts(span.sample_count(), span.ticks()) {
+  require if is_aligned {
     stretches.sum(stretch => stretch.energy) == pass.board.charged() + span.energy(instrument)
       and every stretch in stretches {
         pass.board.stretches.has(stretch) or span.measures(stretch, instrument)
@@ -106,7 +113,7 @@ proof fn next_span_is_divided(pass: Pass, readings: Samples, end: Int, stretches
 
   earlier = spans.aligned(pass.anchors, pass.clocks)
   prove (pass.anchors + [span.end])[..pass.anchors.size] == pass.anchors
-  if not pass.anchors.is_empty() and pass.clocks.trusts(span.sample_count(), span.ticks()) {
+  if is_aligned {
     prove spans.aligned(pass.anchors + [span.end], pass.clocks) == earlier + [span]
     prove (earlier + [span])[earlier.size] == span
   } else {
@@ -120,7 +127,7 @@ spec fn are_paired(
   shared: [Anchor],
   pulses: [Pulse],
   pulse: Int?,
-  markers: [Marker],
+  markers: [Mark],
   mark: Marker?,
 ) -> Bool {
   past_pulses = if pulse is none { pulses } else { pulses[..max(pulses.size - 1, 0)] }
@@ -132,7 +139,7 @@ spec fn are_paired(
         and every each in past_markers { each.number < number }
     })
     and (if mark is some(marker) {
-      markers.last() == marker
+      markers.last()?.number == marker.number
         and (every each in past_pulses { each.number < marker.number })
         and every each in past_markers { each.number < marker.number }
     })
