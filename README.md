@@ -87,12 +87,12 @@ These hold for every report that's made, before it's printed. The claims are on 
 - **Bystanders.** A routine or a cause that never switched a device on pays for no device and no tail. A device with `start=on` counts as switched on by `(no routine)` and `(unknown)` alone. But if a device draws more than the trace declares, or for longer, some or all of the extra shows as the running code's own.
 - **With callees.** That column is what was charged to the routine and to all that ran inside its calls, counted once even in a recursion. It has their devices and tails, even after they return. It leaves out the energy of a sleep, even one inside the call.
 
-The proofs start from the trace's events and both files' markers, as they were parsed. Turning lines into those is only tested, which includes finding the routine or device that a line means, and a tail's length in ticks. So are the counts of calls and wakeups, and printing the report, as text or JSON. The proofs say nothing of a run that fails or crashes.
+The proofs start from the trace's events and both files' markers, as they were parsed. Turning lines into those is only tested, which includes finding the routine or device that a line means, a device's `start=`, and a tail's length in ticks. So are the warnings, the counts of calls and wakeups, and printing the report, as text or JSON. The proofs say nothing of a run that fails or crashes.
 
 The compiler also checks that reading the two files changes no file, and never seeks back in its reader.
 
 ## What's only tested
-- The whole profile, from the files' text to the rankings, is compared with a slow model on random recordings. Two printed reports are compared with ones that can be checked by hand.
+- The whole profile, from the files' text to the rankings, is compared with a slow model on random recordings, which have devices that start on and spans over `--max-events`. Several printed reports are compared with ones that can be checked by hand.
 - On the simulated tracker, the radios' users are charged within 1% of what those really drew.
 - Valid files are accepted, even with the largest numbers. Malformed or wiped ones are refused with their line, and don't crash it. Damage that leaves valid lines, such as a changed digit or a file that's cut short, isn't noticed. Overflow and indexes are checked at run time.
 - test/memory.py fails if a recording that's 31 times as long needs over 1 MB more, whether its markers are shared, missing or too far apart, whether the board's clock is steady, stops or crawls, and if the instrument's stops. It also compares 12 million events at one tick with 4.2 million, under the default limit. test/large.py checks the totals of large recordings, and that default. Speed was measured by hand.
