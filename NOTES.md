@@ -4,14 +4,15 @@
 None.
 
 ## Rules that must always hold
-1. The energy that is charged, with what is unassigned, adds up to exactly the measured total. That goes for the ranking of routines and for the ranking of wakeup causes.
-2. A device's energy, with its idle tail, goes to the routines that used it. Code that merely runs meanwhile pays none of the device's share, also when it's declared to start on.
-3. A sample that can't be aligned is shown as unassigned, and nobody is charged for it.
-4. A sample that can be aligned is charged to what the board was doing at that time, though the clocks start apart and drift.
+1. The energy that is charged, with what is unassigned and what is unexplained, adds up to exactly the measured total. That goes for the ranking of routines and for the ranking of wakeup causes.
+2. A device's energy, with its idle tail, goes to the routines that used it. Code that merely runs meanwhile pays none of the device's share, also when it's declared to start on. With `--max-excess`, nobody pays what's unexplained.
+3. A sample that can't be aligned is shown as unassigned, and nobody is charged for it. It's never unexplained.
+4. A sample that can be aligned is charged to what the board was doing at that time, though the clocks start apart and drift. Only `--max-excess` sets any of its energy apart, as unexplained.
 5. The biggest drain is listed first.
 6. A damaged file is refused, with its name and line. It never gives a crash or half a report.
-7. Each file is read once, front to back, and a longer recording needs no more memory, once its spans reach the limits, whatever either clock does. Only new names and call paths add to it.
+7. Each file is read once, front to back, and a longer recording needs no more memory, once its spans reach the limits, whatever either clock does and however many episodes it has. Only new names and call paths add to it.
 8. `--max-events` changes nothing in the report of a recording with no span over it. A warning changes neither the report nor the exit code.
+9. With `--max-excess`, nobody's own code is charged more than the processor's usual current, plus that percentage, would use in its time, apart from rounding, whatever the devices really draw.
 
 ## Other rules
 - The whole unit of energy is the picojoule.
@@ -20,7 +21,7 @@ None.
 - A line may be 1 MiB with its ending, in either file.
 - Routines are ranked by what they were charged themselves, without their callees. Ties are in order of name.
 - A trace starts with the board awake, for the cause `(unknown)`. Time with nothing on the stack goes to `(no routine)`.
-- Those two names, `(asleep)` and `(unassigned)` can't be used in the rankings where they appear. Any other name of a routine or a cause is the rest of its line, in UTF-8. A device's name is one word. A routine or a cause may be called `total`, so only a table's last row is its total.
+- Those two names, `(asleep)`, `(unassigned)` and `(unexplained)` can't be used in the rankings where they appear, with or without `--max-excess`. Any other name of a routine or a cause is the rest of its line, in UTF-8. A device's name is one word. A routine or a cause may be called `total`, so only a table's last row is its total.
 - An `exit` with nothing on the stack is ignored, since its call began before the trace. Any other `exit` has to name the running routine.
 - The stack is kept through a sleep. An `enter`, an `exit` or a `sleep` while asleep is refused. A `wake` while awake changes the cause, and counts as a wakeup.
 - A device has to be declared before it's used, and only once. A declaration takes effect at the time of the event or mark before it, or at tick 0 if there's none. Any word after its settings but one `start=on` or `start=off` is refused. Its tail is rounded down to whole ticks.
@@ -29,7 +30,11 @@ None.
 - Any number of users may share a device, though thousands make it slow.
 - Events where the samples are unassigned still take effect, and count as calls and wakeups.
 - A span with no samples adds nothing to the unassigned table, even if it has too many events.
+- A line that changes nothing, such as an `off` for a device that's off, still cuts a stretch. So does the end of a tail that draws no current. A marker that only one file has doesn't.
+- A user's tail is restarted by the next `off`, and not by the `on` before it. So its old end still cuts a stretch if the device is on then.
+- Several events at one tick make one cut, so they don't end an episode, and an episode's routine is the one that's running after them all. A span with no samples ends an episode only if it lasts a tick or more.
+- The count in a row such as `(1,200 more)` has commas, like the other counts in the tables.
 - A negative reading is refused, and so is a recording of over 9.2 MJ, which 64 bits can't count in picojoules. Readings and settings are at most 4294967295.
-- Unassigned samples aren't an error: the exit code is 0.
+- Unassigned samples and unexplained energy aren't errors: the exit code is 0.
 - The files are read in turn, so two pipes need separate writers.
 - `simulate` replaces its two files, and takes at most 10 million samples a second. Two names for one file are refused, but if that file is new, only after the samples have been written to it.
