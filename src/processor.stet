@@ -69,7 +69,7 @@ fn Names.add(edit self, name: [u8]) -> Size {
   proved require not @indexes.has(name)
 
   text = name.utf8() else fail problem("the name isn't UTF-8")
-  if text == @items[0].name or text == @items[1].name or text == "(unassigned)" {
+  if text == @items[0].name or text == @items[1].name or text is "(unassigned)" | "(unexplained)" {
     fail problem("the name {text} is reserved")
   }
 

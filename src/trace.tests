@@ -136,7 +136,7 @@ test "a comment needn't be UTF-8" {
 }
 
 test "a built-in name is refused only in the ranking that has it" {
-  name = each("(asleep)", "(unassigned)", "(no routine)", "(unknown)")
+  name = each("(asleep)", "(unassigned)", "(unexplained)", "(no routine)", "(unknown)")
   reserved = "2: the name {name} is reserved"
   expect refusal("{header}1 enter {name}")
     == if name == "(unknown)" { "accepted" } else { reserved }
