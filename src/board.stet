@@ -22,7 +22,7 @@ pub type Board {
 }
   claim every account: Account { history.is_fair(@owed(account), @stretches, account) }
   claim every account: Account { history.spares_bystander(@owed(account), @events, account) }
-  claim @charged() == @stretches.sum(stretch => stretch.energy)
+  claim @charged() == @stretches.sum(stretch => stretch.charged())
   claim history.follow_trace(@stretches, @header, @events)
   claim every stretch in @stretches { stretch.to <= @now }
   claim every event in @events { event.time <= @now }
@@ -115,19 +115,29 @@ fn Board.processor_ua(self) -> Int {
 
 spec fn Board.usual_ua(self) -> Int { @processor_ua() + @devices.sum(state => state.usual_ua()) }
 
+// The usual current of the processor and the devices together.
+pub fn Board.total_ua(self) -> Int {
+  claim result == @load().usual_ua()
+
+  @processor_ua() + @devices.sum(state => Int(state.usual_ua()))
+}
+
 spec fn Board.running_cost(self) -> Int {
   @accounts.paid(Account { payer: :path(@running.path), purpose: :code })
 }
 
-// Charges the energy that was used from now until `time`, while nothing on the board changed.
+// Charges the energy that was used from now until `time`, while nothing on the board changed. That
+// leaves out the `excess`, which nobody pays.
 //
 // The parts share it in proportion to their usual currents. Subtracting the devices' usual currents
 // instead would leave the code with the whole error of a radio that draws 30 times as much.
-pub fn Board.charge(edit self, energy: Energy, time: ProofOnly<Ticks>) {
+pub fn Board.charge(edit self, energy: Energy, excess: ProofOnly<Energy>, time: ProofOnly<Ticks>) {
   proved require time >= @now and @is_steady_until(time)
   spec load = (old self).load()
   claim @now == time
-    and @stretches == old @stretches + [Stretch { from: old @now, to: time, energy, load }]
+    and @stretches
+      == old @stretches
+        + [Stretch { from: old @now, to: time, energy: energy + excess, excess, load }]
   claim @charged() == (old self).charged() + energy
   claim every account: Account {
     load.due(energy, account, :down)
@@ -139,15 +149,14 @@ pub fn Board.charge(edit self, energy: Energy, time: ProofOnly<Ticks>) {
   claim (@running_cost() - (old self).running_cost() - @devices.size) * (old self).usual_ua()
     <= energy * @processor_ua()
 
-  proof load_is_true(self, time, energy)
+  proof load_is_true(self, time, energy + excess, excess)
   prove every account: Account {
     history.spares_bystander(load.due(energy, account, :up), @events, account)
   } by {
     bystander_owes_nothing(self, energy, account)
   }
 
-  usual_total = @processor_ua() + @devices.sum(state => Int(state.usual_ua()))
-  prove usual_total == load.usual_ua()
+  usual_total = @total_ua()
   var left = energy
   for at, edit state in @devices {
     invariant energy - left == load.draws[..at].sum(draw => load.part(energy, draw))
@@ -169,7 +178,9 @@ pub fn Board.charge(edit self, energy: Energy, time: ProofOnly<Ticks>) {
   }
 
   @accounts.charge(@running, :code, left)
-  @stretches = proof_only(@stretches + [Stretch { from: @now, to: time, energy, load }])
+  @stretches = proof_only(
+    @stretches + [Stretch { from: @now, to: time, energy: energy + excess, excess, load }]
+  )
   @now = time
 }
 

@@ -17,7 +17,7 @@ fn Board.at(edit self, time: Ticks, changes: [Change]) {
 }
 
 // The time is only for proofs, which a test doesn't keep.
-fn Board.spend(edit self, energy: Energy) { @charge(energy, proof_only(@now)) }
+fn Board.spend(edit self, energy: Energy) { @charge(energy, proof_only(0), proof_only(@now)) }
 
 test "a tail goes to the radio's user, while other code runs or the board sleeps" {
   var board = board_with_radio()

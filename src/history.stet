@@ -88,8 +88,11 @@ pub spec fn is_true_load(load: Load, header: Header, events: [Event], time: Int)
     }
 }
 
-// The ticks `from..to`, during which nothing on the board changed, and what they used.
-pub spec data Stretch { from: Int, to: Int, energy: Int, load: Load }
+// The ticks `from..to`, during which nothing on the board changed, and what they used. Of that
+// energy, `excess` is unexplained, and the rest is charged.
+pub spec data Stretch { from: Int, to: Int, energy: Int, excess: Int, load: Load }
+
+pub spec fn Stretch.charged(self) -> Int { @energy - @excess }
 
 // Whether the stretch has the load that a whole trace gives, at each of its ticks.
 pub spec fn Stretch.agrees_with(self, header: Header, events: [Event]) -> Bool {
@@ -109,7 +112,7 @@ pub spec fn follow_trace(stretches: [Stretch], header: Header, events: [Event]) 
 }
 
 pub spec fn due(stretches: [Stretch], account: Account, rounding: Rounding) -> Int {
-  stretches.sum(stretch => stretch.load.due(stretch.energy, account, rounding))
+  stretches.sum(stretch => stretch.load.due(stretch.charged(), account, rounding))
 }
 
 // Whether an amount is what an account owes for these stretches.

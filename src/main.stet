@@ -3,6 +3,7 @@ import cli
 import io
 import system
 import ./clocks { Clocks, Ppm, Tolerance }
+import ./excess { Percent }
 import ./lines { Positive, numbers_in }
 import ./profile
 import ./report { Report }
@@ -16,12 +17,13 @@ type Command =
   | simulate(SimulateOptions)  // record a simulated tracker, to try the profiler on
 
 data ProfileOptions {
-  samples: cli.FileOrDash,           // the instrument's readings, or - for standard input
-  trace: cli.FileOrDash,             // the board's events, or - for standard input
-  max_span: Duration = 1m,           // don't align between markers that are further apart
-  max_drift: Ppm = 1000,             // nor where the clocks differ by more parts per million
+  samples: cli.FileOrDash,  // the instrument's readings, or - for standard input
+  trace: cli.FileOrDash,  // the board's events, or - for standard input
+  max_span: Duration = 1m,  // don't align between markers that are further apart
+  max_drift: Ppm = 1000,  // nor where the clocks differ by more parts per million
   max_events: Positive = 4_000_000,  // nor where the trace has more events between them
-  json: Bool,                        // print JSON, with every energy in picojoules
+  max_excess: Percent?,  // set apart what's drawn beyond the usual currents plus this much
+  json: Bool,  // print JSON, with every energy in picojoules
 }
 
 type SimulatedRate = Int where 1 <= it <= 10_000_000  // A second's samples are held in memory.
@@ -41,7 +43,8 @@ ProfileOptions is cli.Cli {
   samples as "SAMPLES",
   trace as "TRACE",
   max_drift as "--max-drift PPM",
-  max_events as "--max-events N"
+  max_events as "--max-events N",
+  max_excess as "--max-excess PERCENT"
 }
 
 // Prints the message on standard error, with any control characters escaped, and returns the code.
@@ -63,7 +66,7 @@ fn read_report(options: ProfileOptions) -> Findings {
 
   // Each row has what it owes of the samples that can be aligned, by what the trace says.
   claim if succeeds {
-    any profile.run(readings, events, _) returned found {
+    any profile.run(readings, events, _, _) returned found {
       limits = Tolerance {
         max_span: options.max_span,
         max_drift: options.max_drift,
@@ -101,7 +104,7 @@ fn read_report(options: ProfileOptions) -> Findings {
     max_events: options.max_events,
   }
 
-  found = profile.run(edit readings, edit events, tolerance)
+  found = profile.run(edit readings, edit events, tolerance, options.max_excess)
   Findings { report: Report(found), warnings: events.warnings }
 }
 

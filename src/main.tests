@@ -349,6 +349,53 @@ test "--max-events is a number from 1 to 4294967295" with scenarios {
   })
 }
 
+const absorbed_report = """
+  Measured 4.50 mJ over 0.300 s, at 10 Hz and 3,000 mV.
+  Markers: 2 shared, 0 only in the samples, 1 only in the trace.
+
+  routine          energy (pJ)   share  own code  devices on  idle tails  with callees  calls
+  f              3,000,000,000   66.7%   3.00 mJ           -           -       3.00 mJ      1
+  g              1,500,000,000   33.3%   1.50 mJ           -           -       1.50 mJ      1
+  (unexplained)              0    0.0%
+  (unassigned)               0    0.0%
+  total          4,500,000,000  100.0%
+
+  wakeup cause     energy (pJ)   share  own code  devices on  idle tails  wakeups
+  tick           4,500,000,000  100.0%   4.50 mJ           -           -        1
+  (unexplained)              0    0.0%
+  (unassigned)               0    0.0%
+  total          4,500,000,000  100.0%
+
+  """
+
+// Writes a recording at 10 Hz and 3 V, whose lines are separated by commas. A sample is 100 ticks.
+fn write_recording(readings: Str, events: Str) {
+  write_file("samples", "samples rate_hz=10 supply_mv=3000,{readings}".replace(",", "\n"))
+  write_file("trace", "trace clock_hz=1000 awake_ua=4000 asleep_ua=10,{events}".replace(",", "\n"))
+}
+
+test "a spike that its stretch's average absorbs is no excess" with scenarios {
+  with_tool(() => {
+    write_recording(
+      "mark 1,9000,1000,5000,mark 3",
+      "0 mark 1,0 wake tick,0 enter f,100 mark 2,200 exit f,200 enter g,300 exit g,300 mark 3",
+    )
+    expect run_command("profile samples trace --max-excess {each(25, 1_000_000)}")
+      == CommandResult { stdout: absorbed_report }
+    expect not run_command("profile samples trace {each("", "--json")}").stdout
+      .contains("unexplained")
+  })
+}
+
+test "--max-excess is a whole number from 0 to 1000000" with scenarios {
+  with_tool(() => {
+    result = run_command(
+      "profile samples trace --max-excess {each("-1", "1000001", "1.5", "20%", "some", "")}"
+    )
+    expect result.exit_code == 2 and result.stdout == "" and result.stderr.contains("max-excess")
+  })
+}
+
 test "a recording with no samples has an empty report" with scenarios {
   with_tool(() => {
     write_file("samples", "samples rate_hz=1 supply_mv=1")

@@ -5,6 +5,7 @@ part proofs/profile
 import io
 import ./board { Board }
 import ./clocks { Clocks, Reason, Tolerance }
+import ./excess { Length, Percent, over_allowance }
 import ./history { Stretch }
 import ./ledger { Account, Ledger }
 import ./lines { numbers_in }
@@ -28,6 +29,8 @@ pub data Profile {
   processor: Processor,
   accounts: Ledger,
   unassigned: List<Unassigned>,
+  max_excess: Percent?,
+  unexplained: Energy,
   events: ProofOnly<List<Event>>,
   stretches: ProofOnly<List<Stretch>>,  // all that was charged
 }
@@ -49,14 +52,20 @@ pub spec fn Profile.is_true_to(self, readings: Samples, events: Trace, timing: C
     and identical(@processor, events.processor())
     and history.follow_trace(@stretches, events.header, @events)
     and spans.are_divided(aligned, @stretches, readings.instrument)
-    and @accounts.total == aligned.sum(span => span.energy(readings.instrument))
+    and @accounts.total + @unexplained == aligned.sum(span => span.energy(readings.instrument))
 }
 
-pub fn run(edit readings: Samples, edit events: Trace, tolerance: Tolerance) -> Profile {
+pub fn run(
+  edit readings: Samples,
+  edit events: Trace,
+  tolerance: Tolerance,
+  max_excess: Percent?,
+) -> Profile {
   proved require readings.pulses.is_empty(), events.events.is_empty(), events.markers.is_empty()
   claim if succeeds {
     result.measured == readings.energy()
-      and result.accounts.total + unassigned_sum(result.unassigned) == result.measured
+      and result.accounts.total + result.unexplained + unassigned_sum(result.unassigned)
+        == result.measured
   }
 
   claim if succeeds {
@@ -79,7 +88,8 @@ pub fn run(edit readings: Samples, edit events: Trace, tolerance: Tolerance) -> 
   }
 
   timing = Clocks(readings.instrument.rate_hz, events.header.clock_hz, tolerance)
-  var pass = Pass { clocks: timing, board: Board(events.header) }, markers = MarkerCounts {}
+  var pass = Pass { clocks: timing, max_excess, board: Board(events.header) }
+  var markers = MarkerCounts {}
   var pulse = pass.read_to_pulse(edit readings), mark = pass.read_to_marker(edit events)
 
   // The numbers rise in both files, so the lower of the two can have no partner.
@@ -130,6 +140,8 @@ pub fn run(edit readings: Samples, edit events: Trace, tolerance: Tolerance) -> 
     processor: events.processor(),
     accounts: pass.board.finish(),
     unassigned: pass.unassigned,
+    max_excess,
+    unexplained: pass.unexplained,
     events: pass.board.events,
     stretches: pass.board.stretches,
   }
@@ -143,17 +155,19 @@ fn is_earlier(marker: Int?, other: Int?) -> Bool {
 
 type Pass {
   clocks: Clocks,
+  max_excess: Percent? = none,
   board: Board,
   unassigned: List<Unassigned> = [],
+  unexplained: Energy = 0,
   span_start: Ticks? = none,   // the time of the last shared marker
   waiting: List<Event> = [],   // the events since then, which can't be placed until the next one
   event_count: Int = 0,        // how many there have been, with those that didn't wait
   is_span_lost: Bool = false,  // whether the samples already show that this span can't be aligned
-  settled_samples: Int = 0,    // what has been charged or left unassigned
+  settled_samples: Int = 0,    // what has been charged, set apart or left unassigned
   settled_energy: Energy = 0,
   anchors: ProofOnly<List<Anchor>> = proof_only([]),
 }
-  claim @board.charged() + unassigned_sum(@unassigned) == @settled_energy
+  claim @board.charged() + @unexplained + unassigned_sum(@unassigned) == @settled_energy
 
   // Whatever either clock does, only so many events are ever kept.
   claim @waiting.size <= min(@event_count, @clocks.max_events)
@@ -290,36 +304,62 @@ fn Pass.charge_span(edit self, readings: Samples, start: Ticks, end: Ticks) {
     and @settled_samples == readings.count
   claim @adds_stretches(old self, span, readings.instrument)
 
+  var now = start
   for at in 0..@waiting.size {
     event = @waiting[at]
-    @charge_until(event.time, readings, start, end)
+    @charge_between(now, event.time, readings, start, end)
     @board.apply(event)
+    now = event.time
   }
 
-  @charge_until(end, readings, start, end)
+  @charge_between(now, end, readings, start, end)
   @waiting.clear()
   @settled_samples = readings.count
 }
 
-// Charges the energy up to `time`, stopping wherever a tail ends, since the trace doesn't say that.
-fn Pass.charge_until(edit self, time: Ticks, readings: Samples, start: Ticks, end: Ticks) {
+// Charges the energy from `now` to `time`, stopping wherever a tail ends, since the trace doesn't
+// say that.
+fn Pass.charge_between(
+  edit self,
+  now: Ticks,
+  time: Ticks,
+  readings: Samples,
+  start: Ticks,
+  end: Ticks,
+) {
   spec span = (old self).open_span(readings, end)
-  proved require @board.now <= time <= end, @is_inside(span, readings, start, end)
+  proved require @board.now == now <= time <= end, @is_inside(span, readings, start, end)
   claim @board.now == time and @board.events == old @board.events
   claim @is_inside(span, readings, start, end)
     and @adds_stretches(old self, span, readings.instrument)
 
+  var from = now
   loop {
     invariant @is_inside(span, readings, start, end)
       and @adds_stretches(old self, span, readings.instrument)
-    invariant @board.now <= time and @board.events == old @board.events
+    invariant @board.now == from <= time and @board.events == old @board.events
 
     stop = @board.next_tail_end(time)
     energy = clocks.energy_until(readings.instrument, readings.window, stop - start, end - start)
-    @board.charge(energy - @settled_energy, proof_only(stop))
+    used = Energy(energy - @settled_energy)
+    unpaid = if @max_excess is some(percent) {
+      length = Length {
+        ticks: stop - from,
+        span_ticks: end - start,
+        span_samples: readings.window.size - 1,
+      }
+
+      over_allowance(used, @board.total_ua(), percent, length, readings.instrument)
+    } else {
+      0
+    }
+
+    @unexplained += unpaid
+    @board.charge(used - unpaid, proof_only(unpaid), proof_only(stop))
     proof difference_is_measured(span, readings, @board.stretches[@board.stretches.size - 1])
     @settled_energy = energy
     if stop == time { return }
     @board.end_tails(stop)
+    from = stop
   }
 }

@@ -97,6 +97,41 @@ test "with no shared marker, everything is unassigned" {
     == [Unassigned { reason: :no_shared_marker, first_sample: 0, sample_count: 2, energy: 7 }]
 }
 
+test "nobody pays an excess, and the rest is divided as usual" {
+  found = small_profile(
+    "mark 1, 500, 50, 40, 50, mark 2, 900",
+    "0 mark 1, 0 enter send, 0 on radio, 10 off radio, 10 exit send, 10 enter blink, 40 mark 2",
+    max_excess: 100,
+  )
+
+  // The radio is allowed 180 while it's on. After its tail, blink is allowed 20.
+  expect found.charges() == "send=272 blink=38" and found.unexplained == 300 + 30
+}
+
+test "any event cuts a stretch, but a marker that one file missed doesn't" {
+  (between, unexplained) = each(
+    ("", 0),
+    ("10 mark 2", 0),
+    ("10 mark 2, device lamp on_ua=5 tail_ua=0 tail_ms=0", 8),
+    ("10 off radio", 8),
+    ("10 exit boot", 8),
+  )
+
+  found = small_profile("mark 1, 18, 2, mark 3", "0 mark 1, {between}, 20 mark 3", max_excess: 0)
+  expect found.unexplained == unexplained
+}
+
+test "a tail's end cuts a stretch while the device is on, unless the tail was restarted" {
+  (restart, unexplained) = each(("", 50), ("10 off radio, 10 on radio", 0))
+  found = small_profile(
+    "mark 1, 100, 150, 50, mark 2",
+    "0 mark 1, 0 on radio, 0 off radio, 0 on radio, {restart}, 30 mark 2",
+    max_excess: 0,
+  )
+
+  expect found.unexplained == unexplained
+}
+
 test "the largest and smallest numbers that the files allow are charged in full" {
   most = 4_294_967_295
   (rate_hz, clock_hz, usual) = (each(1, most), each(1, most), each(1, most))

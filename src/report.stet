@@ -6,6 +6,8 @@ import ./profile { MarkerCounts, Profile, Unassigned, unassigned_sum }
 import ./ranking { Row, is_biggest_first, rows_sum }
 import ./samples { Energy, Instrument }
 
+data Unexplained { energy: Energy }
+
 pub type Report {
   pub readonly instrument: Instrument,
   pub readonly sample_count: Int,
@@ -14,12 +16,14 @@ pub type Report {
   routines: List<Row>,
   causes: List<Row>,
   unassigned: List<Unassigned>,
+  unexplained: Unexplained?,  // only with --max-excess
 }
-  claim rows_sum(@routines) + unassigned_sum(@unassigned) == @measured
-  claim rows_sum(@causes) + unassigned_sum(@unassigned) == @measured
+  claim rows_sum(@routines) + (@unexplained?.energy else 0) + unassigned_sum(@unassigned)
+    == @measured
+  claim rows_sum(@causes) + (@unexplained?.energy else 0) + unassigned_sum(@unassigned) == @measured
   claim is_biggest_first(@routines) and is_biggest_first(@causes)
 
-// What each ranking adds up to. All the rest is shown as unassigned.
+// What each ranking adds up to. All the rest is shown as unexplained or unassigned.
 pub spec fn Report.charged(self) -> Int { rows_sum(@routines) }
 
 // Whether each row of both rankings is one routine's or one cause's, and has what that owes.
@@ -41,7 +45,9 @@ pub spec fn Report.is_fair(self, found: Profile) -> Bool {
 
 pub fn Report.new(found: Profile) -> Report {
   proved require found.is_fair()
-  proved require found.accounts.total + unassigned_sum(found.unassigned) == found.measured
+  proved require found.max_excess is not none or found.unexplained == 0
+  proved require found.accounts.total + found.unexplained + unassigned_sum(found.unassigned)
+    == found.measured
   claim result.measured == found.measured and result.instrument == found.instrument
   claim result.sample_count == found.sample_count and result.charged() == found.accounts.total
   claim result.is_fair(found)
@@ -55,6 +61,7 @@ pub fn Report.new(found: Profile) -> Report {
     routines: ranking.routines(found.processor, found.accounts),
     causes: ranking.causes(found.processor, found.accounts),
     unassigned: found.unassigned,
+    unexplained: found.max_excess.map(_ => Unexplained { energy: found.unexplained }),
   }
 }
 
@@ -96,6 +103,7 @@ fn Report.ranking_table(self, title: Str, last_headings: [Text], rows: [Row]) ->
     lines.push(cells)
   }
 
+  if @unexplained is some(found) { lines.push(@first_cells("(unexplained)", found.energy)) }
   lines.push(@first_cells("(unassigned)", @unassigned.sum(each => each.energy)))
   lines.push(@first_cells("total", @measured))
   format_table(lines)

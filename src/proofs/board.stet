@@ -1,9 +1,9 @@
 // Why each stretch that's charged agrees with the trace, and goes on doing so.
 part of board
 
-proof fn load_is_true(board: Board, until: Int, energy: Int) {
+proof fn load_is_true(board: Board, until: Int, energy: Int, excess: Int) {
   require board.is_steady_until(until)
-  claim Stretch { from: board.now, to: until, energy, load: board.load() }.agrees_with(
+  claim Stretch { from: board.now, to: until, energy, excess, load: board.load() }.agrees_with(
     board.header, board.events,
   )
 }
