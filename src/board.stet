@@ -11,7 +11,7 @@ import ./trace { Event, Header, Ticks }
 
 pub type Board {
   pub readonly header: Header,
-  running: Owner = processor.unknown,
+  pub readonly running: Owner = processor.unknown,
   devices: List<DeviceState> = [],
   accounts: Ledger = Ledger(),
 

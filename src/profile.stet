@@ -5,10 +5,11 @@ part proofs/profile
 import io
 import ./board { Board }
 import ./clocks { Clocks, Reason, Tolerance }
+import ./episodes { Episode, Episodes }
 import ./excess { Length, Percent, over_allowance }
 import ./history { Stretch }
 import ./ledger { Account, Ledger }
-import ./lines { numbers_in }
+import ./lines { Positive, numbers_in }
 import ./processor { Processor }
 import ./samples { Energy, Instrument, Pulse, Samples }
 import ./spans { Anchor, Span }
@@ -23,6 +24,7 @@ pub data MarkerCounts { shared: Int = 0, only_in_samples: Int = 0, only_in_trace
 
 pub data Profile {
   instrument: Instrument,
+  clock_hz: Positive,
   sample_count: Int,
   measured: Energy,
   markers: MarkerCounts,
@@ -30,7 +32,7 @@ pub data Profile {
   accounts: Ledger,
   unassigned: List<Unassigned>,
   max_excess: Percent?,
-  unexplained: Energy,
+  unexplained: Episodes,
   events: ProofOnly<List<Event>>,
   stretches: ProofOnly<List<Stretch>>,  // all that was charged
 }
@@ -52,7 +54,8 @@ pub spec fn Profile.is_true_to(self, readings: Samples, events: Trace, timing: C
     and identical(@processor, events.processor())
     and history.follow_trace(@stretches, events.header, @events)
     and spans.are_divided(aligned, @stretches, readings.instrument)
-    and @accounts.total + @unexplained == aligned.sum(span => span.energy(readings.instrument))
+    and @accounts.total + @unexplained.energy
+      == aligned.sum(span => span.energy(readings.instrument))
 }
 
 pub fn run(
@@ -64,7 +67,7 @@ pub fn run(
   proved require readings.pulses.is_empty(), events.events.is_empty(), events.markers.is_empty()
   claim if succeeds {
     result.measured == readings.energy()
-      and result.accounts.total + result.unexplained + unassigned_sum(result.unassigned)
+      and result.accounts.total + result.unexplained.energy + unassigned_sum(result.unassigned)
         == result.measured
   }
 
@@ -132,8 +135,10 @@ pub fn run(
     readings,
     if markers.shared == 0 { :no_shared_marker } else { :after_last_marker },
   )
+  pass.unexplained.end()
   Profile {
     instrument: readings.instrument,
+    clock_hz: timing.clock_hz,
     sample_count: readings.count,
     measured: readings.energy(),
     markers,
@@ -158,7 +163,7 @@ type Pass {
   max_excess: Percent? = none,
   board: Board,
   unassigned: List<Unassigned> = [],
-  unexplained: Energy = 0,
+  unexplained: Episodes = Episodes(),
   span_start: Ticks? = none,   // the time of the last shared marker
   waiting: List<Event> = [],   // the events since then, which can't be placed until the next one
   event_count: Int = 0,        // how many there have been, with those that didn't wait
@@ -167,7 +172,7 @@ type Pass {
   settled_energy: Energy = 0,
   anchors: ProofOnly<List<Anchor>> = proof_only([]),
 }
-  claim @board.charged() + @unexplained + unassigned_sum(@unassigned) == @settled_energy
+  claim @board.charged() + @unexplained.energy + unassigned_sum(@unassigned) == @settled_energy
 
   // Whatever either clock does, only so many events are ever kept.
   claim @waiting.size <= min(@event_count, @clocks.max_events)
@@ -281,6 +286,7 @@ fn Pass.leave_unassigned(edit self, readings: Samples, reason: Reason) {
   @apply_waiting()
   sample_count = readings.count - @settled_samples
   energy = Energy(readings.energy() - @settled_energy)
+  if sample_count > 0 { @unexplained.end() }
   if @unassigned.find_where(each => each.reason == reason) is some(at) {
     @unassigned[at].sample_count += sample_count
     @unassigned[at].energy += energy
@@ -340,26 +346,56 @@ fn Pass.charge_between(
     invariant @board.now == from <= time and @board.events == old @board.events
 
     stop = @board.next_tail_end(time)
-    energy = clocks.energy_until(readings.instrument, readings.window, stop - start, end - start)
-    used = Energy(energy - @settled_energy)
-    unpaid = if @max_excess is some(percent) {
-      length = Length {
-        ticks: stop - from,
-        span_ticks: end - start,
-        span_samples: readings.window.size - 1,
-      }
-
-      over_allowance(used, @board.total_ua(), percent, length, readings.instrument)
-    } else {
-      0
-    }
-
-    @unexplained += unpaid
-    @board.charge(used - unpaid, proof_only(unpaid), proof_only(stop))
-    proof difference_is_measured(span, readings, @board.stretches[@board.stretches.size - 1])
-    @settled_energy = energy
+    @settle_stretch(from, stop, readings, start, end)
     if stop == time { return }
     @board.end_tails(stop)
     from = stop
   }
+}
+
+// Charges the ticks `from..to`, in which nothing changes, and sets any excess apart.
+inline fn Pass.settle_stretch(
+  edit self,
+  from: Ticks,
+  to: Ticks,
+  readings: Samples,
+  start: Ticks,
+  end: Ticks,
+) {
+  spec span = (old self).open_span(readings, end)
+  proved require @board.now == from <= to <= end,
+    @board.is_steady_until(to),
+    @is_inside(span, readings, start, end)
+  claim @board.now == to and @board.events == old @board.events
+  claim @is_inside(span, readings, start, end)
+    and @adds_stretches(old self, span, readings.instrument)
+
+  energy = clocks.energy_until(readings.instrument, readings.window, to - start, end - start)
+  used = Energy(energy - @settled_energy)
+  length = Length {
+    ticks: to - from,
+    span_ticks: end - start,
+    span_samples: readings.window.size - 1,
+  }
+
+  unpaid = if @max_excess is some(percent) {
+    over_allowance(used, @board.total_ua(), percent, length, readings.instrument)
+  } else {
+    0
+  }
+
+  if unpaid > 0 {
+    @unexplained.add(Episode {
+      path: @board.running.path,
+      energy: unpaid,
+      from_tick: from,
+      to_tick: to,
+      first_sample: @settled_samples
+        + Int(i128(from - start) * length.span_samples / length.span_ticks),
+    })
+  }
+
+  @board.charge(used - unpaid, proof_only(unpaid), proof_only(to))
+  proof difference_is_measured(span, readings, @board.stretches[@board.stretches.size - 1])
+  @settled_energy = energy
 }

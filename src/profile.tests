@@ -105,7 +105,7 @@ test "nobody pays an excess, and the rest is divided as usual" {
   )
 
   // The radio is allowed 180 while it's on. After its tail, blink is allowed 20.
-  expect found.charges() == "send=272 blink=38" and found.unexplained == 300 + 30
+  expect found.charges() == "send=272 blink=38" and found.unexplained.energy == 300 + 30
 }
 
 test "any event cuts a stretch, but a marker that one file missed doesn't" {
@@ -118,7 +118,7 @@ test "any event cuts a stretch, but a marker that one file missed doesn't" {
   )
 
   found = small_profile("mark 1, 18, 2, mark 3", "0 mark 1, {between}, 20 mark 3", max_excess: 0)
-  expect found.unexplained == unexplained
+  expect found.unexplained.energy == unexplained
 }
 
 test "a tail's end cuts a stretch while the device is on, unless the tail was restarted" {
@@ -129,7 +129,35 @@ test "a tail's end cuts a stretch while the device is on, unless the tail was re
     max_excess: 0,
   )
 
-  expect found.unexplained == unexplained
+  expect found.unexplained.energy == unexplained
+}
+
+// Each listed episode's ticks and first sample.
+fn Profile.places(self) -> List<(Int, Int, Int)> {
+  @unexplained.worst.map(each => (each.from_tick, each.to_tick, each.first_sample))
+}
+
+test "an episode begins in the sample that has its first tick" {
+  found = small_profile(
+    "9, mark 1, 10, mark 2, 0, 16, 30, mark 3",
+    "0 mark 1, 10 mark 2, 29 enter a, 40 mark 3",
+    max_excess: 0,
+  )
+
+  expect found.places() == [(29, 40, 3)]
+}
+
+test "a span with no samples ends an episode only if it lasts a tick" {
+  (between, end) =
+    each(("10 mark 3", 20), ("{"10 wake a,".repeat(1001)} 10 mark 3", 20), ("11 mark 3", 21))
+
+  found = small_profile(
+    "mark 1, 50, mark 2, mark 3, 50, mark 4",
+    "0 mark 1, 10 mark 2, {between}, {end} mark 4",
+    max_excess: 0,
+  )
+
+  expect found.places() == if end == 20 { [(0, 20, 0)] } else { [(0, 10, 0), (11, 21, 1)] }
 }
 
 test "the largest and smallest numbers that the files allow are charged in full" {

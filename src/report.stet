@@ -1,15 +1,44 @@
 // What the profiler found, and how it's shown.
 import json { Json }
 import unicode
+import ./episodes { Episode }
 import ./fairness
+import ./lines { Positive }
 import ./profile { MarkerCounts, Profile, Unassigned, unassigned_sum }
 import ./ranking { Row, is_biggest_first, rows_sum }
 import ./samples { Energy, Instrument }
+import ./trace { Ticks }
 
-data Unexplained { energy: Energy }
+data Unexplained { energy: Energy, episode_count: Int, worst: List<EpisodeRow> }
+
+data EpisodeRow {
+  routine: Text,
+  energy: Energy,
+  from_tick: Ticks,
+  to_tick: Ticks,
+  first_sample: Int,
+  // An Int can't hold the largest reading, if its second is one tick of the fastest clock.
+  excess_ua: u64,
+}
+
+fn EpisodeRow.new(episode: Episode, found: Profile) -> EpisodeRow {
+  cpu = found.processor
+  ticks = episode.to_tick - episode.from_tick
+  EpisodeRow {
+    routine: cpu.routines.items[cpu.paths[episode.path].routine].name,
+    energy: episode.energy,
+    from_tick: episode.from_tick,
+    to_tick: episode.to_tick,
+    first_sample: episode.first_sample,
+    excess_ua: u64(
+      i128(episode.energy) * found.clock_hz / (i128(ticks) * found.instrument.supply_mv * 1000)
+    ),
+  }
+}
 
 pub type Report {
   pub readonly instrument: Instrument,
+  clock_hz: Positive = 1,  // The JSON skips this, so it has to have a default.
   pub readonly sample_count: Int,
   pub readonly measured: Energy,
   markers: MarkerCounts,
@@ -45,8 +74,8 @@ pub spec fn Report.is_fair(self, found: Profile) -> Bool {
 
 pub fn Report.new(found: Profile) -> Report {
   proved require found.is_fair()
-  proved require found.max_excess is not none or found.unexplained == 0
-  proved require found.accounts.total + found.unexplained + unassigned_sum(found.unassigned)
+  proved require found.max_excess is not none or found.unexplained.energy == 0
+  proved require found.accounts.total + found.unexplained.energy + unassigned_sum(found.unassigned)
     == found.measured
   claim result.measured == found.measured and result.instrument == found.instrument
   claim result.sample_count == found.sample_count and result.charged() == found.accounts.total
@@ -55,17 +84,22 @@ pub fn Report.new(found: Profile) -> Report {
   proof fairness.every_row_is_fair(found)
   Report {
     instrument: found.instrument,
+    clock_hz: found.clock_hz,
     sample_count: found.sample_count,
     measured: found.measured,
     markers: found.markers,
     routines: ranking.routines(found.processor, found.accounts),
     causes: ranking.causes(found.processor, found.accounts),
     unassigned: found.unassigned,
-    unexplained: found.max_excess.map(_ => Unexplained { energy: found.unexplained }),
+    unexplained: found.max_excess.map(_ => Unexplained {
+      energy: found.unexplained.energy,
+      episode_count: found.unexplained.count,
+      worst: found.unexplained.worst.map(episode => EpisodeRow(episode, found)),
+    }),
   }
 }
 
-Report is Json
+Report is Json { skip clock_hz }
 
 // Every energy is exact, in picojoules.
 pub fn Report.json(self) -> Text { json.pretty(json.encode(self)) + "\n" }
@@ -77,6 +111,10 @@ pub fn Report.text(self) -> Text {
     @ranking_table("wakeup cause", ["wakeups"], @causes),
   ]
   if not @unassigned.is_empty() { sections.push(@unassigned_table()) }
+  if @unexplained is some(found) and found.episode_count > 0 {
+    sections.push(@unexplained_table(found))
+  }
+
   sections.join("\n")
 }
 
@@ -121,15 +159,43 @@ fn Report.unassigned_table(self) -> Text {
   format_table(lines)
 }
 
+fn Report.unexplained_table(self, found: Unexplained) -> Text {
+  var lines: List<List<Text>> = [
+    ["unexplained", "energy (pJ)", "share", "excess (µA)", "from tick", "lasts", "first at"],
+  ]
+  for each in found.worst {
+    lines.push(
+      @first_cells(each.routine, each.energy) + [
+        "{each.excess_ua}".with_commas(),
+        "{each.from_tick}",
+        seconds_of(each.to_tick - each.from_tick, @clock_hz),
+        @seconds(each.first_sample),
+      ]
+    )
+  }
+
+  others = found.episode_count - found.worst.size
+  if others > 0 {
+    lines.push(
+      @first_cells(
+        "({others.with_commas()} more)",
+        found.energy - found.worst.sum(each => each.energy),
+      )
+    )
+  }
+
+  format_table(lines)
+}
+
 // The energy is exact in this column, so that a reader can add it up.
 fn Report.first_cells(self, name: Str, energy: Energy) -> List<Text> {
   share = if @measured == 0 { "-" } else { "{(100.0 * F64(energy) / F64(@measured)).to_fixed(1)}%" }
   [name, energy.with_commas(), share]
 }
 
-fn Report.seconds(self, sample_count: Int) -> Text {
-  "{(F64(sample_count) / F64(@instrument.rate_hz)).to_fixed(3)} s"
-}
+fn Report.seconds(self, sample_count: Int) -> Text { seconds_of(sample_count, @instrument.rate_hz) }
+
+fn seconds_of(periods: Int, hz: Positive) -> Text { "{(F64(periods) / F64(hz)).to_fixed(3)} s" }
 
 // A name on the left, and numbers on the right.
 fn format_table(lines: [List<Text>]) -> Text {
