@@ -1,8 +1,10 @@
 // Compares the profiler with a slow model of README.md's rules, on random recordings. The model
-// holds everything in memory, looks at each tick by itself, and calculates in floating point.
+// holds everything in memory, looks at each tick by itself, and calculates charges in floating
+// point.
 import random { Rng }
 import system { FakeDisk }
 import ./clocks { Tolerance }
+import ./excess { Percent }
 import ./ranking { Row }
 import ./recordings
 
@@ -88,22 +90,25 @@ data SharedMarker { tick: Int, sample: Int, trace_offset: Int }
 
 data Recording {
   rate_hz: Int,
+  first_tick: Int,
   samples_file: Text,
   trace_file: Text,
   readings: List<Int> = [],
   states: List<State> = [],
+  event_ticks: Set<Int> = Set(),
   markers: List<SharedMarker> = [],
 }
 
 fn random_recording(edit rng: Rng) -> Recording {
   rate_hz = rng.between(100, 3000)
+  offset = rng.below(1 << 40)
   var made = Recording {
     rate_hz,
+    first_tick: offset,
     samples_file: "samples rate_hz={rate_hz} supply_mv={supply_mv}\n",
     trace_file: "trace clock_hz=1000 awake_ua={awake_ua} asleep_ua={asleep_ua}\n",
   }
 
-  offset = rng.below(1 << 40)
   var state = State { running: nobody }, samples_due = 0.0
   made.trace_file.add(state.declare_some(edit rng, one_in: 2))
   for tick in 0..tick_count {
@@ -113,6 +118,7 @@ fn random_recording(edit rng: Rng) -> Recording {
     in_trace = has_marker and rng.below(8) > 0
     if in_samples { made.samples_file.add("mark {tick}\n") }
     while rng.below(3) == 0 {
+      made.event_ticks.add(tick)
       made.trace_file.add("{offset + tick} {state.step(edit rng, tick)}\n")
       made.trace_file.add(state.declare_some(edit rng, one_in: 20))
     }
@@ -156,7 +162,7 @@ fn pay(edit totals: Totals, payer: Payer, purpose: Str, energy: F64) {
 
 data Draw { usual_ua: Int, purpose: Text, payers: List<Payer> }
 
-fn charge_tick(edit totals: Totals, state: State, tick: Int, energy: F64) {
+fn draws_at(state: State, tick: Int) -> List<Draw> {
   usual_ua = if state.is_asleep { asleep_ua } else { awake_ua }
   var draws: List<Draw> = [Draw { usual_ua, purpose: "code", payers: [state.payer()] }]
   for part in Part.all {
@@ -174,6 +180,11 @@ fn charge_tick(edit totals: Totals, state: State, tick: Int, energy: F64) {
     }
   }
 
+  draws
+}
+
+fn charge_tick(edit totals: Totals, state: State, tick: Int, energy: F64) {
+  draws = draws_at(state, tick)
   for draw in draws {
     share = energy * F64(draw.usual_ua) / F64(draws.sum(each => each.usual_ua))
     for payer in draw.payers {
@@ -190,10 +201,99 @@ fn is_aligned(ticks: Int, sample_count: Int, rate_hz: Int) -> Bool {
     and difference_ms <= F64(ticks) * max_drift + sample_ms + 1.0 + 1e-9
 }
 
-// Returns the totals, the number of samples that were aligned, and the number that would have been
-// with fewer events.
-fn model(made: Recording, max_events: Int) -> (Totals, Int, Int) {
-  var totals = Totals(), aligned = 0, too_busy = 0
+// Whether some user's tail runs out at this tick, and wasn't restarted.
+fn State.ends_a_tail(self, tick: Int) -> Bool {
+  @uses.any(
+    use => use.off_at is some(off)
+      and off + use.part.tail_ms == tick
+      and not @uses.any(
+        later => later.part == use.part
+          and later.payer == use.payer
+          and later.off_at is some(again)
+          and again > off
+      )
+  )
+}
+
+// The energy until a tick in a span. A picojoule can start an episode or break a tie, so this
+// rounds as the profiler does: first each sample's boundary, and then the part of a sample.
+fn Recording.energy_until(self, from: SharedMarker, to: SharedMarker, tick: Int) -> Int {
+  (ticks, position) = (to.tick - from.tick, (tick - from.tick) * (to.sample - from.sample))
+  whole = from.sample + position / ticks
+  before = @readings[..whole].sum() * supply_mv * 1000 / @rate_hz
+  after = @readings.first_items(whole + 1).sum() * supply_mv * 1000 / @rate_hz
+  before + (after - before) * (position % ticks) / ticks
+}
+
+// A stretch with an excess, or a run of them. Its ticks are counted from the recording's start.
+data Excess {
+  routine: Text,
+  energy: Int,
+  from: Int,
+  to: Int,
+  first_sample: Int,
+  unassigned_before: Int,
+}
+
+fn Recording.excesses(
+  self,
+  from: SharedMarker,
+  to: SharedMarker,
+  percent: Int,
+  unassigned_before: Int,
+) -> List<Excess> {
+  (ticks, sample_count) = (to.tick - from.tick, to.sample - from.sample)
+  var found = List<Excess>(), start = from.tick
+  for end in from.tick + 1..=to.tick {
+    if end < to.tick and not @event_ticks.has(end) and not @states[end].ends_a_tail(end) {
+      continue
+    }
+
+    usual_ua = draws_at(@states[start], start).sum(draw => draw.usual_ua)
+    allowance = usual_ua * supply_mv * 1000 * (100 + percent) * (end - start) * sample_count
+      / (100 * ticks * @rate_hz)
+    energy = @energy_until(from, to, end) - @energy_until(from, to, start) - allowance
+    if energy > 2 {
+      found.push(Excess {
+        routine: @states[start].payer().stack.last() else "(no routine)",
+        energy,
+        from: start,
+        to: end,
+        first_sample: from.sample + (start - from.tick) * sample_count / ticks,
+        unassigned_before,
+      })
+    }
+
+    start = end
+  }
+
+  found
+}
+
+// Returns every episode, worst first.
+fn episodes_of(stretches: [Excess]) -> List<Excess> {
+  var runs = List<Excess>()
+  for next in stretches {
+    if runs.last() is some(last)
+        and last.to == next.from
+        and last.unassigned_before == next.unassigned_before {
+      runs[runs.size - 1] = Excess { ..last, energy: last.energy + next.energy, to: next.to }
+    } else {
+      runs.push(next)
+    }
+  }
+
+  runs.sorted_by(run => (-run.energy, run.from))
+}
+
+// Returns the totals, the number of samples that were aligned, the number that would have been with
+// fewer events, and the episodes.
+fn model(
+  made: Recording,
+  max_events: Int,
+  max_excess: Percent?,
+) -> (Totals, Int, Int, List<Excess>) {
+  var totals = Totals(), aligned = 0, too_busy = 0, excesses = List<Excess>()
   for at in 1..made.markers.size {
     (from, to) = (made.markers[at - 1], made.markers[at])
     readings = made.readings[from.sample..to.sample]
@@ -204,6 +304,10 @@ fn model(made: Recording, max_events: Int) -> (Totals, Int, Int) {
     if between.lines().count(line => not line.contains(" mark ")) > max_events {
       too_busy += readings.size
       continue
+    }
+
+    if max_excess is some(percent) {
+      excesses.append(made.excesses(from, to, percent, unassigned_before: from.sample - aligned))
     }
 
     // In these units, a sample is `ticks` long and a tick is `readings.size` long.
@@ -221,7 +325,12 @@ fn model(made: Recording, max_events: Int) -> (Totals, Int, Int) {
     }
   }
 
-  (totals, aligned, too_busy)
+  // Nobody pays an excess, so it's given back to those who were charged for it.
+  for each in excesses {
+    charge_tick(edit totals, made.states[each.from], each.from, -F64(each.energy))
+  }
+
+  (totals, aligned, too_busy, episodes_of(excesses))
 }
 
 fn add_rows(edit totals: Totals, kind: Str, rows: [Row]) {
@@ -241,9 +350,10 @@ test "the profiler agrees with a plain model" (seed: u32) {
   made = random_recording(edit rng)
   max_events = each(1000, rng.between(1, 20))
   tolerance = Tolerance { max_span: Duration.from_ms(max_span_ms), max_drift: 50_000, max_events }
+  max_excess: Percent? = each(none, some(rng.below(200)))
 
-  found = recordings.profile_of(made.samples_file, made.trace_file, tolerance)
-  (expected, aligned, too_busy) = model(made, max_events)
+  found = recordings.profile_of(made.samples_file, made.trace_file, tolerance, max_excess)
+  (expected, aligned, too_busy, runs) = model(made, max_events, max_excess)
 
   expect found.measured == made.readings.sum() * supply_mv * 1000 / made.rate_hz
   expect found.unassigned.sum(each => each.sample_count) == made.readings.size - aligned
@@ -251,6 +361,19 @@ test "the profiler agrees with a plain model" (seed: u32) {
       .filter(each => each.reason == :too_many_events)
       .sum(each => each.sample_count)
     == too_busy
+
+  cpu = found.processor
+  expect found.unexplained.energy == runs.sum(run => run.energy)
+    and found.unexplained.count == runs.size
+  expect found.unexplained.worst.map(
+    each => (
+      cpu.routines.items[cpu.paths[each.path].routine].name,
+      Int(each.energy),
+      each.from_tick - made.first_tick,
+      each.to_tick - made.first_tick,
+      each.first_sample,
+    )
+  ) == runs.first_items(5).map(run => (run.routine, run.energy, run.from, run.to, run.first_sample))
 
   var actual = Totals()
   add_rows(edit actual, "routine", ranking.routines(found.processor, found.accounts))
