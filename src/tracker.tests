@@ -1,24 +1,29 @@
 // The bench knows nothing of how energy is charged, so these compare the profile with physics.
 import system { FakeDisk }
 import ./clocks { Tolerance }
+import ./excess { Percent }
 import ./profile { Profile }
 import ./ranking { Row }
 import ./recordings
 
 with Fs, Disk, FileInfo, FileControl = FakeDisk.new()
 
-fn profile_tracker(seconds: Int, rate_hz: Positive, seed: u32) -> Profile {
+fn profile_tracker(
+  seconds: Int,
+  rate_hz: Positive,
+  seed: u32,
+  modem_tail_ms: Int = 8000,
+  max_excess: Percent? = none,
+) -> Profile {
   var samples_file = List<u8>(), trace_file = List<u8>()
   record(seconds, rate_hz, seed, (samples, trace) => {
     samples_file.extend(samples)
     trace_file.extend(trace)
   })
 
-  recordings.profile_of(samples_file, trace_file, Tolerance {
-    max_span: 1m,
-    max_drift: 1000,
-    max_events: 1000,
-  })
+  declared = trace_file.replace("tail_ms=8000", "tail_ms={modem_tail_ms}")
+  tolerance = Tolerance { max_span: 1m, max_drift: 1000, max_events: 1000 }
+  recordings.profile_of(samples_file, declared, tolerance, max_excess)
 }
 
 fn row(rows: [Row], name: Str) -> Row {
@@ -44,6 +49,23 @@ test "each routine is charged within 1% of what its devices really used" {
   // These run while the modem is awake, but never use it.
   for name in ["read_sensors", "modem_interrupt", "draw_screen", "(asleep)"] {
     expect row(rows, name).cost.total() == row(rows, name).cost.code
+  }
+}
+
+test "what's missing from a declared tail is unexplained, and bystanders don't pay for it" {
+  seed: u32 = each(1, 2, 3)
+  truth = profile_tracker(240, 1000, seed)
+  found = profile_tracker(240, 1000, seed, modem_tail_ms: 5000, max_excess: 20)
+
+  // The modem has two long tails, and each is 3 s longer than declared.
+  expect error(found.unexplained.energy, 31_000, 2 * 3000) < 0.01
+  expect found.unexplained.worst[..2].map(each => (each.first_sample + 500) / 1000).sorted()
+    == [22, 137]
+
+  for name in ["read_sensors", "draw_screen", "(asleep)"] {
+    fair = row(ranking.routines(truth.processor, truth.accounts), name).cost.total()
+    expect row(ranking.routines(found.processor, found.accounts), name).cost.total()
+      < fair * 12 / 10
   }
 }
 

@@ -11,18 +11,19 @@ def energy(row):
     return sum(row["cost"].values())
 
 
-def profile(samples, trace, expected_total):
+def profile(samples, trace, expected_total, options=""):
     """Profiles two files, with the samples coming through a pipe."""
     output = subprocess.run(
-        f'cat {samples} | "$PROGRAM" profile - {trace} --json',
+        f'cat {samples} | "$PROGRAM" profile - {trace} --json {options}',
         shell=True, check=True, capture_output=True,
     ).stdout
     report = json.loads(output)
     assert report["measured"] == expected_total, (report["measured"], expected_total)
     unassigned = sum(each["energy"] for each in report["unassigned"])
+    unexplained = report["unexplained"]["energy"] if options else 0
     for ranking in ("routines", "causes"):
         energies = [energy(row) for row in report[ranking]]
-        assert sum(energies) + unassigned == expected_total, ranking
+        assert sum(energies) + unexplained + unassigned == expected_total, ranking
         assert energies == sorted(energies, reverse=True), ranking
     return report
 
@@ -34,6 +35,11 @@ def test_an_hour_of_the_tracker():
     report = profile("s", "t", microamps * 3300 * 1000 // 3001)
     assert [row["name"] for row in report["routines"][:2]] == ["send_position", "take_fix"]
     assert report["causes"][0]["name"] == "report_timer"
+
+    # The sleeping bench draws 20% more than it declares. So at 0 its episodes run together.
+    for percent, least_count in ((0, 100), (20, 1000)):
+        found = profile("s", "t", report["measured"], f"--max-excess={percent}")["unexplained"]
+        assert found["episode_count"] > least_count and len(found["worst"]) == 5, percent
 
 
 def test_a_deep_stack():

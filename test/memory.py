@@ -102,6 +102,22 @@ def test_a_longer_recording(kind, clock, *options):
     assert peaks_kb[1] <= peaks_kb[0] + SLACK_KB, (kind, clock, peaks_kb)
 
 
+def test_an_episode_in_every_second():
+    peaks_kb = []
+    for seconds in (SHORT, LONG):
+        with open("s", "w") as samples, open("t", "w") as trace:
+            samples.write(SAMPLES_HEADER)
+            trace.write(TRACE_HEADER)
+            for second in range(seconds):  # Each episode is worse than the last.
+                samples.write(f"mark {second}\n{5000 + second}\n" + "4000\n" * 9)
+                trace.write(f"{second * 100} mark {second}\n{second * 100 + 10} wake tick\n")
+        report, peak_kb = profile("--max-excess=0")
+        assert report["unexplained"]["episode_count"] == seconds - 1
+        assert report["unexplained"]["worst"][0]["from_tick"] == (seconds - 2) * 100
+        peaks_kb.append(peak_kb)
+    assert peaks_kb[1] <= peaks_kb[0] + SLACK_KB, peaks_kb
+
+
 def test_a_board_that_hangs_while_its_pulses_go_on():
     with open("s", "w") as samples:
         samples.write(SAMPLES_HEADER)
@@ -124,6 +140,7 @@ if not os.path.exists("/proc/self/status"):
         skip.write("measuring memory needs /proc")
     sys.exit()
 
+test_an_episode_in_every_second()
 test_a_board_that_hangs_while_its_pulses_go_on()
 for clock in CLOCKS:
     for kind in KINDS:
