@@ -116,7 +116,7 @@ fn Board.processor_ua(self) -> Int {
 spec fn Board.usual_ua(self) -> Int { @processor_ua() + @devices.sum(state => state.usual_ua()) }
 
 // The usual current of the processor and the devices together.
-pub fn Board.total_ua(self) -> Int {
+pub inline fn Board.total_ua(self) -> Int {
   claim result == @load().usual_ua()
 
   @processor_ua() + @devices.sum(state => Int(state.usual_ua()))
@@ -148,6 +148,7 @@ pub fn Board.charge(edit self, energy: Energy, excess: ProofOnly<Energy>, time: 
   // The running code pays at most its own share, and a picojoule of rounding for each device.
   claim (@running_cost() - (old self).running_cost() - @devices.size) * (old self).usual_ua()
     <= energy * @processor_ua()
+  claim (load.rest(energy) - load.draws.size) * load.usual_ua() <= energy * load.processor_ua
 
   proof load_is_true(self, time, energy + excess, excess)
   prove every account: Account {

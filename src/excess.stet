@@ -20,18 +20,50 @@ pub fn over_allowance(
 ) -> Energy {
   require usual_ua >= 0, length.ticks <= length.span_ticks
   claim result <= energy
+  claim if length.ticks == 0 { result == 0 }
+  claim if length.ticks > 0 {
+    over = energy
+      - usual_ua * instrument.supply_mv * 1000 * (100 + percent) * length.ticks
+        * length.span_samples / (100 * length.span_ticks * instrument.rate_hz)
+    result == if over > 2 { over } else { 0 }
+  }
 
   if length.ticks == 0 { return 0 }
 
   // One percent of a microamp at a millivolt is 10 picojoules a second.
   per_second = i128(usual_ua) * (instrument.supply_mv * 10 * (100 + percent))
 
-  // An allowance that's too large to count is more than any energy.
-  allowance = per_second.mul_div(
-    i128(length.ticks) * length.span_samples,
-    i128(length.span_ticks) * instrument.rate_hz,
-    :floor,
-  ) else return 0
+  // The stretch lasts some whole samples, and `part` of another in units of `span_ticks`.
+  scaled = i128(length.ticks) * length.span_samples
+  whole = scaled / length.span_ticks
+  part = scaled - whole * length.span_ticks
+  for_part = per_second.mul_div(part, length.span_ticks, :floor) else never
+  prove usual_ua * instrument.supply_mv * 1000 * (100 + percent) * length.ticks
+      * length.span_samples
+    == 100 * (per_second * scaled)
+  proof rounds_once(per_second, scaled, length.span_ticks, instrument.rate_hz, whole, for_part)
 
+  // An allowance that's too large to count is more than any energy.
+  for_whole = per_second.checked_mul(whole) else return 0
+  allowance = (for_whole.checked_add(for_part) else return 0) / instrument.rate_hz
   if energy - allowance > rounding { Energy(energy - allowance) } else { 0 }
+}
+
+// Rounding down the part of a sample, and then the sum, gives what rounding down once would.
+proof fn rounds_once(
+  per_second: Int,
+  scaled: Int,
+  ticks: Int,
+  rate: Int,
+  whole: Int,
+  for_part: Int,
+) {
+  require per_second >= 0, scaled >= 0, ticks > 0, rate > 0, whole >= 0, for_part >= 0
+  require for_part * ticks <= per_second * (scaled - whole * ticks) < (for_part + 1) * ticks
+  claim (per_second * whole + for_part) / rate == 100 * (per_second * scaled) / (100 * ticks * rate)
+
+  sum = per_second * whole + for_part
+  prove sum * ticks <= per_second * scaled < (sum + 1) * ticks
+  prove sum / rate * rate * ticks <= sum * ticks
+  prove (sum + 1) * ticks <= (sum / rate + 1) * rate * ticks
 }

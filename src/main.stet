@@ -80,6 +80,8 @@ fn read_report(options: ProfileOptions) -> Findings {
       )
         and result.report.is_fair(found)
         and result.report.charged() == found.accounts.total
+        and result.report.unexplained_energy() == found.unexplained.energy
+        and found.max_excess == options.max_excess
     }
   }
 

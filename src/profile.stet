@@ -53,7 +53,8 @@ pub spec fn Profile.is_true_to(self, readings: Samples, events: Trace, timing: C
     and @events == events.events
     and identical(@processor, events.processor())
     and history.follow_trace(@stretches, events.header, @events)
-    and spans.are_divided(aligned, @stretches, readings.instrument)
+    and spans.are_divided(aligned, @stretches, readings.instrument, @max_excess)
+    and @unexplained.energy == @stretches.sum(stretch => stretch.excess)
     and @accounts.total + @unexplained.energy
       == aligned.sum(span => span.energy(readings.instrument))
 }
@@ -78,6 +79,10 @@ pub fn run(
         events,
         Clocks(readings.instrument.rate_hz, events.header.clock_hz, tolerance),
       )
+  }
+
+  claim if succeeds {
+    result.max_excess == max_excess and (max_excess is not none or result.unexplained.energy == 0)
   }
 
   claim if succeeds { result.instrument == old readings.instrument }
@@ -173,6 +178,9 @@ type Pass {
   anchors: ProofOnly<List<Anchor>> = proof_only([]),
 }
   claim @board.charged() + @unexplained.energy + unassigned_sum(@unassigned) == @settled_energy
+  claim @board.charged() + @unexplained.energy == @board.stretches.sum(stretch => stretch.energy)
+  claim @unexplained.energy == @board.stretches.sum(stretch => stretch.excess)
+  claim @max_excess is not none or @unexplained.energy == 0
 
   // Whatever either clock does, only so many events are ever kept.
   claim @waiting.size <= min(@event_count, @clocks.max_events)
@@ -256,6 +264,7 @@ fn Pass.end_span(edit self, readings: Samples, end: Ticks) {
     @unassigned == old @unassigned
   } else {
     @board.charged() == (old self).board.charged()
+      and @unexplained.energy == old @unexplained.energy
   }
 
   if @span_start is some(start) {
@@ -282,6 +291,7 @@ fn Pass.leave_unassigned(edit self, readings: Samples, reason: Reason) {
   claim @settled_energy == readings.instrument.energy_of(readings.sum)
     and @settled_samples == readings.count
   claim @board.charged() == (old self).board.charged()
+    and @unexplained.energy == old @unexplained.energy
 
   @apply_waiting()
   sample_count = readings.count - @settled_samples
@@ -312,6 +322,8 @@ fn Pass.charge_span(edit self, readings: Samples, start: Ticks, end: Ticks) {
 
   var now = start
   for at in 0..@waiting.size {
+    invariant @board.now == now
+
     event = @waiting[at]
     @charge_between(now, event.time, readings, start, end)
     @board.apply(event)
@@ -396,6 +408,8 @@ inline fn Pass.settle_stretch(
   }
 
   @board.charge(used - unpaid, proof_only(unpaid), proof_only(to))
-  proof difference_is_measured(span, readings, @board.stretches[@board.stretches.size - 1])
+  spec stretch = @board.stretches[@board.stretches.size - 1]
+  proof difference_is_measured(span, readings, stretch)
+  proof code_is_spared(span, stretch, readings.instrument, @max_excess)
   @settled_energy = energy
 }

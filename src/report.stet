@@ -47,10 +47,11 @@ pub type Report {
   unassigned: List<Unassigned>,
   unexplained: Unexplained?,  // only with --max-excess
 }
-  claim rows_sum(@routines) + (@unexplained?.energy else 0) + unassigned_sum(@unassigned)
-    == @measured
-  claim rows_sum(@causes) + (@unexplained?.energy else 0) + unassigned_sum(@unassigned) == @measured
+  claim rows_sum(@routines) + @unexplained_energy() + unassigned_sum(@unassigned) == @measured
+  claim rows_sum(@causes) + @unexplained_energy() + unassigned_sum(@unassigned) == @measured
   claim is_biggest_first(@routines) and is_biggest_first(@causes)
+
+pub spec fn Report.unexplained_energy(self) -> Int { @unexplained?.energy else 0 }
 
 // What each ranking adds up to. All the rest is shown as unexplained or unassigned.
 pub spec fn Report.charged(self) -> Int { rows_sum(@routines) }
@@ -79,7 +80,7 @@ pub fn Report.new(found: Profile) -> Report {
     == found.measured
   claim result.measured == found.measured and result.instrument == found.instrument
   claim result.sample_count == found.sample_count and result.charged() == found.accounts.total
-  claim result.is_fair(found)
+  claim result.is_fair(found) and result.unexplained_energy() == found.unexplained.energy
 
   proof fairness.every_row_is_fair(found)
   Report {

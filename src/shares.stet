@@ -26,10 +26,12 @@ pub spec fn Load.part(self, energy: Int, draw: Draw) -> Int {
   if @usual_ua() > 0 { energy * draw.usual_ua / @usual_ua() } else { 0 }
 }
 
+// What's left of some energy after the devices' parts.
+pub spec fn Load.rest(self, energy: Int) -> Int { energy - @draws.sum(draw => @part(energy, draw)) }
+
 // What an account owes of energy that was used under this load. The devices' users pay for their
 // parts, and the running code pays the rest.
 pub spec fn Load.due(self, energy: Int, account: Account, rounding: Rounding) -> Int {
-  rest = energy - @draws.sum(draw => @part(energy, draw))
   @draws.sum(draw => draw.due(@part(energy, draw), account, rounding))
-    + if account.takes(@running, :code) { rest } else { 0 }
+    + if account.takes(@running, :code) { @rest(energy) } else { 0 }
 }

@@ -1,6 +1,7 @@
 // Which samples belong to which of the board's ticks, as the claims use it. None of this is ever
 // run.
 import ./clocks { Clocks, sum_until }
+import ./excess { Percent }
 import ./history { Stretch }
 import ./samples { Instrument, Pulse }
 import ./trace { Mark }
@@ -66,10 +67,70 @@ pub spec fn Span.measures(self, stretch: Stretch, instrument: Instrument) -> Boo
   (stretch.energy - 2) * scale < sum * instrument.supply_mv * 1000 < (stretch.energy + 2) * scale
 }
 
+// The energy of a current, plus a percentage, for as long as the stretch lasts by the instrument.
+pub spec fn Span.allowance(
+  self,
+  stretch: Stretch,
+  usual_ua: Int,
+  percent: Int,
+  instrument: Instrument,
+) -> Int {
+  if @ticks() <= 0 { return 0 }
+  usual_ua * instrument.supply_mv * 1000 * (100 + percent) * (stretch.to - stretch.from)
+    * @sample_count() / (100 * @ticks() * instrument.rate_hz)
+}
+
+// Whether just what's over the stretch's allowance is unexplained, if that's more than 2 pJ.
+pub spec fn Span.finds_excess(
+  self,
+  stretch: Stretch,
+  instrument: Instrument,
+  max_excess: Percent?,
+) -> Bool {
+  opaque
+
+  percent = max_excess else return stretch.excess == 0
+  over = stretch.energy - @allowance(stretch, stretch.load.usual_ua(), percent, instrument)
+  stretch.excess == if over > 2 { over } else { 0 }
+}
+
+// Whether the running code pays no more than the processor alone is allowed, whatever was measured.
+// Rounding may add 2 pJ, and one for each device.
+pub spec fn Span.spares_code(
+  self,
+  stretch: Stretch,
+  instrument: Instrument,
+  max_excess: Percent?,
+) -> Bool {
+  opaque
+
+  percent = max_excess else return true
+  stretch.load.rest(stretch.charged())
+    <= @allowance(stretch, stretch.load.processor_ua, percent, instrument)
+      + 2
+      + stretch.load.draws.size
+}
+
+pub spec fn Span.accounts_for(
+  self,
+  stretch: Stretch,
+  instrument: Instrument,
+  max_excess: Percent?,
+) -> Bool {
+  @measures(stretch, instrument)
+    and @finds_excess(stretch, instrument, max_excess)
+    and @spares_code(stretch, instrument, max_excess)
+}
+
 // Whether the stretches have all the energy of these spans and no more, each at its own time.
-pub spec fn are_divided(spans: [Span], stretches: [Stretch], instrument: Instrument) -> Bool {
+pub spec fn are_divided(
+  spans: [Span],
+  stretches: [Stretch],
+  instrument: Instrument,
+  max_excess: Percent?,
+) -> Bool {
   stretches.sum(stretch => stretch.energy) == spans.sum(span => span.energy(instrument))
     and every stretch in stretches {
-      any span in spans { span.measures(stretch, instrument) }
+      any span in spans { span.accounts_for(stretch, instrument, max_excess) }
     }
 }

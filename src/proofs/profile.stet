@@ -26,7 +26,12 @@ spec fn Pass.is_settled(self, instrument: Instrument) -> Bool {
   @span_start == @anchors.last()?.time
     and @settled_samples == before.size
     and @settled_energy == instrument.energy_of(before.sum())
-    and spans.are_divided(spans.aligned(@anchors, @clocks), @board.stretches, instrument)
+    and spans.are_divided(
+      spans.aligned(@anchors, @clocks),
+      @board.stretches,
+      instrument,
+      @max_excess,
+    )
 }
 
 // Whether the window began at the last shared marker, with room for any span that can be aligned.
@@ -46,6 +51,8 @@ spec fn Pass.open_span(self, readings: Samples, end: Int) -> Span {
 // Whether the span has been charged up to the board's time.
 spec fn Pass.is_inside(self, span: Span, readings: Samples, start: Ticks, end: Ticks) -> Bool {
   span.start.time == start <= @board.now <= end
+    and span.end.time == end
+    and span.sample_count() == readings.window.size - 1
     and span.sums() == readings.window
     and readings.window.last() == readings.sum
     and @settled_energy
@@ -55,7 +62,7 @@ spec fn Pass.is_inside(self, span: Span, readings: Samples, start: Ticks, end: T
 // Whether all that has been charged since `earlier` was measured in this span.
 spec fn Pass.adds_stretches(self, earlier: Pass, span: Span, instrument: Instrument) -> Bool {
   every stretch in @board.stretches {
-    earlier.board.stretches.has(stretch) or span.measures(stretch, instrument)
+    earlier.board.stretches.has(stretch) or span.accounts_for(stretch, instrument, @max_excess)
   }
 }
 
@@ -89,6 +96,68 @@ proof fn difference_is_measured(span: Span, readings: Samples, stretch: Stretch)
   clocks.rounding_is_close(instrument, readings.window, to, span.ticks())
 }
 
+// Once the excess is gone, the processor's share of what's left is within its own allowance.
+proof fn code_is_spared(
+  span: Span,
+  stretch: Stretch,
+  instrument: Instrument,
+  max_excess: Percent?,
+) {
+  spec load = stretch.load
+
+  require span.finds_excess(stretch, instrument, max_excess)
+  require stretch.from <= stretch.to,
+    span.sample_count() >= 0,
+    0 < load.processor_ua <= load.usual_ua()
+  require (load.rest(stretch.charged()) - load.draws.size) * load.usual_ua()
+    <= stretch.charged() * load.processor_ua
+
+  claim span.spares_code(stretch, instrument, max_excess)
+
+  if max_excess is some(percent) {
+    (amount, divisor) = if span.ticks() > 0 {
+      (
+        instrument.supply_mv * 1000 * (100 + percent) * (stretch.to - stretch.from)
+          * span.sample_count(),
+        100 * span.ticks() * instrument.rate_hz,
+      )
+    } else {
+      (0, 1)
+    }
+
+    prove span.allowance(stretch, load.usual_ua(), percent, instrument)
+      == load.usual_ua() * amount / divisor
+    prove span.allowance(stretch, load.processor_ua, percent, instrument)
+      == load.processor_ua * amount / divisor
+    share_is_allowed(
+      load.rest(stretch.charged()) - load.draws.size,
+      stretch.charged(),
+      load.processor_ua,
+      load.usual_ua(),
+      amount,
+      divisor,
+    )
+  }
+}
+
+proof fn share_is_allowed(
+  share: Int,
+  energy: Int,
+  part: Int,
+  whole: Int,
+  amount: Int,
+  divisor: Int,
+) {
+  require 0 < part <= whole, amount >= 0, divisor > 0
+  require share * whole <= energy * part, energy <= whole * amount / divisor + 2
+  claim share <= part * amount / divisor + 2
+
+  prove (share - 2) * whole <= (energy - 2) * part
+  prove (energy - 2) * divisor <= whole * amount
+  prove (share - 2) * whole * divisor <= (energy - 2) * part * divisor <= whole * amount * part
+  prove (share - 2) * divisor <= part * amount
+}
+
 proof fn next_span_is_divided(pass: Pass, readings: Samples, end: Int, stretches: [Stretch]) {
   spec span = pass.open_span(readings, end)
   spec instrument = readings.instrument
@@ -97,9 +166,10 @@ proof fn next_span_is_divided(pass: Pass, readings: Samples, end: Int, stretches
 
   require pass.is_settled(instrument)
   require if is_aligned {
-    stretches.sum(stretch => stretch.energy) == pass.board.charged() + span.energy(instrument)
+    stretches.sum(stretch => stretch.energy)
+        == pass.board.charged() + pass.unexplained.energy + span.energy(instrument)
       and every stretch in stretches {
-        pass.board.stretches.has(stretch) or span.measures(stretch, instrument)
+        pass.board.stretches.has(stretch) or span.accounts_for(stretch, instrument, pass.max_excess)
       }
   } else {
     stretches == pass.board.stretches
@@ -109,6 +179,7 @@ proof fn next_span_is_divided(pass: Pass, readings: Samples, end: Int, stretches
     spans.aligned(pass.anchors + [span.end], pass.clocks),
     stretches,
     instrument,
+    pass.max_excess,
   )
 
   earlier = spans.aligned(pass.anchors, pass.clocks)
