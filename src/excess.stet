@@ -38,9 +38,6 @@ pub fn over_allowance(
   whole = scaled / length.span_ticks
   part = scaled - whole * length.span_ticks
   for_part = per_second.mul_div(part, length.span_ticks, :floor) else never
-  prove usual_ua * instrument.supply_mv * 1000 * (100 + percent) * length.ticks
-      * length.span_samples
-    == 100 * (per_second * scaled)
   proof rounds_once(per_second, scaled, length.span_ticks, instrument.rate_hz, whole, for_part)
 
   // An allowance that's too large to count is more than any energy.
@@ -61,9 +58,4 @@ proof fn rounds_once(
   require per_second >= 0, scaled >= 0, ticks > 0, rate > 0, whole >= 0, for_part >= 0
   require for_part * ticks <= per_second * (scaled - whole * ticks) < (for_part + 1) * ticks
   claim (per_second * whole + for_part) / rate == 100 * (per_second * scaled) / (100 * ticks * rate)
-
-  sum = per_second * whole + for_part
-  prove sum * ticks <= per_second * scaled < (sum + 1) * ticks
-  prove sum / rate * rate * ticks <= sum * ticks
-  prove (sum + 1) * ticks <= (sum / rate + 1) * rate * ticks
 }

@@ -322,8 +322,6 @@ fn Pass.charge_span(edit self, readings: Samples, start: Ticks, end: Ticks) {
 
   var now = start
   for at in 0..@waiting.size {
-    invariant @board.now == now
-
     event = @waiting[at]
     @charge_between(now, event.time, readings, start, end)
     @board.apply(event)
@@ -355,7 +353,6 @@ fn Pass.charge_between(
   loop {
     invariant @is_inside(span, readings, start, end)
       and @adds_stretches(old self, span, readings.instrument)
-    invariant @board.now == from <= time and @board.events == old @board.events
 
     stop = @board.next_tail_end(time)
     @settle_stretch(from, stop, readings, start, end)

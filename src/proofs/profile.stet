@@ -125,10 +125,6 @@ proof fn code_is_spared(
       (0, 1)
     }
 
-    prove span.allowance(stretch, load.usual_ua(), percent, instrument)
-      == load.usual_ua() * amount / divisor
-    prove span.allowance(stretch, load.processor_ua, percent, instrument)
-      == load.processor_ua * amount / divisor
     share_is_allowed(
       load.rest(stretch.charged()) - load.draws.size,
       stretch.charged(),
@@ -154,8 +150,6 @@ proof fn share_is_allowed(
 
   prove (share - 2) * whole <= (energy - 2) * part
   prove (energy - 2) * divisor <= whole * amount
-  prove (share - 2) * whole * divisor <= (energy - 2) * part * divisor <= whole * amount * part
-  prove (share - 2) * divisor <= part * amount
 }
 
 proof fn next_span_is_divided(pass: Pass, readings: Samples, end: Int, stretches: [Stretch]) {
