@@ -27,12 +27,38 @@ To record ten minutes of a simulated ocean tracker, and profile that:
 
 | Command | Options |
 |-|-|
-| `profile SAMPLES TRACE` | `--json` prints every energy exactly, in picojoules. `--max-span TIME` (60s), `--max-drift PPM` (1000) and `--max-events N` (4000000, from 1 to 4294967295) say what can be aligned. Either file may be `-`, for standard input. |
+| `profile SAMPLES TRACE` | `--json` prints every energy exactly, in picojoules. `--max-span TIME` (60s), `--max-drift PPM` (1000) and `--max-events N` (4000000, from 1 to 4294967295) say what can be aligned. `--max-excess PERCENT` (from 0 to 1000000) sets apart the energy that the trace doesn't explain. Either file may be `-`, for standard input. |
 | `simulate SAMPLES TRACE` | `--seconds N` (600), `--rate HZ` (10000), `--seed N` (1) |
 
-In the JSON, each row of `routines` and `causes` has a `cost` in three parts, `code`, `device_on` and `idle_tail`. Those, with each `energy` in `unassigned`, add up to `measured`.
+In the JSON, each row of `routines` and `causes` has a `cost` in three parts, `code`, `device_on` and `idle_tail`. Those, with each `energy` in `unassigned` and that of any `unexplained`, add up to `measured`.
 
 It exits with 1 for a mistake in a file, 2 for a wrong command line or a file that can't be read, and 3 if it can't write.
+
+## Finding a tail that's declared too short
+Without `--max-excess`, the report trusts the trace's declarations. If the simulated modem's 8 s tail is declared as 5 s, then `(asleep)` is charged 1.5 J more, and `draw_screen` 87.0 mJ in place of 55.8 mJ. To see that:
+
+    sed 's/tail_ms=8000/tail_ms=5000/' tmp/trace.txt > tmp/short.txt
+    tmp/main profile tmp/samples.txt tmp/short.txt --max-excess 20
+
+Whatever is more than 20% over the usual currents now goes to a row `(unexplained)` in both rankings, and `draw_screen` is back to 56.9 mJ. A last table lists the five worst episodes, each under the routine that was running when it began:
+
+```
+unexplained      energy (pJ)  share  excess (µA)    from tick    lasts   first at
+(asleep)     306,963,615,377   1.8%       25,137  86902370764  3.700 s  502.250 s
+(asleep)     306,942,805,389   1.8%       25,139  86662342287  3.700 s  262.300 s
+(asleep)     306,934,173,478   1.8%       25,138  86777354099  3.700 s  377.300 s
+(asleep)     306,694,312,763   1.8%       25,113  86422304455  3.701 s   22.300 s
+(asleep)     306,679,853,397   1.8%       29,038  86537325692  3.200 s  137.300 s
+(486 more)        30,691,456   0.0%
+```
+
+Look up each `from tick` in the trace. There's no line at 86902370764, but there's an `off modem` exactly 5 s earlier, where the declared tail began. The excess is near the modem's tail current too. So raise its `tail_ms` until those episodes are gone. `lasts` is only a guide to how far, since an episode runs to the end of its last stretch, which is usually the next event. `excess (µA)` is the average over all that time.
+
+With the option, the JSON ends with `unexplained`, which has `energy`, `episode_count` and `worst`. That lists the same five at most, each with `routine`, `energy`, `from_tick`, `to_tick`, `first_sample` (counted from 0) and `excess_ua`. Unexplained energy doesn't change the exit code.
+
+It has two limits:
+- A device that draws less than declared isn't noticed, so neither is a tail that's declared too long.
+- A stretch that's shorter than a sample can show its neighbor's current as an excess. So can a longer one that shares a sample with a much stronger neighbor. Small episodes remain even when the declarations are right.
 
 ## The files
 Both are text. Blank lines, and lines that start with `#`, are skipped. A file with a 0x00 or 0xFF byte anywhere, as a power cut can leave, is refused as damaged.
@@ -73,18 +99,27 @@ A tail that began before the trace goes unnoticed, and so does a device that's o
 4. The processor's part goes to the running routine and to the latest wakeup cause, or to `(asleep)`.
 5. While a device is on, those who switched it on pay equal shares. When it's switched off, each of them goes on paying for `tail_ms`, sharing equally with any others whose tails are still running. Tails cost nothing while the device is on again. There's a share for each call path and wakeup cause, so a routine that switched it on by two paths pays two.
 
-On one core it reads about 150 million samples or 9 million events a second. An hour at 100 kHz (1.3 GB) took 2 s and 13 MB. Memory grows with the samples and events between two markers, up to `--max-span` and `--max-events`, whatever either clock does. An event takes 32 bytes, so the default limit allows about 130 MB of them. Memory also grows with the number of distinct names and call paths. On average, each switch of a device takes time in proportion to the number of users that share it.
+With `--max-excess`, this comes before step 3:
+- Each aligned span is cut into stretches at every event's tick, and wherever a user's tail runs out, even if the device is on again. Events are as step 2 counts them. A tail that was restarted runs out only at its new end.
+- A stretch's allowance is the energy of its usual currents, processor and devices together, plus PERCENT percent, rounded down to a picojoule. Its length is by the instrument's clock, counting parts of samples.
+- Its excess is its energy above the allowance, unless that's 2 pJ or less. So a spike that the stretch's average absorbs is no excess. Nobody pays an excess, in "with callees" either, and only the rest is divided.
+- An episode is a longest run of stretches with an excess, each starting at the tick where the last ended, with no unassigned sample between. Of two with the same excess, the earlier is listed first.
+
+On one core it reads about 150 million samples or 9 million events a second. An hour at 100 kHz (1.3 GB) took 2 s and 13 MB. Memory grows with the samples and events between two markers, up to `--max-span` and `--max-events`, whatever either clock does. An event takes 32 bytes, so the default limit allows about 130 MB of them. Memory also grows with the number of distinct names and call paths, but not with the number of episodes. `--max-excess` adds about 30% to the time of a trace that's dense with events. On average, each switch of a device takes time in proportion to the number of users that share it.
 
 ## What's proved
 These hold for every report that's made, before it's printed. The claims are on `Report` and on `read_report` in src/main.stet. The terms that they use are defined in src/spans.stet, history.stet, shares.stet and fairness.stet, none of which is ever run.
 
 - **The total.** The measured total is the energy of every reading in the samples file, rounded down once, if the file doesn't change while it's read. That goes down to the file's bytes, and includes the fast parser. Reading the rate and the voltage from the header is only tested.
-- **The sums.** Each ranking, with the unassigned energy, adds up to exactly that total, and has its biggest row first.
-- **What's unassigned.** The energy that's charged is exactly that of the spans that step 2 above accepts, from each marker that both files have to the next. All the rest is unassigned. How it's split by reason, and the counts of unassigned samples and of markers, are only tested.
+- **The sums.** Each ranking, with the unassigned and the unexplained energy, adds up to exactly that total, and has its biggest row first.
+- **What's unassigned.** The energy that's charged or unexplained is exactly that of the spans that step 2 above accepts, from each marker that both files have to the next. All the rest is unassigned. How it's split by reason, and the counts of unassigned samples and of markers, are only tested.
 - **Events in memory.** No more than `--max-events` events are ever waiting for a marker. That claim is on `Pass` in src/profile.stet. The program's memory as a whole is only tested.
 - **The alignment.** Those spans are cut into stretches in which nothing on the board changes. Each stretch has the energy of the samples that step 1 puts at its ticks, to within 2 pJ.
-- **Who pays.** In each stretch, each device's part goes in equal shares to those who are holding it on, or else to those whose own tails haven't ended, and to nobody else. The running code pays the rest. Every row's own code, devices and tails are the sums of those amounts, for routines and for wakeup causes alike. Each device's part is rounded down, and a user's share of it may be rounded either way, in each stretch.
-- **Bystanders.** A routine or a cause that never switched a device on pays for no device and no tail. A device with `start=on` counts as switched on by `(no routine)` and `(unknown)` alone. But if a device draws more than the trace declares, or for longer, some or all of the extra shows as the running code's own.
+- **What's unexplained.** It's the sum of the stretches' excesses, each exactly as defined above, and it's nothing without `--max-excess`. Where the stretches are cut is only tested, beyond what the line above says.
+- **Own code.** With `--max-excess`, the running code pays no more in a stretch than the processor's usual current, plus PERCENT, would use in it, whatever was measured. Rounding may add 2 pJ, and 1 pJ for each declared device, in each stretch.
+- **The worst episodes.** At most five are kept, biggest first, and none that's left out has more excess than one that's kept. That claim is on `Episodes` in src/episodes.stet. Joining stretches into episodes, ties, and the rows that are made of them, are only tested.
+- **Who pays.** In each stretch, after any excess is set apart, each device's part goes in equal shares to those who are holding it on, or else to those whose own tails haven't ended, and to nobody else. The running code pays the rest. Every row's own code, devices and tails are the sums of those amounts, for routines and for wakeup causes alike. Each device's part is rounded down, and a user's share of it may be rounded either way, in each stretch.
+- **Bystanders.** A routine or a cause that never switched a device on pays for no device and no tail. A device with `start=on` counts as switched on by `(no routine)` and `(unknown)` alone. But if a device draws more than the trace declares, or for longer, some or all of the extra shows as the running code's own, up to any limit that `--max-excess` sets.
 - **With callees.** That column is what was charged to the routine and to all that ran inside its calls, counted once even in a recursion. It has their devices and tails, even after they return. It leaves out the energy of a sleep, even one inside the call.
 
 The proofs start from the trace's events and both files' markers, as they were parsed. Turning lines into those is only tested, which includes finding the routine or device that a line means, a device's `start=`, and a tail's length in ticks. So are the warnings, the counts of calls and wakeups, and printing the report, as text or JSON. The proofs say nothing of a run that fails or crashes.
@@ -92,7 +127,7 @@ The proofs start from the trace's events and both files' markers, as they were p
 The compiler also checks that reading the two files changes no file, and never seeks back in its reader.
 
 ## What's only tested
-- The whole profile, from the files' text to the rankings, is compared with a slow model on random recordings, which have devices that start on and spans over `--max-events`. Several printed reports are compared with ones that can be checked by hand.
-- On the simulated tracker, the radios' users are charged within 1% of what those really drew.
+- The whole profile, from the files' text to the rankings, is compared with a slow model on random recordings, which have devices that start on and spans over `--max-events`. That's done with and without `--max-excess`, and includes the episodes. Several printed reports are compared with ones that can be checked by hand.
+- On the simulated tracker, the radios' users are charged within 1% of what those really drew. If the modem's tail is declared too short, `--max-excess` finds the missing energy within 1%.
 - Valid files are accepted, even with the largest numbers. Malformed or wiped ones are refused with their line, and don't crash it. Damage that leaves valid lines, such as a changed digit or a file that's cut short, isn't noticed. Overflow and indexes are checked at run time.
-- test/memory.py fails if a recording that's 31 times as long needs over 1 MB more, whether its markers are shared, missing or too far apart, whether the board's clock is steady, stops or crawls, and if the instrument's stops. It also compares 12 million events at one tick with 4.2 million, under the default limit. test/large.py checks the totals of large recordings, and that default. Speed was measured by hand.
+- test/memory.py fails if a recording that's 31 times as long needs over 1 MB more, whether its markers are shared, missing or too far apart, whether the board's clock is steady, stops or crawls, and if the instrument's stops. It also compares 12 million events at one tick with 4.2 million, under the default limit, and 310,000 episodes with 10,000. test/large.py checks the totals of large recordings, and that default. Speed was measured by hand.
