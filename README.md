@@ -52,7 +52,7 @@ unexplained      energy (pJ)  share  excess (µA)    from tick    lasts   first 
 (486 more)        30,691,456   0.0%
 ```
 
-Look up each `from tick` in the trace. There's no line at 86902370764, but there's an `off modem` exactly 5 s earlier, where the declared tail began. The excess is near the modem's tail current too. So raise its `tail_ms` until those episodes are gone. `lasts` is only a guide to how far, since an episode runs to the end of its last stretch, which is usually the next event. `excess (µA)` is the average over all that time.
+Look up each `from tick` in the trace. There's no line at 86902370764, but there's an `off modem` exactly 5 s earlier, where the declared tail began. So raise the modem's `tail_ms` until the large episodes are gone. `lasts` is only a guide to how far, since an episode runs to the end of its last stretch, which is usually the next event. `excess (µA)` is the average over all that time.
 
 With the option, the JSON ends with `unexplained`, which has `energy`, `episode_count` and `worst`. That lists the same five at most, each with `routine`, `energy`, `from_tick`, `to_tick`, `first_sample` (counted from 0) and `excess_ua`. Unexplained energy doesn't change the exit code.
 
