@@ -1,10 +1,10 @@
 # Notes
 
 ## Open questions about the spec
-None.
+- How should `--top` show the energy of the rows that it leaves out? Its ticket doesn't say, and the ticket's cases leave out only rows that were charged nothing. Dropping any other row would break rule 1. So a ranking whose left-out rows were charged something gets one row such as `(12 more)` for them all, and the JSON gets `other_routines` or `other_causes`.
 
 ## Rules that must always hold
-1. The energy that is charged, with what is unassigned and what is unexplained, adds up to exactly the measured total. That goes for the ranking of routines and for the ranking of wakeup causes.
+1. The energy that is charged, with what is unassigned and what is unexplained, adds up to exactly the measured total. That goes for the ranking of routines and for the ranking of wakeup causes, with or without `--top`.
 2. A device's energy, with its idle tail, goes to the routines that used it. Code that merely runs meanwhile pays none of the device's share, also when it's declared to start on. With `--max-excess`, nobody pays what's unexplained.
 3. A sample that can't be aligned is shown as unassigned, and nobody is charged for it. It's never unexplained.
 4. A sample that can be aligned is charged to what the board was doing at that time, though the clocks start apart and drift. Only `--max-excess` sets any of its energy apart, as unexplained.
@@ -13,6 +13,7 @@ None.
 7. Each file is read once, front to back, and a longer recording needs no more memory, once its spans reach the limits, whatever either clock does and however many episodes it has. Only new names and call paths add to it.
 8. `--max-events` changes nothing in the report of a recording with no span over it. A warning changes neither the report nor the exit code.
 9. With `--max-excess`, nobody's own code is charged more than the processor's usual current, plus that percentage, would use in its time, apart from rounding, whatever the devices really draw.
+10. With `--top N`, each ranking names just its first N routines or causes, each in the same place and with the same numbers as in the full report. Nothing outside the two rankings changes.
 
 ## Other rules
 - The whole unit of energy is the picojoule.
@@ -33,6 +34,7 @@ None.
 - A line that changes nothing, such as an `off` for a device that's off, still cuts a stretch. So does the end of a tail that draws no current. A marker that only one file has doesn't.
 - A user's tail is restarted by the next `off`, and not by the `on` before it. So its old end still cuts a stretch if the device is on then.
 - Several events at one tick make one cut, so they don't end an episode, and an episode's routine is the one that's running after them all. A span with no samples ends an episode only if it lasts a tick or more.
+- A ranking's row such as `(12 more)` counts every name that's left out, even those that were charged nothing. It follows the named rows however big it is. Its label isn't reserved: a routine or a cause with such a name has all the columns, where that row has only an energy and a share.
 - The count in a row such as `(1,200 more)` has commas, like the other counts in the tables.
 - A negative reading is refused, and so is a recording of over 9.2 MJ, which 64 bits can't count in picojoules. Readings and settings are at most 4294967295.
 - Unassigned samples and unexplained energy aren't errors: the exit code is 0.
