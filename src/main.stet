@@ -23,6 +23,7 @@ data ProfileOptions {
   max_drift: Ppm = 1000,  // nor where the clocks differ by more parts per million
   max_events: Positive = 4_000_000,  // nor where the trace has more events between them
   max_excess: Percent?,  // set apart what's drawn beyond the usual currents plus this much
+  top: Positive?,  // name only the first N routines and the first N wakeup causes
   json: Bool,  // print JSON, with every energy in picojoules
 }
 
@@ -44,7 +45,8 @@ ProfileOptions is cli.Cli {
   trace as "TRACE",
   max_drift as "--max-drift PPM",
   max_events as "--max-events N",
-  max_excess as "--max-excess PERCENT"
+  max_excess as "--max-excess PERCENT",
+  top as "--top N"
 }
 
 // Prints the message on standard error, with any control characters escaped, and returns the code.
@@ -107,7 +109,7 @@ fn read_report(options: ProfileOptions) -> Findings {
   }
 
   found = profile.run(edit readings, edit events, tolerance, options.max_excess)
-  Findings { report: Report(found), warnings: events.warnings }
+  Findings { report: Report(found, options.top), warnings: events.warnings }
 }
 
 fn run_profile(options: ProfileOptions) -> u8 {

@@ -2,14 +2,19 @@
 part proofs/ranking
 
 import ./ledger { Account, Cost, Ledger, Purpose, add_cost, cost_at, sum_of }
+import ./lines { Positive }
 import ./processor { Named, Processor, calls_in }
 import ./samples { Energy }
 
 // `count` is the number of calls or wakeups. Only a routine has `with_callees`.
 pub data Row { name: Text, count: Int, cost: Cost, with_callees: Energy? = none }
 
+// The rows that were cut from the end of a ranking, taken together.
+pub data Others { row_count: Int, energy: Energy }
+
 pub spec fn row_energy(row: Row) -> Int { row.cost.code + row.cost.device_on + row.cost.idle_tail }
 pub spec fn rows_sum(rows: [Row]) -> Int { rows.sum(row => row_energy(row)) }
+pub spec fn others_energy(others: Others?) -> Int { others?.energy else 0 }
 
 pub spec fn is_biggest_first(rows: [Row]) -> Bool {
   every at in 1..rows.size { row_energy(rows[at - 1]) >= row_energy(rows[at]) }
@@ -101,6 +106,14 @@ pub fn causes(cpu: Processor, accounts: Ledger) -> List<Row> {
   }
 
   ranked(named_rows(cpu.causes.items, accounts.by_cause))
+}
+
+// Cuts a ranking after `top` rows, if that's given. Returns the rest if they were charged anything,
+// since the ranking wouldn't add up without them.
+pub fn keep_top(edit rows: List<Row>, top: Positive?) -> Others? {
+  rest = rows.split_off(min(try top, rows.size))
+  energy = rest.sum(row => row.cost.total())
+  if energy == 0 { none } else { Others { row_count: rest.size, energy } }
 }
 
 // Returns each routine's energy together with that of all that it called.

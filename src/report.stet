@@ -5,7 +5,7 @@ import ./episodes { Episode }
 import ./fairness
 import ./lines { Positive }
 import ./profile { MarkerCounts, Profile, Unassigned, unassigned_sum }
-import ./ranking { Row, is_biggest_first, rows_sum }
+import ./ranking { Others, Row, is_biggest_first, others_energy, rows_sum }
 import ./samples { Energy, Instrument }
 import ./trace { Ticks }
 
@@ -43,18 +43,28 @@ pub type Report {
   pub readonly measured: Energy,
   markers: MarkerCounts,
   routines: List<Row>,
+  other_routines: Others?,  // only if --top leaves out some energy
   causes: List<Row>,
+  other_causes: Others?,  // likewise
   unassigned: List<Unassigned>,
   unexplained: Unexplained?,  // only with --max-excess
 }
-  claim rows_sum(@routines) + @unexplained_energy() + unassigned_sum(@unassigned) == @measured
-  claim rows_sum(@causes) + @unexplained_energy() + unassigned_sum(@unassigned) == @measured
+  claim rows_sum(@routines)
+      + others_energy(@other_routines)
+      + @unexplained_energy()
+      + unassigned_sum(@unassigned)
+    == @measured
+  claim rows_sum(@causes)
+      + others_energy(@other_causes)
+      + @unexplained_energy()
+      + unassigned_sum(@unassigned)
+    == @measured
   claim is_biggest_first(@routines) and is_biggest_first(@causes)
 
 pub spec fn Report.unexplained_energy(self) -> Int { @unexplained?.energy else 0 }
 
 // What each ranking adds up to. All the rest is shown as unexplained or unassigned.
-pub spec fn Report.charged(self) -> Int { rows_sum(@routines) }
+pub spec fn Report.charged(self) -> Int { rows_sum(@routines) + others_energy(@other_routines) }
 
 // Whether each row of both rankings is one routine's or one cause's, and has what that owes.
 pub spec fn Report.is_fair(self, found: Profile) -> Bool {
@@ -73,7 +83,7 @@ pub spec fn Report.is_fair(self, found: Profile) -> Bool {
     }
 }
 
-pub fn Report.new(found: Profile) -> Report {
+pub fn Report.new(found: Profile, top: Positive?) -> Report {
   proved require found.is_fair()
   proved require found.max_excess is not none or found.unexplained.energy == 0
   proved require found.accounts.total + found.unexplained.energy + unassigned_sum(found.unassigned)
@@ -83,14 +93,20 @@ pub fn Report.new(found: Profile) -> Report {
   claim result.is_fair(found) and result.unexplained_energy() == found.unexplained.energy
 
   proof fairness.every_row_is_fair(found)
+  var routines = ranking.routines(found.processor, found.accounts)
+  var causes = ranking.causes(found.processor, found.accounts)
+  other_routines = ranking.keep_top(edit routines, top)
+  other_causes = ranking.keep_top(edit causes, top)
   Report {
     instrument: found.instrument,
     clock_hz: found.clock_hz,
     sample_count: found.sample_count,
     measured: found.measured,
     markers: found.markers,
-    routines: ranking.routines(found.processor, found.accounts),
-    causes: ranking.causes(found.processor, found.accounts),
+    routines,
+    other_routines,
+    causes,
+    other_causes,
     unassigned: found.unassigned,
     unexplained: found.max_excess.map(_ => Unexplained {
       energy: found.unexplained.energy,
@@ -108,8 +124,8 @@ pub fn Report.json(self) -> Text { json.pretty(json.encode(self)) + "\n" }
 pub fn Report.text(self) -> Text {
   var sections: List<Text> = [
     @summary(),
-    @ranking_table("routine", ["with callees", "calls"], @routines),
-    @ranking_table("wakeup cause", ["wakeups"], @causes),
+    @ranking_table("routine", ["with callees", "calls"], @routines, @other_routines),
+    @ranking_table("wakeup cause", ["wakeups"], @causes, @other_causes),
   ]
   if not @unassigned.is_empty() { sections.push(@unassigned_table()) }
   if @unexplained is some(found) and found.episode_count > 0 {
@@ -126,7 +142,13 @@ fn Report.summary(self) -> Text {
     + "{@markers.only_in_trace} only in the trace.\n"
 }
 
-fn Report.ranking_table(self, title: Str, last_headings: [Text], rows: [Row]) -> Text {
+fn Report.ranking_table(
+  self,
+  title: Str,
+  last_headings: [Text],
+  rows: [Row],
+  others: Others?,
+) -> Text {
   var headings: List<Text> = [title, "energy (pJ)", "share", "own code", "devices on", "idle tails"]
   headings.extend(last_headings)
 
@@ -142,6 +164,7 @@ fn Report.ranking_table(self, title: Str, last_headings: [Text], rows: [Row]) ->
     lines.push(cells)
   }
 
+  if others is some(rest) { lines.push(@more_cells(rest.row_count, rest.energy)) }
   if @unexplained is some(found) { lines.push(@first_cells("(unexplained)", found.energy)) }
   lines.push(@first_cells("(unassigned)", @unassigned.sum(each => each.energy)))
   lines.push(@first_cells("total", @measured))
@@ -177,12 +200,7 @@ fn Report.unexplained_table(self, found: Unexplained) -> Text {
 
   others = found.episode_count - found.worst.size
   if others > 0 {
-    lines.push(
-      @first_cells(
-        "({others.with_commas()} more)",
-        found.energy - found.worst.sum(each => each.energy),
-      )
-    )
+    lines.push(@more_cells(others, found.energy - found.worst.sum(each => each.energy)))
   }
 
   format_table(lines)
@@ -192,6 +210,11 @@ fn Report.unexplained_table(self, found: Unexplained) -> Text {
 fn Report.first_cells(self, name: Str, energy: Energy) -> List<Text> {
   share = if @measured == 0 { "-" } else { "{(100.0 * F64(energy) / F64(@measured)).to_fixed(1)}%" }
   [name, energy.with_commas(), share]
+}
+
+// One row for all those that a table doesn't list.
+fn Report.more_cells(self, count: Int, energy: Energy) -> List<Text> {
+  @first_cells("({count.with_commas()} more)", energy)
 }
 
 fn Report.seconds(self, sample_count: Int) -> Text { seconds_of(sample_count, @instrument.rate_hz) }
