@@ -7,6 +7,7 @@ import ./clocks { Tolerance }
 import ./excess { Percent }
 import ./ranking { Row }
 import ./recordings
+import ./report { Report }
 
 with Fs, Disk, FileInfo, FileControl = FakeDisk.new()
 
@@ -382,4 +383,54 @@ test "the profiler agrees with a plain model" (seed: u32) {
     key => ((actual.get(key) else 0.0) - (expected.get(key) else 0.0)).abs() > rounding_pj
   )
   expect wrong == []
+}
+
+// The cells of a printed table, which are at least two spaces apart.
+fn cells_of(printed: Str) -> List<List<Text>> {
+  printed.lines().map(
+    line => line.split_text("  ").filter(cell => not cell.is_blank()).map(cell => "{cell.trim()}")
+  )
+}
+
+fn energy_in(rows: [List<Text>]) -> Int {
+  rows.sum(cells => cells[1].replace(",", "").to_int() else panic("the second cell is an energy"))
+}
+
+// What --top makes of a full ranking's printed table.
+fn shortened(full: [List<Text>], top: Int) -> List<List<Text>> {
+  end = full.find_where(cells => cells[0] == "(unexplained)" or cells[0] == "(unassigned)")
+    else panic("every ranking has (unassigned)")
+  cut = min(1 + top, end)
+  var rows = copy full[..cut]
+  energy = energy_in(full[cut..end])
+  if energy > 0 {
+    share = 100.0 * F64(energy) / F64(energy_in(full.last_items(1)))
+    rows.push(["({end - cut} more)", energy.with_commas(), "{share.to_fixed(1)}%"])
+  }
+
+  rows + full[end..]
+}
+
+test "a short report is the full one with its rankings cut, and still adds up" (seed: u32) {
+  var rng = random.new(seed)
+  made = random_recording(edit rng)
+  tolerance = Tolerance {
+    max_span: Duration.from_ms(max_span_ms),
+    max_drift: 50_000,
+    max_events: rng.between(1, 20),
+  }
+
+  found = recordings.profile_of(made.samples_file, made.trace_file, tolerance, each(none, some(20)))
+  full_text = Report(found, none).text()
+  full = full_text.split_text("\n\n").list()
+  for top in 1..=7 {
+    short_text = Report(found, top).text()
+    short = short_text.split_text("\n\n").list()
+    expect short[0] == full[0] and short[3..] == full[3..]
+    for at in [1, 2] {
+      rows = cells_of(short[at])
+      expect rows == shortened(cells_of(full[at]), top)
+      expect energy_in(rows[1..rows.size - 1]) == found.measured
+    }
+  }
 }

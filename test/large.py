@@ -20,10 +20,11 @@ def profile(samples, trace, expected_total, options=""):
     report = json.loads(output)
     assert report["measured"] == expected_total, (report["measured"], expected_total)
     unassigned = sum(each["energy"] for each in report["unassigned"])
-    unexplained = report["unexplained"]["energy"] if options else 0
+    unexplained = report["unexplained"]["energy"] if "--max-excess" in options else 0
     for ranking in ("routines", "causes"):
         energies = [energy(row) for row in report[ranking]]
-        assert sum(energies) + unexplained + unassigned == expected_total, ranking
+        others = report.get(f"other_{ranking}", {"energy": 0})["energy"] if "--top" in options else 0
+        assert sum(energies) + others + unexplained + unassigned == expected_total, ranking
         assert energies == sorted(energies, reverse=True), ranking
     return report
 
@@ -54,6 +55,26 @@ def test_a_deep_stack():
     assert (row["count"], energy(row), row["with_callees"]) == (depth, 7 * depth, 7 * depth)
 
 
+def test_the_top_of_many_names():
+    count = 200_000
+    with open("s", "w") as samples:
+        samples.write("samples rate_hz=100000 supply_mv=100\nmark 1\n")
+        samples.writelines(f"{tick % 1000}\n" for tick in range(count))
+        samples.write("mark 2\n")
+    with open("t", "w") as trace:
+        trace.write("trace clock_hz=100000 awake_ua=1 asleep_ua=1\n0 mark 1\n")
+        for tick in range(count):
+            trace.write(f"{tick} wake c{tick}\n{tick} enter r{tick}\n{tick + 1} exit r{tick}\n")
+        trace.write(f"{count} mark 2\n")
+    full = profile("s", "t", sum(tick % 1000 for tick in range(count)))
+    short = profile("s", "t", full["measured"], "--top=300")  # The cut falls among 200 that tie.
+    for ranking in ("routines", "causes"):
+        assert short[ranking] == full[ranking][:300], ranking
+        assert short[f"other_{ranking}"]["row_count"] == count - 300, ranking
+    text = subprocess.check_output([PROGRAM, "profile", "s", "t", "--top=300"])
+    assert text.count(b"\n(199,700 more) ") == 2
+
+
 def test_the_default_limit_on_events():
     with open("s", "w") as samples:
         samples.write("samples rate_hz=1000 supply_mv=1\nmark 1\n7\nmark 2\n20\nmark 3\n")
@@ -69,4 +90,5 @@ def test_the_default_limit_on_events():
 
 test_an_hour_of_the_tracker()
 test_a_deep_stack()
+test_the_top_of_many_names()
 test_the_default_limit_on_events()
