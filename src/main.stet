@@ -6,6 +6,7 @@ import ./clocks { Clocks, Ppm, Tolerance }
 import ./excess { Percent }
 import ./lines { Positive, numbers_in }
 import ./profile
+import ./ranking
 import ./report { Report }
 import ./samples { Samples }
 import ./trace { Trace, Warning }
@@ -84,6 +85,11 @@ fn read_report(options: ProfileOptions) -> Findings {
         and result.report.charged() == found.accounts.total
         and result.report.unexplained_energy() == found.unexplained.energy
         and found.max_excess == options.max_excess
+        and result.report.is_top_of(
+          ranking.routines(found.processor, found.accounts),
+          ranking.causes(found.processor, found.accounts),
+          options.top,
+        )
     }
   }
 

@@ -20,6 +20,19 @@ pub spec fn is_biggest_first(rows: [Row]) -> Bool {
   every at in 1..rows.size { row_energy(rows[at - 1]) >= row_energy(rows[at]) }
 }
 
+// Whether `named` is the first `top` rows of a ranking, or all of them with no `top`, and `others`
+// stands for the rest unless they have no energy.
+pub spec fn is_top_of(full: [Row], top: Positive?, named: [Row], others: Others?) -> Bool {
+  cut = if top is some(count) { min(count, full.size) } else { full.size }
+  named == full[..cut]
+    and others_energy(others) == rows_sum(full[cut..])
+    and if others is some(rest) {
+      rest.energy > 0 and rest.row_count == full.size - cut
+    } else {
+      true
+    }
+}
+
 // What was charged to the paths before `end` in which a routine is the one that's running.
 pub spec fn own_cost(
   cpu: Processor,
@@ -111,6 +124,16 @@ pub fn causes(cpu: Processor, accounts: Ledger) -> List<Row> {
 // Cuts a ranking after `top` rows, if that's given. Returns the rest if they were charged anything,
 // since the ranking wouldn't add up without them.
 pub fn keep_top(edit rows: List<Row>, top: Positive?) -> Others? {
+  claim is_top_of(old rows, top, rows, result)
+
+  // No energy goes missing, and no drain is left out for a smaller one.
+  claim rows_sum(rows) + others_energy(result) == rows_sum(old rows)
+  claim if is_biggest_first(old rows) {
+    every hidden in old rows {
+      rows.has(hidden) or every row in rows { row_energy(row) >= row_energy(hidden) }
+    }
+  }
+
   rest = rows.split_off(min(try top, rows.size))
   energy = rest.sum(row => row.cost.total())
   if energy == 0 { none } else { Others { row_count: rest.size, energy } }

@@ -83,6 +83,12 @@ pub spec fn Report.is_fair(self, found: Profile) -> Bool {
     }
 }
 
+// Whether it shows the first rows of these two full rankings.
+pub spec fn Report.is_top_of(self, routines: [Row], causes: [Row], top: Positive?) -> Bool {
+  ranking.is_top_of(routines, top, @routines, @other_routines)
+    and ranking.is_top_of(causes, top, @causes, @other_causes)
+}
+
 pub fn Report.new(found: Profile, top: Positive?) -> Report {
   proved require found.is_fair()
   proved require found.max_excess is not none or found.unexplained.energy == 0
@@ -91,6 +97,11 @@ pub fn Report.new(found: Profile, top: Positive?) -> Report {
   claim result.measured == found.measured and result.instrument == found.instrument
   claim result.sample_count == found.sample_count and result.charged() == found.accounts.total
   claim result.is_fair(found) and result.unexplained_energy() == found.unexplained.energy
+  claim result.is_top_of(
+    ranking.routines(found.processor, found.accounts),
+    ranking.causes(found.processor, found.accounts),
+    top,
+  )
 
   proof fairness.every_row_is_fair(found)
   var routines = ranking.routines(found.processor, found.accounts)
