@@ -27,12 +27,29 @@ To record ten minutes of a simulated ocean tracker, and profile that:
 
 | Command | Options |
 |-|-|
-| `profile SAMPLES TRACE` | `--json` prints every energy exactly, in picojoules. `--max-span TIME` (60s), `--max-drift PPM` (1000) and `--max-events N` (4000000, from 1 to 4294967295) say what can be aligned. `--max-excess PERCENT` (from 0 to 1000000) sets apart the energy that the trace doesn't explain. Either file may be `-`, for standard input. |
+| `profile SAMPLES TRACE` | `--json` prints every energy exactly, in picojoules. `--max-span TIME` (60s), `--max-drift PPM` (1000) and `--max-events N` (4000000, from 1 to 4294967295) say what can be aligned. `--max-excess PERCENT` (from 0 to 1000000) sets apart the energy that the trace doesn't explain. `--top N` (from 1 to 4294967295) names only the first N routines and the first N wakeup causes. Either file may be `-`, for standard input. |
 | `simulate SAMPLES TRACE` | `--seconds N` (600), `--rate HZ` (10000), `--seed N` (1) |
 
-In the JSON, each row of `routines` and `causes` has a `cost` in three parts, `code`, `device_on` and `idle_tail`. Those, with each `energy` in `unassigned` and that of any `unexplained`, add up to `measured`.
+In the JSON, each row of `routines` and `causes` has a `cost` in three parts, `code`, `device_on` and `idle_tail`. Those, with each `energy` in `unassigned` and that of any `unexplained`, and of any `other_routines` or `other_causes` for that ranking, add up to `measured`.
 
 It exits with 1 for a mistake in a file, 2 for a wrong command line or a file that can't be read, and 3 if it can't write.
+
+## A short report
+With `--top N`, each ranking names only its first N, in the places and with the numbers that they have in the full report:
+
+    tmp/main profile example/samples.txt example/trace.txt --top 1
+
+```
+routine           energy (pJ)   share  own code  devices on  idle tails  with callees  calls
+send_position  42,000,000,000   97.2%   1.20 mJ     28.8 mJ     12.0 mJ       42.0 mJ      1
+(2 more)        1,206,000,000    2.8%
+(unassigned)        6,000,000    0.0%
+total          43,212,000,000  100.0%
+```
+
+The row `(2 more)` has the energy of those that are left out, so the table still adds up. There's no such row if they were charged nothing. In the JSON, `routines` and `causes` have just the named rows, and that row is `other_routines` or `other_causes`, with `row_count` and `energy`.
+
+`(asleep)`, `(no routine)` and `(unknown)` count towards N, but `(unexplained)`, `(unassigned)` and `total` don't. Of two that tie at the cut, the earlier name stays. "With callees" still includes callees that aren't named. The rest of the report is unchanged, so an episode may name a routine that the ranking doesn't.
 
 ## Finding a tail that's declared too short
 Without `--max-excess`, the report trusts the trace's declarations. If the simulated modem's 8 s tail is declared as 5 s, then `(asleep)` is charged 1.5 J more, and `draw_screen` 87.0 mJ in place of 55.8 mJ. To see that:
@@ -111,7 +128,8 @@ On one core it reads about 150 million samples or 9 million events a second. An 
 These hold for every report that's made, before it's printed. The claims are on `Report` and on `read_report` in src/main.stet. The terms that they use are defined in src/spans.stet, history.stet, shares.stet and fairness.stet, none of which is ever run.
 
 - **The total.** The measured total is the energy of every reading in the samples file, rounded down once, if the file doesn't change while it's read. That goes down to the file's bytes, and includes the fast parser. Reading the rate and the voltage from the header is only tested.
-- **The sums.** Each ranking, with the unassigned and the unexplained energy, adds up to exactly that total, and has its biggest row first.
+- **The sums.** Each ranking, with the unassigned and the unexplained energy and any row for those that `--top` leaves out, adds up to exactly that total. Its named rows are in order, biggest first.
+- **A short report.** With `--top N`, each ranking names exactly the first N rows of the full one, unchanged, or all of them if there are no more. The row for the rest has their number and their energy, and is there just when that energy isn't zero. Without the option, no row is cut. The order of ties is only tested, and so is that the rest of the report stays the same.
 - **What's unassigned.** The energy that's charged or unexplained is exactly that of the spans that step 2 above accepts, from each marker that both files have to the next. All the rest is unassigned. How it's split by reason, and the counts of unassigned samples and of markers, are only tested.
 - **Events in memory.** No more than `--max-events` events are ever waiting for a marker. That claim is on `Pass` in src/profile.stet. The program's memory as a whole is only tested.
 - **The alignment.** Those spans are cut into stretches in which nothing on the board changes. Each stretch has the energy of the samples that step 1 puts at its ticks, to within 2 pJ.
@@ -127,7 +145,7 @@ The proofs start from the trace's events and both files' markers, as they were p
 The compiler also checks that reading the two files changes no file, and never seeks back in its reader.
 
 ## What's only tested
-- The whole profile, from the files' text to the rankings, is compared with a slow model on random recordings, which have devices that start on and spans over `--max-events`. That's done with and without `--max-excess`, and includes the episodes. Several printed reports are compared with ones that can be checked by hand.
+- The whole profile, from the files' text to the rankings, is compared with a slow model on random recordings, which have devices that start on and spans over `--max-events`. That's done with and without `--max-excess`, and includes the episodes. On such recordings, the printed report with `--top` is compared with the full one. Several printed reports are compared with ones that can be checked by hand.
 - On the simulated tracker, the radios' users are charged within 1% of what those really drew. If the modem's tail is declared too short, `--max-excess` finds the missing energy within 1%.
 - Valid files are accepted, even with the largest numbers. Malformed or wiped ones are refused with their line, and don't crash it. Damage that leaves valid lines, such as a changed digit or a file that's cut short, isn't noticed. Overflow and indexes are checked at run time.
 - test/memory.py fails if a recording that's 31 times as long needs over 1 MB more, whether its markers are shared, missing or too far apart, whether the board's clock is steady, stops or crawls, and if the instrument's stops. It also compares 12 million events at one tick with 4.2 million, under the default limit, and 310,000 episodes with 10,000. test/large.py checks the totals of large recordings, and that default. Speed was measured by hand.
