@@ -125,24 +125,31 @@ With `--max-excess`, this comes before step 3:
 On one core it reads about 150 million samples or 9 million events a second. An hour at 100 kHz (1.3 GB) took 2 s and 13 MB. Memory grows with the samples and events between two markers, up to `--max-span` and `--max-events`, whatever either clock does. An event takes 32 bytes, so the default limit allows about 130 MB of them. Memory also grows with the number of distinct names and call paths, but not with the number of episodes. `--max-excess` adds about 30% to the time of a trace that's dense with events. On average, each switch of a device takes time in proportion to the number of users that share it.
 
 ## What's proved
-These hold for every report that's made, before it's printed. The claims are on `Report` and on `read_report` in src/main.stet. The terms that they use are defined in src/spans.stet, history.stet, shares.stet and fairness.stet, none of which is ever run.
+These hold for every report that's made. A *span* runs from one marker that both files have to the next. A *stretch* is a part of a span in which nothing on the board changes.
 
-- **The total.** The measured total is the energy of every reading in the samples file, rounded down once, if the file doesn't change while it's read. That goes down to the file's bytes, and includes the fast parser. Reading the rate and the voltage from the header is only tested.
-- **The sums.** Each ranking, with the unassigned and the unexplained energy and any row for those that `--top` leaves out, adds up to exactly that total. Its named rows are in order, biggest first.
-- **A short report.** With `--top N`, each ranking names exactly the first N rows of the full one, unchanged, or all of them if there are no more. The row for the rest has their number and their energy, and is there just when that energy isn't zero. Without the option, no row is cut. The order of ties is only tested, and so is that the rest of the report stays the same.
-- **What's unassigned.** The energy that's charged or unexplained is exactly that of the spans that step 2 above accepts, from each marker that both files have to the next. All the rest is unassigned. How it's split by reason, and the counts of unassigned samples and of markers, are only tested.
-- **Events in memory.** No more than `--max-events` events are ever waiting for a marker. That claim is on `Pass` in src/profile.stet. The program's memory as a whole is only tested.
-- **The alignment.** Those spans are cut into stretches in which nothing on the board changes. Each stretch has the energy of the samples that step 1 puts at its ticks, to within 2 pJ.
-- **What's unexplained.** It's the sum of the stretches' excesses, each exactly as defined above, and it's nothing without `--max-excess`. Where the stretches are cut is only tested, beyond what the line above says.
-- **Own code.** With `--max-excess`, the running code pays no more in a stretch than the processor's usual current, plus PERCENT, would use in it, whatever was measured. Rounding may add 2 pJ, and 1 pJ for each declared device, in each stretch.
-- **The worst episodes.** At most five are kept, biggest first, and none that's left out has more excess than one that's kept. That claim is on `Episodes` in src/episodes.stet. Joining stretches into episodes, ties, and the rows that are made of them, are only tested.
-- **Who pays.** In each stretch, after any excess is set apart, each device's part goes in equal shares to those who are holding it on, or else to those whose own tails haven't ended, and to nobody else. The running code pays the rest. Every row's own code, devices and tails are the sums of those amounts, for routines and for wakeup causes alike. Each device's part is rounded down, and a user's share of it may be rounded either way, in each stretch.
-- **Bystanders.** A routine or a cause that never switched a device on pays for no device and no tail. A device with `start=on` counts as switched on by `(no routine)` and `(unknown)` alone. But if a device draws more than the trace declares, or for longer, some or all of the extra shows as the running code's own, up to any limit that `--max-excess` sets.
-- **With callees.** That column is what was charged to the routine and to all that ran inside its calls, counted once even in a recursion. It has their devices and tails, even after they return. It leaves out the energy of a sleep, even one inside the call.
+- **The total.** The measured total is the energy of every reading in the samples file, rounded down once, if the file doesn't change while it's read. That's proved from the file's bytes.
+- **The sums.** Each ranking adds up to exactly that total, counting what's unassigned, what's unexplained and what `--top` leaves out. Its named rows are in order, biggest first.
+- **A short report.** With `--top N`, each ranking names exactly the first N rows of the full one, unchanged, or all of them if there are no more. The row for the rest has their number and their energy, and is there just when that energy isn't zero. Without the option, no row is cut. That the rest of the report stays the same is only tested.
+- **What's unassigned.** The energy of the spans that step 2 above accepts is charged or unexplained, and all the rest is unassigned. How that's split by reason is only tested.
+- **The alignment.** Each stretch has the energy of the samples that step 1 puts at its ticks, to within 2 pJ.
+- **Who pays.** In each stretch, any excess is set apart, and the rest is divided as steps 3 to 5 say. So a device's part goes in equal shares to those who are holding it on, or else to those whose tails are still running, and the running code pays what's left. Every routine's and cause's own code, devices and tails are the sums of those amounts. In each stretch, a device's part is rounded down, and a user's share may be rounded either way.
+- **Bystanders.** A routine or a cause that never switched a device on has nothing under "devices on" or "idle tails". A device with `start=on` counts as switched on by `(no routine)` and `(unknown)` alone. But a device's energy can still show as a bystander's own code, up to any limit that `--max-excess` sets. That happens if the device draws more than the trace declares, or for longer, and even with the right declarations if it's switched partway through a sample.
+- **With callees.** That column is what was charged to the routine and to all that ran inside its calls, counted once even in a recursion. It has their devices and tails, even after they return. That it leaves out a sleep inside the call is only tested.
+- **What's unexplained.** It's the sum of the stretches' excesses, each exactly as defined above, and it's nothing without `--max-excess`. Stretches are cut wherever the board changes. That they're cut at just the places listed above is only tested.
+- **Own code.** With `--max-excess`, a stretch adds no more to "own code" than the processor's usual current, plus PERCENT, would use in it, whatever was measured. Rounding may add 2 pJ, and 1 pJ for each declared device, in each stretch.
+- **The worst episodes.** Of the episodes that are found, the five with the most excess are kept, biggest first. Finding them, including one that lasts to the end of the recording, and making their rows, is only tested.
+- **Events in memory.** No more than `--max-events` events are ever waiting for a marker. The program's memory as a whole is only tested.
 
-The proofs start from the trace's events and both files' markers, as they were parsed. Turning lines into those is only tested, which includes finding the routine or device that a line means, a device's `start=`, and a tail's length in ticks. So are the warnings, the counts of calls and wakeups, and printing the report, as text or JSON. The proofs say nothing of a run that fails or crashes.
+Those rules take these steps on trust, and they're only tested:
+- Reading the options, both files' headers and markers, and the trace's lines. That includes the rates, the voltage, the usual currents, `start=`, and a tail's length in ticks.
+- Following `enter`, `exit`, `wake` and `sleep` lines, to know which routine is running, for which cause, and whether the board is asleep. Parts of that are proved, but not the whole.
+- Printing the report, as text or JSON.
 
-The compiler also checks that reading the two files changes no file, and never seeks back in its reader.
+The order of ties, the warnings, and the counts of calls, wakeups, markers and unassigned samples are only tested too. The proofs say nothing of a run that fails or crashes.
+
+The compiler also checks that reading the two files changes no file, and never seeks back in either.
+
+The claims are on `read_report` in src/main.stet, `Report` in report.stet, `Episodes` in episodes.stet and `Pass` in profile.stet. Most of their terms are defined in spans.stet, history.stet, shares.stet and fairness.stet, none of which is ever run.
 
 ## What's only tested
 - The whole profile, from the files' text to the rankings, is compared with a slow model on random recordings, which have devices that start on and spans over `--max-events`. That's done with and without `--max-excess`, and includes the episodes. On such recordings, the printed report with `--top` is compared with the full one. Several printed reports are compared with ones that can be checked by hand.
