@@ -828,6 +828,76 @@ test "--top is a whole number from 1 to 4294967295" with scenarios {
   })
 }
 
+const brief_interrupt_report = """
+  Measured 214 mJ over 1.000 s, at 10 Hz and 3,000 mV.
+  Markers: 2 shared, 0 only in the samples, 0 only in the trace.
+
+  routine           energy (pJ)   share  own code  devices on  idle tails  with callees  calls
+  send          212,400,000,000   99.4%   10.8 mJ      202 mJ           -        214 mJ      1
+  isr             1,200,000,000    0.6%   1.20 mJ           -           -       1.20 mJ      1
+  (unassigned)                0    0.0%
+  total         213,600,000,000  100.0%
+
+  wakeup cause      energy (pJ)   share  own code  devices on  idle tails  wakeups
+  report        212,400,000,000   99.4%   10.8 mJ      202 mJ           -        1
+  tick            1,200,000,000    0.6%   1.20 mJ           -           -        1
+  (unassigned)                0    0.0%
+  total         213,600,000,000  100.0%
+
+  """
+
+test "the cause that woke the board pays for what follows an interrupt" with scenarios {
+  with_tool(() => {
+    write_recording(
+      "mark 1,{"4000,".repeat(3)}{"100000,".repeat(7)}mark 2",
+      "device radio on_ua=96000 tail_ua=20000 tail_ms=0,0 mark 1,0 wake report,0 enter send,"
+        + "100 wake tick,100 enter isr,200 exit isr,300 on radio,1000 off radio,1000 exit send,"
+        + "1000 mark 2",
+    )
+    expect run_command("profile samples trace") == CommandResult { stdout: brief_interrupt_report }
+  })
+}
+
+const nested_interrupts_report = """
+  Measured 5.67 mJ over 1.300 s, at 10 Hz and 3,000 mV.
+  Markers: 2 shared, 0 only in the samples, 0 only in the trace.
+
+  routine         energy (pJ)   share  own code  devices on  idle tails  with callees  calls
+  main          1,920,000,000   33.8%   1.92 mJ           -           -       5.01 mJ      1
+  isr           1,170,000,000   20.6%   1.17 mJ           -           -       1.95 mJ      1
+  idle          1,140,000,000   20.1%   1.14 mJ           -           -       1.14 mJ      1
+  (no routine)    660,000,000   11.6%    660 µJ           -           -        660 µJ      -
+  copy            420,000,000    7.4%    420 µJ           -           -        420 µJ      1
+  count           360,000,000    6.3%    360 µJ           -           -        360 µJ      1
+  (asleep)          3,000,000    0.1%   3.00 µJ           -           -       3.00 µJ      -
+  (unassigned)              0    0.0%
+  total         5,673,000,000  100.0%
+
+  wakeup cause    energy (pJ)   share  own code  devices on  idle tails  wakeups
+  tick          2,580,000,000   45.5%   2.58 mJ           -           -        2
+  button        1,890,000,000   33.3%   1.89 mJ           -           -        1
+  (unknown)       780,000,000   13.7%    780 µJ           -           -        -
+  dma             420,000,000    7.4%    420 µJ           -           -        1
+  (asleep)          3,000,000    0.1%   3.00 µJ           -           -        -
+  uart                      0    0.0%         -           -           -        1
+  (unassigned)              0    0.0%
+  total         5,673,000,000  100.0%
+
+  """
+
+test "interrupts nest, one exit may end several, and a sleep ends them all" with scenarios {
+  with_tool(() => {
+    write_recording(
+      "mark 1,1000,1100,1200,1300,1400,1500,1600,1700,1800,10,2000,2100,2200,mark 2",
+      "0 mark 1,0 enter main,100 wake tick,100 enter isr,200 enter count,300 exit count,"
+        + "400 wake uart,400 wake dma,400 enter copy,500 exit copy,600 exit isr,700 wake tick,"
+        + "800 enter idle,900 sleep,1000 wake button,1100 exit idle,1200 exit main,1300 mark 2",
+    )
+    expect run_command("profile samples trace")
+      == CommandResult { stdout: nested_interrupts_report }
+  })
+}
+
 test "a recording with no samples has an empty report" with scenarios {
   with_tool(() => {
     write_file("samples", "samples rate_hz=1 supply_mv=1")
