@@ -27,20 +27,24 @@ table Part | on_ua: Int | tail_ua: Int | tail_ms: Int {
 
 data Payer { stack: List<Text>, cause: Text }
 data Use { part: Part, payer: Payer, off_at: Int? }
+data Interrupt { cause: Text, depth: Int }
 
 const nobody = Payer { stack: [], cause: "(unknown)" }
 const starts: [Str] = ["", "start=on", "start=off"]
 
 // The board during one tick, with every use of a device so far.
 data State {
-  running: Payer,
+  stack: List<Text> = [],
+  woken_by: Text = "(unknown)",
+  interrupts: List<Interrupt> = [],  // those that haven't ended
   is_asleep: Bool = false,
   declared: List<Part> = [],
   uses: List<Use> = [],
 }
 
 fn State.payer(self) -> Payer {
-  if @is_asleep { Payer { stack: ["(asleep)"], cause: "(asleep)" } } else { @running }
+  if @is_asleep { return Payer { stack: ["(asleep)"], cause: "(asleep)" } }
+  Payer { stack: @stack, cause: @interrupts.last()?.cause else @woken_by }
 }
 
 // Declares some of the parts that are left, each with a random start, and returns their lines.
@@ -72,18 +76,28 @@ fn State.step(edit self, edit rng: Rng, tick: Int) -> Text {
 
     return "off {part.name}"
   } else if @is_asleep or choice < 8 {
+    cause = "cause{rng.below(3)}"
+    if @is_asleep or @payer() == nobody {
+      @woken_by = cause
+    } else {
+      @interrupts.push(Interrupt { cause, depth: @stack.size })
+    }
+
     @is_asleep = false
-    @running.cause = "cause{rng.below(3)}"
-    return "wake {@running.cause}"
+    return "wake {cause}"
   } else if choice < 10 {
     @is_asleep = true
+    @interrupts.clear()
     return "sleep"
-  } else if choice < 16 and @running.stack.pop() is some(routine) {
+  } else if choice < 11 or (choice < 16 and not @stack.is_empty()) {
+    routine = @stack.pop() else "boot"
+    depth = @stack.size
+    @interrupts.retain(each => depth > each.depth)
     return "exit {routine}"
   }
 
   routine = "routine{rng.below(4)}"
-  @running.stack.push(routine)
+  @stack.push(routine)
   "enter {routine}"
 }
 
@@ -110,7 +124,7 @@ fn random_recording(edit rng: Rng) -> Recording {
     trace_file: "trace clock_hz=1000 awake_ua={awake_ua} asleep_ua={asleep_ua}\n",
   }
 
-  var state = State { running: nobody }, samples_due = 0.0
+  var state = State {}, samples_due = 0.0
   made.trace_file.add(state.declare_some(edit rng, one_in: 2))
   for tick in 0..tick_count {
     // Either side may miss a marker.

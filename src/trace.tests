@@ -69,6 +69,37 @@ test "the stack is kept through a sleep, and the cause changes" {
   ]
 }
 
+type Step = enter | exit | wake | nap
+
+// Returns the lines for some steps. Each routine is `f`, and each wake has a cause of its own.
+fn lines_of(steps: [Step], cause_prefix: Str) -> Text {
+  var text = ""
+  for at, step in steps {
+    text.add(match step {
+      :enter => "1 enter f\n"
+      :exit => "1 exit f\n"
+      :wake => "1 wake {cause_prefix}{at}\n"
+      :nap => "1 sleep\n1 wake {cause_prefix}{at}\n"
+    })
+  }
+
+  text
+}
+
+test "once a handler has returned, no cause from inside it is ever running" (
+  earlier: List<Step>,
+  inside: List<Step>,
+  later: List<Step>,
+) {
+  calls = inside.filter(step => step is :enter | :wake)
+  returns = "1 exit f\n".repeat(1 + calls.count(step => step == :enter))
+  handler = "1 wake irq\n1 enter f\n{lines_of(calls, "irq")}{returns}"
+  until_return = "1 wake timer\n{lines_of(earlier, "a")}{handler}"
+
+  found = owners("{until_return}{lines_of(later, "b")}")
+  expect found[until_return.count("\n") - 1..].filter(owner => owner.contains("irq")) == []
+}
+
 test "a trace may begin inside a call, and a name may have spaces" {
   expect owners("1 exit boot\n1 enter operator new\n")
     == ["(no routine) for (unknown)", "operator new for (unknown)"]
