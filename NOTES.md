@@ -10,10 +10,11 @@
 4. A sample that can be aligned is charged to what the board was doing at that time, though the clocks start apart and drift. Only `--max-excess` sets any of its energy apart, as unexplained.
 5. The biggest drain is listed first.
 6. A damaged file is refused, with its name and line. It never gives a crash or half a report.
-7. Each file is read once, front to back, and a longer recording needs no more memory, once its spans reach the limits, whatever either clock does and however many episodes it has. Only new names and call paths add to it.
+7. Each file is read once, front to back, and a longer recording needs no more memory, once its spans reach the limits, whatever either clock does and however many episodes or interrupts it has. Only new names and call paths add to it.
 8. `--max-events` changes nothing in the report of a recording with no span over it. A warning changes neither the report nor the exit code.
 9. With `--max-excess`, nobody's own code is charged more than the processor's usual current, plus that percentage, would use in its time, apart from rounding, whatever the devices really draw.
 10. With `--top N`, each ranking names just its first N routines or causes, each in the same place and with the same numbers as in the full report. Nothing outside the two rankings changes.
+11. Once an interrupt has ended, its cause pays only for devices that were switched on during it.
 
 ## Other rules
 - The whole unit of energy is the picojoule.
@@ -23,8 +24,8 @@
 - Routines are ranked by what they were charged themselves, without their callees. Ties are in order of name.
 - A trace starts with the board awake, for the cause `(unknown)`. Time with nothing on the stack goes to `(no routine)`.
 - Those two names, `(asleep)`, `(unassigned)` and `(unexplained)` can't be used in the rankings where they appear, with or without `--max-excess`. Any other name of a routine or a cause is the rest of its line, in UTF-8. A device's name is one word. A routine or a cause may be called `total`, so only a table's last row is its total.
-- An `exit` with nothing on the stack is ignored, since its call began before the trace. Any other `exit` has to name the running routine.
-- The stack is kept through a sleep. An `enter`, an `exit` or a `sleep` while asleep is refused. A `wake` while awake changes the cause, and counts as a wakeup.
+- An `exit` with nothing on the stack only ends interrupts, since its call began before the trace. Any other `exit` has to name the running routine.
+- The stack is kept through a sleep. An `enter`, an `exit` or a `sleep` while asleep is refused.
 - A device has to be declared before it's used, and only once. A declaration takes effect at the time of the event or mark before it, or at tick 0 if there's none. Any word after its settings but one `start=on` or `start=off` is refused. Its tail is rounded down to whole ticks.
 - One `off` switches a device off for all its users, and an `off` for a device that's off does nothing. A device that's switched on during a sleep is charged to `(asleep)`.
 - A device's user is a call path together with a wakeup cause, and each has a share. So a routine that uses a device in two ways pays twice what another does.

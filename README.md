@@ -99,6 +99,10 @@ The `_ua` settings are the usual currents of the processor and of each device, a
 | `wake CAUSE`, `sleep` | The processor woke for that cause, or went to sleep. |
 | `on DEVICE`, `off DEVICE` | The running routine switched a device on, or someone switched it off. |
 
+A `wake` while awake is an interrupt. It counts as a wakeup, and its cause takes over until the first `exit` that leaves the stack no deeper than at that `wake`, even an `exit` with nothing on the stack. The cause that it interrupted is then back, with no wakeup counted. Interrupts nest, one `exit` may end several, and a `sleep` ends them all. A `wake` with nothing on the stack while the cause is `(unknown)` is no interrupt, so its cause stays.
+
+So log `wake` before the handler's `enter`. Work that's done after the handler returns goes to the earlier cause, even if the interrupt asked for it.
+
 A device's declaration may end with `start=on` or `start=off`, and with neither it's taken to start off. With `start=on` it's on from its declaration, and its user is `(no routine)`, for the cause `(unknown)`, whatever is running then, and even if the board is asleep. That user shares the device, and pays its tail, like any other.
 
 With neither, a device whose first switch is `off` gets one warning on standard error, with the line of that `off`:
@@ -113,7 +117,7 @@ A tail that began before the trace goes unnoticed, and so does a device that's o
 1. Between two markers that both files have, the board's time is stretched evenly over the samples. An event inside a sample divides it by time, so the picture is only as sharp as the sample rate.
 2. Samples are unassigned if they aren't between two such markers, if those are more than `--max-span` apart, or if the clocks differ there by more than `--max-drift`, one sample and one tick. So are samples between two markers at the same tick. Any other span's samples are unassigned, as `too many events` (`too_many_events` in JSON), if the trace has more than `--max-events` events between the lines of its two markers. Every line counts, declarations too, except marks, comments and blank lines.
 3. What was measured is divided between the processor and the devices that are awake, in proportion to their usual currents.
-4. The processor's part goes to the running routine and to the latest wakeup cause, or to `(asleep)`.
+4. The processor's part goes to the running routine and to the current wakeup cause, or to `(asleep)`.
 5. While a device is on, those who switched it on pay equal shares. When it's switched off, each of them goes on paying for `tail_ms`, sharing equally with any others whose tails are still running. Tails cost nothing while the device is on again. There's a share for each call path and wakeup cause, so a routine that switched it on by two paths pays two.
 
 With `--max-excess`, this comes before step 3:
@@ -122,7 +126,7 @@ With `--max-excess`, this comes before step 3:
 - Its excess is its energy above the allowance, unless that's 2 pJ or less. So a spike that the stretch's average absorbs is no excess. Nobody pays an excess, in "with callees" either, and only the rest is divided.
 - An episode is a longest run of stretches with an excess, each starting at the tick where the last ended, with no unassigned sample between. Of two with the same excess, the earlier is listed first.
 
-On one core it reads about 150 million samples or 9 million events a second. An hour at 100 kHz (1.3 GB) took 2 s and 13 MB. Memory grows with the samples and events between two markers, up to `--max-span` and `--max-events`, whatever either clock does. An event takes 32 bytes, so the default limit allows about 130 MB of them. Memory also grows with the number of distinct names and call paths, but not with the number of episodes. `--max-excess` adds about 30% to the time of a trace that's dense with events. On average, each switch of a device takes time in proportion to the number of users that share it.
+On one core it reads about 150 million samples or 9 million events a second. An hour at 100 kHz (1.3 GB) took 2 s and 13 MB. Memory grows with the samples and events between two markers, up to `--max-span` and `--max-events`, whatever either clock does. An event takes 32 bytes, so the default limit allows about 130 MB of them. Memory also grows with the number of distinct names and call paths, but not with the number of episodes or interrupts. `--max-excess` adds about 30% to the time of a trace that's dense with events. On average, each switch of a device takes time in proportion to the number of users that share it.
 
 ## What's proved
 These hold for every report that's made. A *span* runs from one marker that both files have to the next. A *stretch* is a part of a span in which nothing on the board changes.
@@ -152,7 +156,7 @@ The compiler also checks that reading the two files changes no file, and never s
 The claims are on `read_report` in src/main.stet, `Report` in report.stet, `Episodes` in episodes.stet and `Pass` in profile.stet. Most of their terms are defined in spans.stet, history.stet, shares.stet and fairness.stet, none of which is ever run.
 
 ## What's only tested
-- The whole profile, from the files' text to the rankings, is compared with a slow model on random recordings, which have devices that start on and spans over `--max-events`. That's done with and without `--max-excess`, and includes the episodes. On such recordings, the printed report with `--top` is compared with the full one. Several printed reports are compared with ones that can be checked by hand.
+- The whole profile, from the files' text to the rankings, is compared with a slow model on random recordings, which have interrupts, devices that start on and spans over `--max-events`. That's done with and without `--max-excess`, and includes the episodes. On such recordings, the printed report with `--top` is compared with the full one. Several printed reports are compared with ones that can be checked by hand.
 - On the simulated tracker, the radios' users are charged within 1% of what those really drew. If the modem's tail is declared too short, `--max-excess` finds the missing energy within 1%.
 - Valid files are accepted, even with the largest numbers. Malformed or wiped ones are refused with their line, and don't crash it. Damage that leaves valid lines, such as a changed digit or a file that's cut short, isn't noticed. Overflow and indexes are checked at run time.
-- test/memory.py fails if a recording that's 31 times as long needs over 1 MB more, whether its markers are shared, missing or too far apart, whether the board's clock is steady, stops or crawls, and if the instrument's stops. It also compares 12 million events at one tick with 4.2 million, under the default limit, and 310,000 episodes with 10,000. test/large.py checks the totals of large recordings, and that default. Speed was measured by hand.
+- test/memory.py fails if a recording that's 31 times as long needs over 1 MB more, whether its markers are shared, missing or too far apart, whether the board's clock is steady, stops or crawls, and if the instrument's stops. It also compares 12 million events at one tick with 4.2 million, under the default limit, and 310,000 episodes or rounds of interrupts with 10,000. test/large.py checks the totals of large recordings, and that default. Speed was measured by hand.

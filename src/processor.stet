@@ -79,6 +79,9 @@ fn Names.add(edit self, name: [u8]) -> Size {
   index
 }
 
+// The cause that a wake interrupted, and how many calls were on the stack then.
+data Interrupted { cause: Size, depth: Size }
+
 pub type Processor {
   pub readonly routines: Names = Names("(no routine)"),
   pub readonly causes: Names = Names("(unknown)"),
@@ -89,6 +92,8 @@ pub type Processor {
   children: Map<(Size, Size), Size> = Map(),  // by parent and routine
   open_calls: List<Int> = [],                 // how often each routine is on the stack
   current: Owner = unknown,                   // kept through a sleep, since the stack is
+  depth: Size = 0,                            // how many calls are on the stack
+  interrupted: List<Interrupted> = [],        // outermost first
   is_asleep: Bool = false,
 }
   claim @current.path < @paths.size and @paths[0] == CallPath { parent: none, routine: 0 }
@@ -105,6 +110,14 @@ pub type Processor {
   claim every routine: Size {
     routine < 2 or (@open_calls.get(routine) else 0) == calls_in(@paths, @current.path, routine)
   }
+
+  // However many interrupts are open, only one cause is kept for each depth of the stack.
+  claim every each in @interrupted { each.depth <= @depth }
+  claim every later in 0..@interrupted.size {
+    every at in 0..later { @interrupted[at].depth < @interrupted[later].depth }
+  }
+
+  claim if @is_asleep { @interrupted.is_empty() }
 
 pub fn Processor.new() -> Processor { Processor {} }
 
@@ -139,40 +152,67 @@ pub fn Processor.enter(edit self, name: [u8]) {
 
   @open_calls[routine] += 1
   @current.path = path
+  @depth += 1
 }
 
 pub fn Processor.exit(edit self, name: [u8]) {
   claim if succeeds {
     before = (old self).owner()
-    @owner() == Owner { ..before, path: @paths.get(before.path)?.parent else before.path }
+    @owner().path == (@paths.get(before.path)?.parent else before.path)
+  }
+
+  // The interrupts that began this deep or deeper are over, and the outermost gives its cause back.
+  claim if succeeds {
+    ended = (old @interrupted)[@interrupted.size..]
+    @interrupted.is_prefix_of(old @interrupted)
+      and (every each in @interrupted { each.depth < @depth })
+      and (every each in ended { each.depth >= @depth })
+      and @owner().cause == (ended.first()?.cause else (old self).owner().cause)
   }
 
   @expect_awake()
   path = @paths[@current.path]
 
   // With nothing on the stack, this ends a call that began before the trace did.
-  parent = path.parent else return
-  running = @routines.items[path.routine].name
-  if running.bytes != name {
-    fail problem("{name.utf8_lossy()} can't exit while {running} is running")
+  if path.parent is some(parent) {
+    running = @routines.items[path.routine].name
+    if running.bytes != name {
+      fail problem("{name.utf8_lossy()} can't exit while {running} is running")
+    }
+
+    @open_calls[path.routine] -= 1
+    @current.path = parent
+    @depth -= 1
   }
 
-  @open_calls[path.routine] -= 1
-  @current.path = parent
+  while @interrupted.last() is some(last) and last.depth >= @depth {
+    @current.cause = last.cause
+    _ = @interrupted.pop()
+  }
 }
 
-// If the board is already awake, the new cause takes over.
+// If the board is already awake this is an interrupt, unless the trace hasn't shown it doing
+// anything that could be interrupted.
 pub fn Processor.wake(edit self, cause: [u8]) {
   claim if succeeds {
     @owner().path == old @current.path and @causes.items.get(@owner().cause)?.name.bytes == cause
   }
 
-  @current.cause = @causes.count(cause)
+  index = @causes.count(cause)
+  is_interrupt = not @is_asleep and @current != unknown
+
+  // Interrupts at one depth end together, so only the first one's earlier cause can come back.
+  if is_interrupt and @interrupted.last()?.depth != @depth {
+    @interrupted.push(Interrupted { cause: @current.cause, depth: @depth })
+  }
+
+  @current.cause = index
   @is_asleep = false
 }
 
 pub fn Processor.sleep(edit self) {
   @expect_awake()
+  @interrupted.clear()
   @is_asleep = true
 }
 

@@ -1,4 +1,6 @@
 import system { FakeDisk }
+import ./ledger { Cost }
+import ./ranking
 import ./recordings { small_profile }
 
 with Fs, Disk, FileInfo, FileControl = FakeDisk.new()
@@ -54,6 +56,20 @@ test "a tail ends between two events, in a later span" {
   )
 
   expect found.charges() == "send=180 blink=30"
+}
+
+test "an interrupt that has ended still pays for the device that it switched on, and no more" {
+  found = small_profile(
+    "mark 1, 100, 100, 50, mark 2",
+    "0 mark 1, 0 wake report, 0 wake tick, 0 enter isr, 0 on radio, 10 exit isr, 20 off radio,"
+      + "30 mark 2",
+  )
+
+  expect ranking.causes(found.processor, found.accounts).map(row => (row.name, row.count, row.cost))
+    == [
+      ("tick", 1, Cost { code: 10, device_on: 180, idle_tail: 40 }),
+      ("report", 1, Cost { code: 20 }),
+    ]
 }
 
 test "a span that lost samples is unassigned, but its radio's tail still finds its owner" {

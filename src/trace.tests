@@ -69,6 +69,11 @@ test "the stack is kept through a sleep, and the cause changes" {
   ]
 }
 
+test "an exit with nothing on the stack ends an interrupt, and the first wake is none" {
+  expect owners("1 wake timer\n2 wake tick\n3 wake key\n4 exit boot\n5 exit reset")
+    == ["timer", "tick", "key", "timer", "timer"].map(cause => "(no routine) for {cause}")
+}
+
 type Step = enter | exit | wake | nap
 
 // Returns the lines for some steps. Each routine is `f`, and each wake has a cause of its own.

@@ -118,6 +118,22 @@ def test_an_episode_in_every_second():
     assert peaks_kb[1] <= peaks_kb[0] + SLACK_KB, peaks_kb
 
 
+def test_interrupts_that_never_end():
+    with open("s", "w") as samples:
+        samples.write(SAMPLES_HEADER)
+
+    peaks_kb = []
+    for count in (SHORT, LONG):
+        with open("t", "w") as trace:
+            trace.write(TRACE_HEADER + "0 enter main\n")
+            trace.write("0 wake tick\n0 wake uart\n" * count + "0 enter isr\n")
+            trace.write("0 wake dma\n0 enter copy\n0 wake tick\n0 exit copy\n" * count)
+        report, peak_kb = profile()
+        assert {row["name"]: row["count"] for row in report["causes"]}["tick"] == 2 * count
+        peaks_kb.append(peak_kb)
+    assert peaks_kb[1] <= peaks_kb[0] + SLACK_KB, peaks_kb
+
+
 def test_a_board_that_hangs_while_its_pulses_go_on():
     with open("s", "w") as samples:
         samples.write(SAMPLES_HEADER)
@@ -141,6 +157,7 @@ if not os.path.exists("/proc/self/status"):
     sys.exit()
 
 test_an_episode_in_every_second()
+test_interrupts_that_never_end()
 test_a_board_that_hangs_while_its_pulses_go_on()
 for clock in CLOCKS:
     for kind in KINDS:
