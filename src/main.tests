@@ -898,6 +898,107 @@ test "interrupts nest, one exit may end several, and a sleep ends them all" with
   })
 }
 
+fn shortfall_at(place: Str, device: Str, percent: Int, setting: Str) -> Text {
+  "drain: {place}: warning: {device} drew {percent}% of its {setting}; "
+    + "look for a lost off, a tail_ms that's too long, or too low a sample rate\n"
+}
+
+const lost_off_report = """
+  Measured 88.8 mJ over 5.000 s, at 10 Hz and 3,000 mV.
+  Markers: 2 shared, 0 only in the samples, 0 only in the trace.
+
+  routine          energy (pJ)   share  own code  devices on  idle tails  with callees  calls
+  send          86,448,000,000   97.4%   1.20 mJ     85.2 mJ           -       86.4 mJ      1
+  draw           2,352,000,000    2.6%   2.35 mJ           -           -       2.35 mJ      1
+  (unassigned)               0    0.0%
+  total         88,800,000,000  100.0%
+
+  wakeup cause     energy (pJ)   share  own code  devices on  idle tails  wakeups
+  report        88,800,000,000  100.0%   3.55 mJ     85.2 mJ           -        1
+  (unassigned)               0    0.0%
+  total         88,800,000,000  100.0%
+
+  """
+
+test "a lost off is warned of" with scenarios {
+  with_tool(() => {
+    write_recording(
+      "mark 1,100000,{"4000,".repeat(49)}mark 2",
+      "device radio on_ua=96000 tail_ua=20000 tail_ms=0,0 mark 1,0 wake report,0 enter send,"
+        + "0 on radio,100 exit send,100 enter draw,5000 exit draw,5000 mark 2",
+    )
+    stderr = shortfall_at("trace:2", "radio", 5, "on_ua")
+    expect run_command("profile samples trace") == CommandResult { stdout: lost_off_report, stderr }
+    expect run_command("profile samples trace {each("--json", "--top 1")}").stderr == stderr
+  })
+}
+
+const long_tail_report = """
+  Measured 80.4 mJ over 1.000 s, at 10 Hz and 3,000 mV.
+  Markers: 2 shared, 0 only in the samples, 0 only in the trace.
+
+  routine           energy (pJ)   share  own code  devices on  idle tails  with callees  calls
+  send           51,000,000,000   63.4%   1.20 mJ     28.8 mJ     21.0 mJ       51.0 mJ      1
+  take_fix       27,000,000,000   33.6%   1.80 mJ     25.2 mJ           -       27.0 mJ      1
+  (no routine)    2,400,000,000    3.0%   2.40 mJ           -           -       2.40 mJ      -
+  (unexplained)               0    0.0%
+  (unassigned)                0    0.0%
+  total          80,400,000,000  100.0%
+
+  wakeup cause      energy (pJ)   share  own code  devices on  idle tails  wakeups
+  report         80,400,000,000  100.0%   5.40 mJ     54.0 mJ     21.0 mJ        1
+  (unexplained)               0    0.0%
+  (unassigned)                0    0.0%
+  total          80,400,000,000  100.0%
+
+  """
+
+test "a tail that's declared too long is warned of" with scenarios {
+  with_tool(() => {
+    write_recording(
+      "mark 1,100000,24000,{"4000,".repeat(5)}60000,60000,4000,mark 2",
+      "device radio on_ua=96000 tail_ua=20000 tail_ms=900,device gps on_ua=56000 tail_ua=0 tail_ms=0,"
+        + "0 mark 1,0 wake report,0 enter send,0 on radio,100 off radio,100 exit send,"
+        + "700 enter take_fix,700 on gps,900 off gps,900 exit take_fix,1000 mark 2",
+    )
+    stderr = shortfall_at("trace:2", "radio", 38, "tail_ua")
+    expect run_command("profile samples trace --max-excess 20")
+      == CommandResult { stdout: long_tail_report, stderr }
+  })
+}
+
+const short_burst_report = """
+  Measured 408 µJ over 0.010 s, at 100 Hz and 3,000 mV.
+  Markers: 2 shared, 0 only in the samples, 0 only in the trace.
+
+  routine       energy (pJ)   share  own code  devices on  idle tails  with callees  calls
+  blink         367,200,000   90.0%    367 µJ           -           -        367 µJ      1
+  send           40,800,000   10.0%   1.63 µJ     39.2 µJ           -       40.8 µJ      1
+  (unassigned)            0    0.0%
+  total         408,000,000  100.0%
+
+  wakeup cause  energy (pJ)   share  own code  devices on  idle tails  wakeups
+  report        408,000,000  100.0%    369 µJ     39.2 µJ           -        1
+  (unassigned)            0    0.0%
+  total         408,000,000  100.0%
+
+  """
+
+test "a burst that's shorter than a sample is warned of" with scenarios {
+  with_tool(() => {
+    write_file("samples", "samples rate_hz=100 supply_mv=3000\nmark 1\n13600\nmark 2\n")
+    write_file(
+      "trace",
+      "trace clock_hz=1000 awake_ua=4000 asleep_ua=10\n"
+        + "device radio on_ua=96000 tail_ua=20000 tail_ms=0\n0 mark 1\n0 wake report\n0 enter send\n"
+        + "0 on radio\n1 off radio\n1 exit send\n1 enter blink\n10 exit blink\n10 mark 2\n",
+    )
+    stderr = shortfall_at("trace:2", "radio", 13, "on_ua")
+    expect run_command("profile samples trace")
+      == CommandResult { stdout: short_burst_report, stderr }
+  })
+}
+
 test "a recording with no samples has an empty report" with scenarios {
   with_tool(() => {
     write_file("samples", "samples rate_hz=1 supply_mv=1")
