@@ -1,6 +1,8 @@
 // These tests run the real main on a simulated machine.
 import json
+import random
 import server/scenarios { CommandResult, run_command, start_command, write_file }
+import ./model
 
 // The example's figures are round enough to check by hand.
 const example_samples: Str = embed "../example/samples.txt"
@@ -996,6 +998,37 @@ test "a burst that's shorter than a sample is warned of" with scenarios {
     stderr = shortfall_at("trace:2", "radio", 13, "on_ua")
     expect run_command("profile samples trace")
       == CommandResult { stdout: short_burst_report, stderr }
+  })
+}
+
+test "the warnings agree with a plain model" (seed: u32) with scenarios {
+  var rng = random.new(seed)
+  made = model.random_recording(edit rng)
+  max_events = rng.between(1, 40)
+  max_excess: Percent? = if rng.below(2) == 0 { none } else { rng.below(200) }
+  options = "--max-span {model.max_span_ms}ms --max-drift 50000 --max-events {max_events} "
+    + if max_excess is some(percent) { "--max-excess {percent}" } else { "" }
+
+  with_tool(() => {
+    write_file("samples", made.samples_file)
+    write_file("trace", made.trace_file)
+    result = run_command("profile samples trace {options}")
+
+    var expected = ""
+    for doubt in model.doubts(made, max_events, max_excess) {
+      match doubt {
+        :on_already(line, device) => expected.add(warning_at("trace:{line}", device))
+        :drew(line, device, setting, least, most) => {
+          lower = shortfall_at("trace:{line}", device, least, setting)
+          percent = if result.stderr.contains(lower) { least } else { most }
+          if percent < 50 {
+            expected.add(shortfall_at("trace:{line}", device, percent, setting))
+          }
+        }
+      }
+    }
+
+    expect result.exit_code == 0 and result.stderr == expected
   })
 }
 

@@ -13,7 +13,7 @@ with Fs, Disk, FileInfo, FileControl = FakeDisk.new()
 
 // A tick is a millisecond.
 const tick_count = 300
-const max_span_ms = 60
+pub const max_span_ms = 60
 const max_drift = 0.05
 const supply_mv = 3300
 const awake_ua = 4000
@@ -103,18 +103,18 @@ fn State.step(edit self, edit rng: Rng, tick: Int) -> Text {
 
 data SharedMarker { tick: Int, sample: Int, trace_offset: Int }
 
-data Recording {
+pub type Recording {
   rate_hz: Int,
   first_tick: Int,
-  samples_file: Text,
-  trace_file: Text,
+  pub samples_file: Text,
+  pub trace_file: Text,
   readings: List<Int> = [],
   states: List<State> = [],
   event_ticks: Set<Int> = Set(),
   markers: List<SharedMarker> = [],
 }
 
-fn random_recording(edit rng: Rng) -> Recording {
+pub fn random_recording(edit rng: Rng) -> Recording {
   rate_hz = rng.between(100, 3000)
   offset = rng.below(1 << 40)
   var made = Recording {
@@ -124,6 +124,8 @@ fn random_recording(edit rng: Rng) -> Recording {
     trace_file: "trace clock_hz=1000 awake_ua={awake_ua} asleep_ua={asleep_ua}\n",
   }
 
+  // Weak readings make devices draw less than they're declared to.
+  most_digits = rng.between(4, 6)
   var state = State {}, samples_due = 0.0
   made.trace_file.add(state.declare_some(edit rng, one_in: 2))
   for tick in 0..tick_count {
@@ -153,7 +155,7 @@ fn random_recording(edit rng: Rng) -> Recording {
     samples_due += F64(rate_hz) / 1000.0 * (0.8 + 0.4 * rng.float())
     if rng.below(150) == 0 { samples_due -= F64(rate_hz) / 100.0 }
     while samples_due >= 1.0 {
-      reading = rng.below(10.pow(rng.below(7)))
+      reading = rng.below(10.pow(rng.between(0, most_digits)))
       made.readings.push(reading)
       made.samples_file.add("{reading}\n")
       samples_due -= 1.0
@@ -175,7 +177,7 @@ fn pay(edit totals: Totals, payer: Payer, purpose: Str, energy: F64) {
   }
 }
 
-data Draw { usual_ua: Int, purpose: Text, payers: List<Payer> }
+data Draw { part: Part? = none, usual_ua: Int, purpose: Text, payers: List<Payer> }
 
 fn draws_at(state: State, tick: Int) -> List<Draw> {
   usual_ua = if state.is_asleep { asleep_ua } else { awake_ua }
@@ -189,21 +191,33 @@ fn draws_at(state: State, tick: Int) -> List<Draw> {
     }
 
     if not holding.is_empty() {
-      draws.push(Draw { usual_ua: part.on_ua, purpose: "device_on", payers: holding })
+      draws.push(Draw { part, usual_ua: part.on_ua, purpose: "device_on", payers: holding })
     } else if not lingering.is_empty() {
-      draws.push(Draw { usual_ua: part.tail_ua, purpose: "idle_tail", payers: lingering })
+      draws.push(Draw { part, usual_ua: part.tail_ua, purpose: "idle_tail", payers: lingering })
     }
   }
 
   draws
 }
 
-fn charge_tick(edit totals: Totals, state: State, tick: Int, energy: F64) {
+// The picojoules that a device's users were charged, and that its usual current would have used.
+data Drawn { charged: F64 = 0.0, usual: F64 = 0.0 }
+
+data Charges { totals: Totals = Totals(), drawn: Map<(Part, Text), Drawn> = Map() }
+
+// `ms` is how long the tick lasts by the instrument's clock.
+fn Charges.add_tick(edit self, state: State, tick: Int, energy: F64, ms: F64) {
   draws = draws_at(state, tick)
   for draw in draws {
     share = energy * F64(draw.usual_ua) / F64(draws.sum(each => each.usual_ua))
     for payer in draw.payers {
-      pay(edit totals, payer, draw.purpose, share / F64(draw.payers.size))
+      pay(edit @totals, payer, draw.purpose, share / F64(draw.payers.size))
+    }
+
+    if draw.part is some(part) {
+      edit drawn = @drawn.get_or_insert((part, draw.purpose), Drawn {})
+      drawn.charged += share
+      drawn.usual += F64(draw.usual_ua * supply_mv) * ms
     }
   }
 }
@@ -301,14 +315,14 @@ fn episodes_of(stretches: [Excess]) -> List<Excess> {
   runs.sorted_by(run => (-run.energy, run.from))
 }
 
-// Returns the totals, the number of samples that were aligned, the number that would have been with
-// fewer events, and the episodes.
+// Returns the charges, the number of samples that were aligned, the number that would have been
+// with fewer events, and the episodes.
 fn model(
   made: Recording,
   max_events: Int,
   max_excess: Percent?,
-) -> (Totals, Int, Int, List<Excess>) {
-  var totals = Totals(), aligned = 0, too_busy = 0, excesses = List<Excess>()
+) -> (Charges, Int, Int, List<Excess>) {
+  var charges = Charges {}, aligned = 0, too_busy = 0, excesses = List<Excess>()
   for at in 1..made.markers.size {
     (from, to) = (made.markers[at - 1], made.markers[at])
     readings = made.readings[from.sample..to.sample]
@@ -336,16 +350,17 @@ fn model(
         energy += F64(reading * supply_mv * 1000 * overlap) / F64(made.rate_hz * ticks)
       }
 
-      charge_tick(edit totals, made.states[from.tick + tick], from.tick + tick, energy)
+      ms = F64(readings.size * 1000) / F64(made.rate_hz * ticks)
+      charges.add_tick(made.states[from.tick + tick], from.tick + tick, energy, ms)
     }
   }
 
   // Nobody pays an excess, so it's given back to those who were charged for it.
   for each in excesses {
-    charge_tick(edit totals, made.states[each.from], each.from, -F64(each.energy))
+    charges.add_tick(made.states[each.from], each.from, -F64(each.energy), ms: 0.0)
   }
 
-  (totals, aligned, too_busy, episodes_of(excesses))
+  (charges, aligned, too_busy, episodes_of(excesses))
 }
 
 fn add_rows(edit totals: Totals, kind: Str, rows: [Row]) {
@@ -360,6 +375,40 @@ fn add_rows(edit totals: Totals, kind: Str, rows: [Row]) {
 // Rounding moves at most a few picojoules in each tick. A typical tick has 200 million.
 const rounding_pj = 8.0 * F64(tick_count)
 
+// What a trace may be warned of. Rounding can leave a device's percentage between two numbers.
+pub type Doubt =
+  | on_already(line_number: Int, device: Text)
+  | drew(line_number: Int, device: Text, setting: Text, least: Int, most: Int)
+
+fn percent_of(energy: F64, usual: F64) -> Int {
+  (100.0 * max(energy, 0.0) / usual).floor().to_int() else panic("the usual energy isn't zero")
+}
+
+// Returns them in order of line, with every device's percentages however high they are.
+pub fn doubts(made: Recording, max_events: Int, max_excess: Percent?) -> List<Doubt> {
+  drawn = model(made, max_events, max_excess).0.drawn
+  var found = List<Doubt>(), unswitched = List<Part>()
+  for at, line in made.trace_file.lines() {
+    for part in Part.all {
+      if line.starts_with("device {part.name}") {
+        if not line.contains("start=") { unswitched.push(part) }
+        for (purpose, setting) in [("device_on", "on_ua"), ("idle_tail", "tail_ua")] {
+          if drawn.get((part, "{purpose}")) is some(each) and each.usual > 0.0 {
+            least = percent_of(each.charged - rounding_pj, each.usual)
+            most = percent_of(each.charged + rounding_pj, each.usual)
+            found.push(:drew(at + 1, part.name, setting, least, most))
+          }
+        }
+      } else if line.ends_with(part.name) and unswitched.has(part) {
+        unswitched.retain(each => each != part)
+        if line.contains(" off ") { found.push(:on_already(at + 1, part.name)) }
+      }
+    }
+  }
+
+  found
+}
+
 test "the profiler agrees with a plain model" (seed: u32) {
   var rng = random.new(seed)
   made = random_recording(edit rng)
@@ -368,7 +417,8 @@ test "the profiler agrees with a plain model" (seed: u32) {
   max_excess: Percent? = each(none, some(rng.below(200)))
 
   found = recordings.profile_of(made.samples_file, made.trace_file, tolerance, max_excess)
-  (expected, aligned, too_busy, runs) = model(made, max_events, max_excess)
+  (charges, aligned, too_busy, runs) = model(made, max_events, max_excess)
+  expected = charges.totals
 
   expect found.measured == made.readings.sum() * supply_mv * 1000 / made.rate_hz
   expect found.unassigned.sum(each => each.sample_count) == made.readings.size - aligned
