@@ -5,7 +5,7 @@
 
 ## Rules that must always hold
 1. The energy that is charged, with what is unassigned and what is unexplained, adds up to exactly the measured total. That goes for the ranking of routines and for the ranking of wakeup causes, with or without `--top`.
-2. A device's energy, with its idle tail, goes to the routines that used it. Code that merely runs meanwhile pays none of the device's share, also when it's declared to start on. With `--max-excess`, nobody pays what's unexplained.
+2. A device's energy, with its idle tail, goes to the routines that used it. Code that merely runs meanwhile pays none of the device's share, also when it's declared to start on. That's only as sharp as the sample rate. With `--max-excess`, nobody pays what's unexplained.
 3. A sample that can't be aligned is shown as unassigned, and nobody is charged for it. It's never unexplained.
 4. A sample that can be aligned is charged to what the board was doing at that time, though the clocks start apart and drift. Only `--max-excess` sets any of its energy apart, as unexplained.
 5. The biggest drain is listed first.
@@ -29,6 +29,7 @@
 - A device has to be declared before it's used, and only once. A declaration takes effect at the time of the event or mark before it, or at tick 0 if there's none. Any word after its settings but one `start=on` or `start=off` is refused. Its tail is rounded down to whole ticks.
 - One `off` switches a device off for all its users, and an `off` for a device that's off does nothing. A device that's switched on during a sleep is charged to `(asleep)`.
 - A device's user is a call path together with a wakeup cause, and each has a share. So a routine that uses a device in two ways pays twice what another does.
+- A device is warned of only if what its users were charged, plus 3 pJ for each stretch that it drew that current in, is under half of the usual energy. That's the most that rounding can take. The percentage is of what was charged, without those picojoules.
 - Any number of users may share a device, though thousands make it slow.
 - Events where the samples are unassigned still take effect, and count as calls and wakeups.
 - A span with no samples adds nothing to the unassigned table, even if it has too many events.

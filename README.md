@@ -74,8 +74,17 @@ Look up each `from tick` in the trace. There's no line at 86902370764, but there
 With the option, the JSON ends with `unexplained`, which has `energy`, `episode_count` and `worst`. That lists the same five at most, each with `routine`, `energy`, `from_tick`, `to_tick`, `first_sample` (counted from 0) and `excess_ua`. Unexplained energy doesn't change the exit code.
 
 It has two limits:
-- A device that draws less than declared isn't noticed, so neither is a tail that's declared too long.
+- It doesn't notice a device that draws less than declared, or a tail that's declared too long. Only the warning below does, and only if the shortfall is large.
 - A stretch that's shorter than a sample can show its neighbor's current as an excess. So can a longer one that shares a sample with a much stronger neighbor. Small episodes remain even when the declarations are right.
+
+## When the readings contradict the trace
+A lost `off`, a `tail_ms` that's too long, or a burst that's shorter than a sample moves energy to the wrong routine. Each leaves a device's users paying far less than its declaration says that it draws. With `tail_ms=80000` for the simulated modem, there's a warning on the line of its declaration:
+
+    drain: tmp/long.txt:2: warning: modem drew 15% of its tail_ua; look for a lost off, a tail_ms that's too long, or too low a sample rate
+
+For each device, all that its users are charged for its being on is compared with what `on_ua` would use in the aligned time that it was on, by the instrument's clock. If it's under half, apart from rounding, there's one warning, with the percentage rounded down. The same goes, separately, for `tail_ua` and the aligned time that the device was off with a tail running. Unassigned samples count on neither side, and unexplained energy isn't charged. A current of 0, or no such time, gives no warning.
+
+Smaller shortfalls go unnoticed. The sums are over the whole recording, so one lost `off` among many good uses can too.
 
 ## The files
 Both are text. Blank lines, and lines that start with `#`, are skipped. A file with a 0x00 or 0xFF byte anywhere, as a power cut can leave, is refused as damaged.
@@ -109,7 +118,7 @@ With neither, a device whose first switch is `off` gets one warning on standard 
 
     drain: trace.txt:6: warning: radio may have been on already; declare it with start=on or start=off
 
-Warnings come before the report, in order of line, with or without `--json`, and never when a file is refused. They change neither the report nor the exit code.
+Warnings come before the report, in order of line and with `on_ua` before `tail_ua`, with or without `--json`, and never when a file is refused. They change neither the report nor the exit code.
 
 A tail that began before the trace goes unnoticed, and so does a device that's on throughout without `start=on`. Their energy is divided among whatever else is drawing current, so it can show as the running code's own.
 
@@ -137,7 +146,7 @@ These hold for every report that's made. A *span* runs from one marker that both
 - **What's unassigned.** The energy of the spans that step 2 above accepts is charged or unexplained, and all the rest is unassigned. How that's split by reason is only tested.
 - **The alignment.** Each stretch has the energy of the samples that step 1 puts at its ticks, to within 2 pJ.
 - **Who pays.** In each stretch, any excess is set apart, and the rest is divided as steps 3 to 5 say. So a device's part goes in equal shares to those who are holding it on, or else to those whose tails are still running, and the running code pays what's left. Every routine's and cause's own code, devices and tails are the sums of those amounts. In each stretch, a device's part is rounded down, and a user's share may be rounded either way.
-- **Bystanders.** A routine or a cause that never switched a device on has nothing under "devices on" or "idle tails". A device with `start=on` counts as switched on by `(no routine)` and `(unknown)` alone. But a device's energy can still show as a bystander's own code, up to any limit that `--max-excess` sets. That happens if the device draws more than the trace declares, or for longer, and even with the right declarations if it's switched partway through a sample.
+- **Bystanders.** A routine or a cause that never switched a device on has nothing under "devices on" or "idle tails". A device with `start=on` counts as switched on by `(no routine)` and `(unknown)` alone. But that's only as sharp as the sample rate, and a device's energy can still show as a bystander's own code, up to any limit that `--max-excess` sets. That happens if the device draws more than the trace declares, or for longer, and even with the right declarations if it's switched partway through a sample.
 - **With callees.** That column is what was charged to the routine and to all that ran inside its calls, counted once even in a recursion. It has their devices and tails, even after they return. That it leaves out a sleep inside the call is only tested.
 - **What's unexplained.** It's the sum of the stretches' excesses, each exactly as defined above, and it's nothing without `--max-excess`. Stretches are cut wherever the board changes. That they're cut at just the places listed above is only tested.
 - **Own code.** With `--max-excess`, a stretch adds no more to "own code" than the processor's usual current, plus PERCENT, would use in it, whatever was measured. Rounding may add 2 pJ, and 1 pJ for each declared device, in each stretch.
@@ -156,7 +165,7 @@ The compiler also checks that reading the two files changes no file, and never s
 The claims are on `read_report` in src/main.stet, `Report` in report.stet, `Episodes` in episodes.stet and `Pass` in profile.stet. Most of their terms are defined in spans.stet, history.stet, shares.stet and fairness.stet, none of which is ever run.
 
 ## What's only tested
-- The whole profile, from the files' text to the rankings, is compared with a slow model on random recordings, which have interrupts, devices that start on and spans over `--max-events`. That's done with and without `--max-excess`, and includes the episodes. On such recordings, the printed report with `--top` is compared with the full one. Several printed reports are compared with ones that can be checked by hand.
+- The whole profile, from the files' text to the rankings, is compared with a slow model on random recordings, which have interrupts, devices that start on and spans over `--max-events`. That's done with and without `--max-excess`, and includes the episodes and the trace's warnings. On such recordings, the printed report with `--top` is compared with the full one. Several printed reports are compared with ones that can be checked by hand.
 - On the simulated tracker, the radios' users are charged within 1% of what those really drew. If the modem's tail is declared too short, `--max-excess` finds the missing energy within 1%.
 - Valid files are accepted, even with the largest numbers. Malformed or wiped ones are refused with their line, and don't crash it. Damage that leaves valid lines, such as a changed digit or a file that's cut short, isn't noticed. Overflow and indexes are checked at run time.
 - test/memory.py fails if a recording that's 31 times as long needs over 1 MB more, whether its markers are shared, missing or too far apart, whether the board's clock is steady, stops or crawls, and if the instrument's stops. It also compares 12 million events at one tick with 4.2 million, under the default limit, and 310,000 episodes or rounds of interrupts with 10,000. test/large.py checks the totals of large recordings, and that default. Speed was measured by hand.

@@ -4,8 +4,9 @@ part proofs/board
 import ./device { DeviceState }
 import ./history { Stretch }
 import ./ledger { Account, Ledger }
+import ./meter { Meters }
 import ./processor { Owner }
-import ./samples { Energy }
+import ./samples { Energy, Instrument }
 import ./shares { Load }
 import ./trace { Event, Header, Ticks }
 
@@ -126,13 +127,19 @@ spec fn Board.running_cost(self) -> Int {
   @accounts.paid(Account { payer: :path(@running.path), purpose: :code })
 }
 
-// Charges the energy that was used from now until `time`, while nothing on the board changed. That
-// leaves out the `excess`, which nobody pays.
+// Charges the energy that was used in the `ticks` from now until `time`, while nothing on the board
+// changed. That leaves out the `excess`, which nobody pays.
 //
 // The parts share it in proportion to their usual currents. Subtracting the devices' usual currents
 // instead would leave the code with the whole error of a radio that draws 30 times as much.
-pub fn Board.charge(edit self, energy: Energy, excess: ProofOnly<Energy>, time: ProofOnly<Ticks>) {
-  proved require time >= @now and @is_steady_until(time)
+pub fn Board.charge(
+  edit self,
+  energy: Energy,
+  ticks: Ticks,
+  excess: ProofOnly<Energy>,
+  time: ProofOnly<Ticks>,
+) {
+  proved require time == @now + ticks and @is_steady_until(time)
   spec load = (old self).load()
   claim @now == time
     and @stretches
@@ -174,7 +181,7 @@ pub fn Board.charge(edit self, energy: Energy, excess: ProofOnly<Energy>, time: 
     usual = state.usual_ua()
     if usual == 0 { continue }
     share = Energy(i128(energy) * usual / usual_total)
-    state.collect(share)
+    state.collect(share, ticks)
     left -= share
   }
 
@@ -184,6 +191,15 @@ pub fn Board.charge(edit self, energy: Energy, excess: ProofOnly<Energy>, time: 
   )
   @now = time
 }
+
+// Ends a span that has been charged, given its length on each clock.
+pub fn Board.end_span(edit self, ticks: Ticks, sample_count: Size, instrument: Instrument) {
+  claim @charged() == (old self).charged()
+
+  for edit state in @devices { state.end_span(ticks, sample_count, instrument) }
+}
+
+pub fn Board.meters(self) -> List<Meters> { @devices.map(state => state.meters) }
 
 pub fn Board.finish(edit self) -> Ledger {
   claim result.total == (old self).charged()

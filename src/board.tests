@@ -16,8 +16,8 @@ fn Board.at(edit self, time: Ticks, changes: [Change]) {
   for change in changes { @apply(Event { time, change }) }
 }
 
-// The time is only for proofs, which a test doesn't keep.
-fn Board.spend(edit self, energy: Energy) { @charge(energy, proof_only(0), proof_only(@now)) }
+// No time passes, since only the meters and the proofs use it.
+fn Board.spend(edit self, energy: Energy) { @charge(energy, 0, proof_only(0), proof_only(@now)) }
 
 test "a tail goes to the radio's user, while other code runs or the board sleeps" {
   var board = board_with_radio()

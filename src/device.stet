@@ -6,8 +6,9 @@ part proofs/device
 
 import ./history { has_no_repeats }
 import ./ledger { Account, Ledger }
+import ./meter { Meters }
 import ./processor { Owner }
-import ./samples { Energy }
+import ./samples { Energy, Instrument }
 import ./shares { Draw }
 import ./trace { Device, Event, Ticks }
 
@@ -19,6 +20,7 @@ pub type DeviceState {
 
   // Energy is collected here, and only divided when those who share it are about to change.
   pub readonly unbilled: Energy = 0,
+  pub readonly meters: Meters = Meters {},
 }
   claim has_no_repeats(@holders) and has_no_repeats(@lingering)
   claim @released_at.size == @lingering.size and @released_at.is_sorted()
@@ -79,7 +81,7 @@ pub fn DeviceState.usual_ua(self) -> u32 {
   }
 }
 
-pub fn DeviceState.collect(edit self, energy: Energy) {
+pub fn DeviceState.collect(edit self, energy: Energy, ticks: Ticks) {
   require @usual_ua() > 0
   claim @unbilled == old @unbilled + energy
   claim every account: Account {
@@ -91,6 +93,12 @@ pub fn DeviceState.collect(edit self, energy: Energy) {
   }
 
   @unbilled += energy
+  if @holders.is_empty() { @meters.tail.add(energy, ticks) } else { @meters.on.add(energy, ticks) }
+}
+
+pub fn DeviceState.end_span(edit self, ticks: Ticks, sample_count: Size, instrument: Instrument) {
+  @meters.on.end_span(@device.on_ua, ticks, sample_count, instrument)
+  @meters.tail.end_span(@device.tail_ua, ticks, sample_count, instrument)
 }
 
 pub fn DeviceState.bill(edit self, edit accounts: Ledger) {

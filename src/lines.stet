@@ -8,6 +8,9 @@ pub data Problem { message: Text }
 // A Problem and its place.
 pub data Invalid { file: Text, line_number: Int, message: Text }
 
+// A doubt about a line, which doesn't keep its file from being used.
+pub data Warning { file: Text, line_number: Int, message: Text }
+
 pub type Positive = Int where 1 <= it <= 0xffff_ffff
 
 const byte_order_mark: [u8; 3] = [0xef, 0xbb, 0xbf]

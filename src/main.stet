@@ -4,13 +4,14 @@ import io
 import system
 import ./clocks { Clocks, Ppm, Tolerance }
 import ./excess { Percent }
-import ./lines { Positive, numbers_in }
+import ./lines { Positive, Warning, numbers_in }
 import ./profile
 import ./ranking
 import ./report { Report }
 import ./samples { Samples }
-import ./trace { Trace, Warning }
+import ./trace { Trace }
 import ./tracker
+import ./warnings
 
 // Finds out which code drains a battery.
 type Command =
@@ -56,9 +57,8 @@ fn report_error(exit_code: u8, message: Str) -> u8 {
 }
 
 fn warn(warning: Warning) {
-  message =
-    "{warning.file}:{warning.line_number}: warning: {warning.device} may have been on already"
-  Log.line("drain: {system.unquoted_line(message)}; declare it with start=on or start=off")
+  message = "{warning.file}:{warning.line_number}: warning: {warning.message}"
+  Log.line("drain: {system.unquoted_line(message)}")
 }
 
 data Findings { report: Report, warnings: List<Warning> }
@@ -115,7 +115,7 @@ fn read_report(options: ProfileOptions) -> Findings {
   }
 
   found = profile.run(edit readings, edit events, tolerance, options.max_excess)
-  Findings { report: Report(found, options.top), warnings: events.warnings }
+  Findings { report: Report(found, options.top), warnings: warnings.gather(events, found.meters) }
 }
 
 fn run_profile(options: ProfileOptions) -> u8 {

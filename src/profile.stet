@@ -10,6 +10,7 @@ import ./excess { Length, Percent, over_allowance }
 import ./history { Stretch }
 import ./ledger { Account, Ledger }
 import ./lines { Positive, numbers_in }
+import ./meter { Meters }
 import ./processor { Processor }
 import ./samples { Energy, Instrument, Pulse, Samples }
 import ./spans { Anchor, Span }
@@ -30,6 +31,7 @@ pub data Profile {
   markers: MarkerCounts,
   processor: Processor,
   accounts: Ledger,
+  meters: List<Meters>,  // for each device
   unassigned: List<Unassigned>,
   max_excess: Percent?,
   unexplained: Episodes,
@@ -149,6 +151,7 @@ pub fn run(
     markers,
     processor: events.processor(),
     accounts: pass.board.finish(),
+    meters: pass.board.meters(),
     unassigned: pass.unassigned,
     max_excess,
     unexplained: pass.unexplained,
@@ -329,6 +332,7 @@ fn Pass.charge_span(edit self, readings: Samples, start: Ticks, end: Ticks) {
   }
 
   @charge_between(now, end, readings, start, end)
+  @board.end_span(end - start, readings.window.size - 1, readings.instrument)
   @waiting.clear()
   @settled_samples = readings.count
 }
@@ -404,7 +408,7 @@ inline fn Pass.settle_stretch(
     })
   }
 
-  @board.charge(used - unpaid, proof_only(unpaid), proof_only(to))
+  @board.charge(used - unpaid, length.ticks, proof_only(unpaid), proof_only(to))
   spec stretch = @board.stretches[@board.stretches.size - 1]
   proof difference_is_measured(span, readings, stretch)
   proof code_is_spared(span, stretch, readings.instrument, @max_excess)

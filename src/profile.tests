@@ -194,6 +194,49 @@ test "the largest and smallest numbers that the files allow are charged in full"
   expect found.charges() == "a={2000 * most / rate_hz}" and found.unassigned.is_empty()
 }
 
+// The radio's shortfalls, while it's on and in its tail.
+fn Profile.shortfalls(self) -> (Int?, Int?) {
+  (@meters[0].on.shortfall(), @meters[0].tail.shortfall())
+}
+
+test "a device that draws half is no shortfall, however many stretches round its part down" {
+  cuts = List.filled_by(200, tick => "{tick} wake tick").join(",")
+  found =
+    small_profile("mark 1, {"50,".repeat(20)} mark 2", "0 mark 1, 0 on radio, {cuts}, 200 mark 2")
+  expect found.meters[0].on.charged == 800  // Its exact part is 900, of a usual 1,800.
+  expect found.shortfalls() == (none, none)
+}
+
+test "a device that draws just under half is a shortfall" {
+  found =
+    small_profile("mark 1, 49, {"50,".repeat(18)} 46, mark 2", "0 mark 1, 0 on radio, 200 mark 2")
+
+  expect found.shortfalls() == (49, none)
+}
+
+test "a shortfall counts only aligned time, and that by the instrument's clock" {
+  // The first span lost its samples, the second has none, and the third is one sample long.
+  found = small_profile(
+    "9000, mark 1, 9000, mark 2, mark 3, 10, mark 4, 9000",
+    "0 on radio, 50 mark 1, 150 mark 2, 155 mark 3, 173 mark 4, 180 off radio",
+  )
+
+  expect found.shortfalls() == (10, none)
+}
+
+test "a shortfall is found even if the usual energy is more than an Int holds" {
+  most = 4_294_967_295
+  found = recordings.profile_of(
+    "samples rate_hz=1 supply_mv={most}\nmark 0\n{"1\n".repeat(2000)}mark 1",
+    "trace clock_hz={most} awake_ua=1 asleep_ua=1\n"
+      + "device radio on_ua={most} tail_ua={most} tail_ms={most} start=on\n"
+      + "0 mark 0\n{1000 * most} off radio\n{2000 * most} mark 1",
+    Tolerance { max_span: 1h, max_drift: 0, max_events: 1000 },
+  )
+
+  expect found.shortfalls() == (0, 0)
+}
+
 test "events don't pile up once the markers have stopped" {
   header = trace.Header { clock_hz: 1000, awake_ua: 1, asleep_ua: 1 }
   timing = Clocks(1000, 1000, Tolerance { max_span: 10ms, max_drift: 0, max_events: 1000 })

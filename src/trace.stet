@@ -10,7 +10,7 @@
 //   905 exit send
 //   910 sleep
 import io
-import ./lines { Lines, Positive, problem }
+import ./lines { Lines, Positive, Warning, problem }
 import ./processor { Owner, Processor }
 
 pub type Ticks = Int where it >= 0
@@ -28,8 +28,7 @@ pub data Event { time: Ticks, change: Change }
 pub data Marker { time: Ticks, number: Int }
 pub type Entry = event(Event) | marker(Marker)
 
-// A device with no declared start, whose first switch is the `off` on this line.
-pub data Warning { file: Text, line_number: Int, device: Text }
+pub data Declaration { name: Text, line_number: Int }
 
 fn parse_header(line: [u8]) -> Header {
   ["trace", clock, awake, asleep] = line.words().list()
@@ -60,8 +59,8 @@ type Parser {
   time: Ticks = 0,
   last_marker: Int? = none,
 
-  // For each device, its name while neither its declaration nor a switch has shown how it started.
-  unknown_starts: List<Text?> = [],
+  // For each device, whether neither its declaration nor a switch has shown how it started.
+  unknown_starts: List<Bool> = [],
 }
 
 fn Parser.parse(edit self, line: [u8]) -> Entry {
@@ -113,7 +112,7 @@ fn Parser.declare(edit self, declaration: [u8]) -> Change {
 
   starts_on = parse_start(words[4..])
   @devices[copy name] = @devices.size
-  @unknown_starts.push(if starts_on is none { name.utf8_lossy() } else { none })
+  @unknown_starts.push(starts_on is none)
   :declares(Device { ..device, starts_on: starts_on == true })
 }
 
@@ -132,6 +131,7 @@ pub unique type Trace {
   input: Lines,
   pub readonly header: Header,
   parser: Parser,
+  pub readonly declarations: List<Declaration> = [],
   pub readonly warnings: List<Warning> = [],  // in order of line
 
   // All that has been read, and whether that's the whole file.
@@ -149,6 +149,8 @@ pub fn Trace.open(take reader: io.Reader) -> Trace {
   header = input.parse_header(parse_header)
   Trace { input, header, parser: Parser { clock_hz: header.clock_hz } }
 }
+
+pub fn Trace.file_name(self) -> Str { @input.reader.name }
 
 // The routines, call paths and causes that the events so far refer to.
 pub fn Trace.processor(self) -> read Processor { @parser.processor }
@@ -180,17 +182,25 @@ pub inline fn Trace.next(edit self) -> Entry? {
   parsed = @input.parse_next(line => @parser.parse(line))
   @is_at_end = proof_only(parsed is none)
   entry = try parsed
-  if entry is :event(event) { @check_first_switch(event.change) }
+  if entry is :event(event) { @follow_device(event.change) }
   @events = proof_only(@events + if entry is :event(event) { [event] } else { [] })
   @markers =
     proof_only(@markers + if entry is :marker(marker) { [marker.after(@events)] } else { [] })
   entry
 }
 
-fn Trace.check_first_switch(edit self, change: Change) {
-  if change is :on(index) | :off(index)
-      and @parser.unknown_starts[index].take() is some(device)
+// Keeps where a device is declared, and warns if it has no declared start and is first switched
+// off.
+fn Trace.follow_device(edit self, change: Change) {
+  line_number = @input.lines_read
+  if change is :declares(_) {
+    name = @parser.devices.key_at(@declarations.size).utf8_lossy()
+    @declarations.push(Declaration { name, line_number })
+  } else if change is :on(index) | :off(index)
+      and replace(edit @parser.unknown_starts[index], false)
       and change is :off(_) {
-    @warnings.push(Warning { file: @input.reader.name, line_number: @input.lines_read, device })
+    message = "{@declarations[index].name} may have been on already; "
+      + "declare it with start=on or start=off"
+    @warnings.push(Warning { file: @file_name(), line_number, message })
   }
 }

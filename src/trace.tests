@@ -157,7 +157,7 @@ test "each device with no start is warned of once, if its first switch is off" (
       expected.push(Warning {
         file: "trace",
         line_number: text.count("\n"),
-        device: "d{switch.device}",
+        message: "d{switch.device} may have been on already; declare it with start=on or start=off",
       })
     }
   }

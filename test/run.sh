@@ -48,5 +48,13 @@ if [ -c /dev/full ]; then
   diff out again
 fi
 
+# The simulated tracker's declarations are close enough for no warning, until a tail is far too long.
+"$PROGRAM" simulate samples trace
+expect_exit 0 "$PROGRAM" profile samples trace
+diff /dev/null err
+sed 's/tail_ms=8000/tail_ms=80000/' trace > long
+expect_exit 0 "$PROGRAM" profile samples long
+expect_text err 'long:2: warning: modem drew 15% of its tail_ua'
+
 expect_exit 0 "$PROGRAM" --help
 expect_text out usage
