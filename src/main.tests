@@ -1032,6 +1032,51 @@ test "the warnings agree with a plain model" (seed: u32) with scenarios {
   })
 }
 
+const noisy_sleep_report = """
+  Measured 1.21 mJ over 0.700 s, at 10 Hz and 3,000 mV.
+  Markers: 2 shared, 0 only in the samples, 0 only in the trace.
+
+  routine         energy (pJ)   share  own code  devices on  idle tails  with callees  calls
+  read          1,200,000,000   99.2%   1.20 mJ           -           -       1.20 mJ      1
+  (asleep)          9,600,000    0.8%   9.60 µJ           -           -       9.60 µJ      -
+  (unassigned)              0    0.0%
+  total         1,209,600,000  100.0%
+
+  wakeup cause    energy (pJ)   share  own code  devices on  idle tails  wakeups
+  tick          1,200,000,000   99.2%   1.20 mJ           -           -        1
+  (asleep)          9,600,000    0.8%   9.60 µJ           -           -        -
+  (unassigned)              0    0.0%
+  total         1,209,600,000  100.0%
+
+  unassigned                      energy (pJ)  share  samples  first at
+  before the first shared marker            0   0.0%        1   0.000 s
+  after the last shared marker              0   0.0%        1   0.600 s
+
+  """
+
+test "negative readings count as 0, with one warning" with scenarios {
+  with_tool(() => {
+    write_recording(
+      "-0,mark 1,4000,-2,22,-4294967295,10,mark 2,-1",
+      "0 mark 1,0 wake tick,0 enter read,100 exit read,100 sleep,500 mark 2",
+    )
+    expect run_command("profile samples trace") == CommandResult {
+      stdout: noisy_sleep_report,
+      stderr: "drain: samples:5: warning: negative readings count as 0; found 3\n",
+    }
+  })
+}
+
+test "a reading that's too low is refused, with no warning" with scenarios {
+  with_tool(() => {
+    write_recording("mark 1,10,-2,-4294967296,mark 2", "0 sleep,0 mark 1,300 mark 2")
+    expect run_command("profile samples trace") == refused(
+      1,
+      "samples:5: expected mark N, or a current from -4294967295 to 4294967295 microamps",
+    )
+  })
+}
+
 test "a recording with no samples has an empty report" with scenarios {
   with_tool(() => {
     write_file("samples", "samples rate_hz=1 supply_mv=1")
