@@ -1067,6 +1067,36 @@ test "negative readings count as 0, with one warning" with scenarios {
   })
 }
 
+data Reading { size: u32, has_minus: Bool }
+
+// Puts some readings before the markers, between them and after them.
+fn thrice(readings: [Text]) -> Text {
+  part = readings.join(",")
+  "{part},mark 1,{part},7,7,7,mark 2,{part}"
+}
+
+test "any readings give the report that they would with 0 for each negative one" (
+  readings: List<Reading>,
+) with scenarios {
+  signed = readings.map(each => "{if each.has_minus { "-" } else { "" }}{each.size}")
+  zeroed = readings.map(each => if each.has_minus { "0" } else { "{each.size}" })
+  negatives = readings.count(each => each.has_minus and each.size > 0)
+  first = readings.find_where(each => each.has_minus and each.size > 0)
+  stderr = if first is some(at) {
+    "drain: samples:{at + 2}: warning: negative readings count as 0; found {3 * negatives}\n"
+  } else {
+    ""
+  }
+
+  events = "0 mark 1,50 enter a,250 sleep,{100 * readings.size + 300} mark 2"
+  with_tool(() => {
+    write_recording(thrice(zeroed), events)
+    stdout = run_command("profile samples trace").stdout
+    write_recording(thrice(signed), events)
+    expect run_command("profile samples trace") == CommandResult { stdout, stderr }
+  })
+}
+
 test "a reading that's too low is refused, with no warning" with scenarios {
   with_tool(() => {
     write_recording("mark 1,10,-2,-4294967296,mark 2", "0 sleep,0 mark 1,300 mark 2")

@@ -55,6 +55,13 @@ fn parse_entry(line: [u8], last_marker: Int?, room: Int) -> Entry {
     }
   }
 
+  // No reading in range is refused, whatever its sign, while there's room to count it.
+  claim if (line.strip_prefix("-") else line).parse_digits(10) is some(size)
+      and size <= 0xffff_ffff
+      and (if line.starts_with("-") { 0 } else { size }) <= room {
+    succeeds
+  }
+
   if lines.first_word(line) is ("mark", digits) {
     return :marker(lines.parse_marker(digits, last_marker))
   }
