@@ -10,7 +10,7 @@
 4. A sample that can be aligned is charged to what the board was doing at that time, though the clocks start apart and drift. Only `--max-excess` sets any of its energy apart, as unexplained.
 5. The biggest drain is listed first.
 6. A damaged file is refused, with its name and line. It never gives a crash or half a report.
-7. Each file is read once, front to back, and a longer recording needs no more memory, once its spans reach the limits, whatever either clock does and however many episodes or interrupts it has. Only new names and call paths add to it.
+7. Each file is read once, front to back, and a longer recording needs no more memory, once its spans reach the limits, whatever either clock does and however many episodes, interrupts or negative readings it has. Only new names and call paths add to it.
 8. `--max-events` changes nothing in the report of a recording with no span over it. A warning changes neither the report nor the exit code.
 9. With `--max-excess`, nobody's own code is charged more than the processor's usual current, plus that percentage, would use in its time, apart from rounding, whatever the devices really draw.
 10. With `--top N`, each ranking names just its first N routines or causes, each in the same place and with the same numbers as in the full report. Nothing outside the two rankings changes.
@@ -38,7 +38,7 @@
 - Several events at one tick make one cut, so they don't end an episode, and an episode's routine is the one that's running after them all. A span with no samples ends an episode only if it lasts a tick or more.
 - A ranking's row such as `(12 more)` counts every name that's left out, even those that were charged nothing. It follows the named rows however big it is. Its label isn't reserved: a routine or a cause with such a name has all the columns, where that row has only an energy and a share.
 - The count in a row such as `(1,200 more)` has commas, like the other counts in the tables.
-- A negative reading is refused, and so is a recording of over 9.2 MJ, which 64 bits can't count in picojoules. Readings and settings are at most 4294967295.
+- A recording of over 9.2 MJ is refused, since 64 bits can't count it in picojoules. Readings and settings are at most 4294967295.
 - Unassigned samples and unexplained energy aren't errors: the exit code is 0.
 - The files are read in turn, so two pipes need separate writers.
 - `simulate` replaces its two files, and takes at most 10 million samples a second. Two names for one file are refused, but if that file is new, only after the samples have been written to it.

@@ -95,6 +95,12 @@ Both are text. Blank lines, and lines that start with `#`, are skipped. A file w
 
 Each number is one sample's average current, in whole microamps. `mark N` is a pulse between two samples. Marker numbers rise, and either file may miss some.
 
+A reading from -4294967295 to -1 counts as a sample of 0, wherever it is, and `-0` is plain 0. That overstates a noisy sleep, since the noise above zero is kept. Anything lower, or any other negative number in either file, is refused. There's one warning, with the first negative reading's line and their count:
+
+    drain: samples.txt:5: warning: negative readings count as 0; found 3
+
+The trace begins with a header too:
+
     trace clock_hz=32768 awake_ua=4000 asleep_ua=8
     device radio on_ua=120000 tail_ua=15000 tail_ms=2000 start=off
     100 mark 7
@@ -118,7 +124,7 @@ With neither, a device whose first switch is `off` gets one warning on standard 
 
     drain: trace.txt:6: warning: radio may have been on already; declare it with start=on or start=off
 
-Warnings come before the report, in order of line and with `on_ua` before `tail_ua`, with or without `--json`, and never when a file is refused. They change neither the report nor the exit code.
+Warnings come before the report, with or without `--json`, and never when a file is refused. The samples' comes first, and then the trace's in order of line, with `on_ua` before `tail_ua`. They change neither the report nor the exit code.
 
 A tail that began before the trace goes unnoticed, and so does a device that's on throughout without `start=on`. Their energy is divided among whatever else is drawing current, so it can show as the running code's own.
 
@@ -135,12 +141,12 @@ With `--max-excess`, this comes before step 3:
 - Its excess is its energy above the allowance, unless that's 2 pJ or less. So a spike that the stretch's average absorbs is no excess. Nobody pays an excess, in "with callees" either, and only the rest is divided.
 - An episode is a longest run of stretches with an excess, each starting at the tick where the last ended, with no unassigned sample between. Of two with the same excess, the earlier is listed first.
 
-On one core it reads about 150 million samples or 9 million events a second. An hour at 100 kHz (1.3 GB) took 2 s and 13 MB. Memory grows with the samples and events between two markers, up to `--max-span` and `--max-events`, whatever either clock does. An event takes 32 bytes, so the default limit allows about 130 MB of them. Memory also grows with the number of distinct names and call paths, but not with the number of episodes or interrupts. `--max-excess` adds about 30% to the time of a trace that's dense with events. On average, each switch of a device takes time in proportion to the number of users that share it.
+On one core it reads about 150 million samples or 9 million events a second. An hour at 100 kHz (1.3 GB) took 2 s and 13 MB. Memory grows with the samples and events between two markers, up to `--max-span` and `--max-events`, whatever either clock does. An event takes 32 bytes, so the default limit allows about 130 MB of them. Memory also grows with the number of distinct names and call paths, but not with the number of episodes, interrupts or negative readings. `--max-excess` adds about 30% to the time of a trace that's dense with events. On average, each switch of a device takes time in proportion to the number of users that share it.
 
 ## What's proved
 These hold for every report that's made. A *span* runs from one marker that both files have to the next. A *stretch* is a part of a span in which nothing on the board changes.
 
-- **The total.** The measured total is the energy of every reading in the samples file, rounded down once, if the file doesn't change while it's read. That's proved from the file's bytes.
+- **The total.** The measured total is the energy of every reading in the samples file, with 0 for a negative one, rounded down once, if the file doesn't change while it's read. That's proved from the file's bytes.
 - **The sums.** Each ranking adds up to exactly that total, counting what's unassigned, what's unexplained and what `--top` leaves out. Its named rows are in order, biggest first.
 - **A short report.** With `--top N`, each ranking names exactly the first N rows of the full one, unchanged, or all of them if there are no more. The row for the rest has their number and their energy, and is there just when that energy isn't zero. Without the option, no row is cut. That the rest of the report stays the same is only tested.
 - **What's unassigned.** The energy of the spans that step 2 above accepts is charged or unexplained, and all the rest is unassigned. How that's split by reason is only tested.
@@ -168,4 +174,4 @@ The claims are on `read_report` in src/main.stet, `Report` in report.stet, `Epis
 - The whole profile, from the files' text to the rankings, is compared with a slow model on random recordings, which have interrupts, devices that start on and spans over `--max-events`. That's done with and without `--max-excess`, and includes the episodes and the trace's warnings. On such recordings, the printed report with `--top` is compared with the full one. Several printed reports are compared with ones that can be checked by hand.
 - On the simulated tracker, the radios' users are charged within 1% of what those really drew. If the modem's tail is declared too short, `--max-excess` finds the missing energy within 1%.
 - Valid files are accepted, even with the largest numbers. Malformed or wiped ones are refused with their line, and don't crash it. Damage that leaves valid lines, such as a changed digit or a file that's cut short, isn't noticed. Overflow and indexes are checked at run time.
-- test/memory.py fails if a recording that's 31 times as long needs over 1 MB more, whether its markers are shared, missing or too far apart, whether the board's clock is steady, stops or crawls, and if the instrument's stops. It also compares 12 million events at one tick with 4.2 million, under the default limit, and 310,000 episodes or rounds of interrupts with 10,000. test/large.py checks the totals of large recordings, and that default. Speed was measured by hand.
+- test/memory.py fails if a recording that's 31 times as long needs over 1 MB more, whether its markers are shared, missing or too far apart, whether the board's clock is steady, stops or crawls, and if the instrument's stops. It also compares 12 million events at one tick with 4.2 million, under the default limit, and 31 times as many episodes, interrupts or negative readings. test/large.py checks the totals of large recordings, and that default. Speed was measured by hand.

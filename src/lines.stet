@@ -25,13 +25,19 @@ pub spec fn line_end(contents: [u8], at: Int) -> Int {
   min(at + contents[at..].find_or_end('\n') + 1, contents.size)
 }
 
+// What a trimmed line counts as, if it's just a number. One that's below zero counts as 0.
+pub spec fn number_in(line: [u8]) -> Int? {
+  size = try (line.strip_prefix("-") else line).parse_digits(10)
+  if line.starts_with("-") { 0 } else { size }
+}
+
 // The lines of a file that are just a number, from the offset `at` on.
 pub spec fn numbers_in(contents: [u8], at: Int) -> [Int] {
   decreases contents.size - at
 
   if not 0 <= at < contents.size { return [] }
   end = line_end(contents, at)
-  number = contents[at..end].trim().parse_digits(10) else return numbers_in(contents, end)
+  number = number_in(contents[at..end].trim()) else return numbers_in(contents, end)
   [number] + numbers_in(contents, end)
 }
 

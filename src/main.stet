@@ -115,7 +115,10 @@ fn read_report(options: ProfileOptions) -> Findings {
   }
 
   found = profile.run(edit readings, edit events, tolerance, options.max_excess)
-  Findings { report: Report(found, options.top), warnings: warnings.gather(events, found.meters) }
+  Findings {
+    report: Report(found, options.top),
+    warnings: warnings.gather(readings, events, found.meters),
+  }
 }
 
 fn run_profile(options: ProfileOptions) -> u8 {

@@ -1097,6 +1097,25 @@ test "any readings give the report that they would with 0 for each negative one"
   })
 }
 
+test "the samples' warning comes first, and none comes if the trace is refused" with scenarios {
+  with_tool(() => {
+    events =
+      "device a on_ua=9 tail_ua=9 tail_ms=100,0 off a,device b on_ua=9 tail_ua=0 tail_ms=100,"
+        + "0 mark 1,0 on b,0 on a,100 off a,100 off b,200 mark 2"
+    write_recording("mark 1,0,0,mark 2,-3", events)
+    expect run_command("profile samples trace").stderr
+      == "drain: samples:6: warning: negative readings count as 0; found 1\n"
+        + shortfall_at("trace:2", "a", 0, "on_ua")
+        + shortfall_at("trace:2", "a", 0, "tail_ua")
+        + warning_at("trace:3", "a")
+        + shortfall_at("trace:4", "b", 0, "on_ua")
+
+    write_recording("mark 1,0,0,mark 2,-3", "{events},0 sleep")
+    expect run_command("profile samples trace")
+      == refused(1, "trace:11: time goes back from 200 to 0")
+  })
+}
+
 test "a reading that's too low is refused, with no warning" with scenarios {
   with_tool(() => {
     write_recording("mark 1,10,-2,-4294967296,mark 2", "0 sleep,0 mark 1,300 mark 2")

@@ -2,12 +2,13 @@
 //
 //   samples rate_hz=100000 supply_mv=3300
 //   4012        the average current during one sample, in microamps
+//   -2          noise below zero, which counts as 0
 //   mark 7      a marker pulse, which came between the samples around it
 part proofs/samples
 
 import io
 import system
-import ./lines { Lines, Positive, line_end, numbers_in, problem }
+import ./lines { Lines, Positive, Warning, line_end, number_in, numbers_in, problem }
 
 // An amount of energy, in picojoules.
 pub type Energy = Int where it >= 0
@@ -33,7 +34,7 @@ fn Instrument.max_sum(self) -> Sum {
 }
 
 fn parse_header(line: [u8]) -> Instrument {
-  claim if succeeds { line.parse_digits(10) is none }
+  claim if succeeds { number_in(line) is none }
 
   ["samples", rate, supply] =
     line.words().list() else fail problem("expected the header: samples rate_hz=N supply_mv=N")
@@ -44,21 +45,22 @@ fn parse_header(line: [u8]) -> Instrument {
   }
 }
 
-type Entry = reading(u32) | marker(Int)
+type Entry = reading(microamps: u32, was_negative: Bool) | marker(Int)
 
 // `room` is how much more the readings may add up to.
 fn parse_entry(line: [u8], last_marker: Int?, room: Int) -> Entry {
   claim if succeeds {
     match result {
-      :reading(microamps) => line.parse_digits(10) == Int(microamps)
-      :marker(number) => line.parse_digits(10) is none and number > (last_marker else number - 1)
+      :reading(microamps, _) => number_in(line) == Int(microamps)
+      :marker(number) => number_in(line) is none and number > (last_marker else number - 1)
     }
   }
 
   // No reading in range is refused, whatever its sign, while there's room to count it.
   claim if (line.strip_prefix("-") else line).parse_digits(10) is some(size)
       and size <= 0xffff_ffff
-      and (if line.starts_with("-") { 0 } else { size }) <= room {
+      and number_in(line) is some(number)
+      and number <= room {
     succeeds
   }
 
@@ -66,14 +68,16 @@ fn parse_entry(line: [u8], last_marker: Int?, room: Int) -> Entry {
     return :marker(lines.parse_marker(digits, last_marker))
   }
 
-  number = line.parse_digits_max(10, 0xffff_ffff)
-    else fail problem("expected mark N, or a current from 0 to 4294967295 microamps")
+  after_minus = line.strip_prefix("-")
+  number = (after_minus else line).parse_digits_max(10, 0xffff_ffff)
+    else fail problem("expected mark N, or a current from -4294967295 to 4294967295 microamps")
 
+  if after_minus is not none { return :reading(0, was_negative: number > 0) }
   if number > room {
     fail problem("the readings add up to more than can be counted")
   }
 
-  :reading(u32(number))
+  :reading(u32(number), was_negative: false)
 }
 
 const max_short_reading = 9_999_999
@@ -134,6 +138,8 @@ pub unique type Samples {
   last_marker: Int? = none,
   pub readonly count: Int = 0,
   pub readonly sum: Sum = 0,
+  negative_count: Int = 0,
+  first_negative_line: Int? = none,
 
   // The running sum at each boundary between samples since `start_window`, while there's room.
   pub readonly window: List<Sum> = [],
@@ -196,6 +202,15 @@ pub fn Samples.open(take reader: io.Reader) -> Samples {
 // The energy of all the samples that have been read. It's rounded once, so no error builds up.
 pub fn Samples.energy(self) -> Energy { @instrument.energy(@sum) }
 
+// The one warning about all the negative readings so far, if there were any.
+pub fn Samples.warning(self) -> Warning? {
+  Warning {
+    file: @input.reader.name,
+    line_number: try @first_negative_line,
+    message: "negative readings count as 0; found {@negative_count}",
+  }
+}
+
 // Forgets the samples so far, and keeps at most `max_samples` of those that follow.
 pub fn Samples.start_window(edit self, max_samples: Int) {
   require max_samples >= 0
@@ -236,7 +251,12 @@ pub fn Samples.next_marker(edit self) -> Int? {
     last_marker = @last_marker
     room = @max_sum - @sum
     match try @input.parse_next(line => parse_entry(line, last_marker, room)) {
-      :reading(microamps) => {
+      :reading(microamps, was_negative) => {
+        if was_negative {
+          @negative_count += 1
+          if @first_negative_line is none { @first_negative_line = @input.lines_read }
+        }
+
         @readings = proof_only(@readings + [microamps])
         @count += 1
         @sum += microamps

@@ -61,19 +61,30 @@ test "a line may have 1 MiB, with its ending" {
 }
 
 test "a mistake is refused with its line" {
-  bad_reading = "expected mark N, or a current from 0 to 4294967295 microamps"
+  bad_reading = "expected mark N, or a current from -4294967295 to 4294967295 microamps"
   expect refusal("") == "1: the file is empty"
   expect refusal("12\n") == "1: expected the header: samples rate_hz=N supply_mv=N"
   expect refusal("samples rate_hz=0 supply_mv=1")
     == "1: expected rate_hz=N, with N from 1 to 4294967295"
-  expect refusal("{header}1\n\n{each("-1", "1.5", "4294967296", "1 2", "marker 1")}\n")
-    == "4: {bad_reading}"
-  expect refusal("{header}mark\n") == "2: expected a marker's number after mark"
+  bad = each("-4294967296", "-", "--1", "- 1", "-+1", "1-", "1.5", "4294967296", "1 2", "marker 1")
+  expect refusal("{header}1\n\n{bad}\n") == "4: {bad_reading}"
+  expect refusal("{header}mark{each("", " -1", " -0")}\n")
+    == "2: expected a marker's number after mark"
   expect refusal("{header}mark 2\nmark 2\n")
     == "3: marker 2 comes after marker 2, but the numbers have to rise"
 }
 
 test "a reading may be 4294967295" { expect read_all("{header}4294967295").sum == 4_294_967_295 }
+
+test "negative readings are counted without commas, from the first one's line" {
+  readings = read_all("{header}{"5\n".repeat(9)}# noise\n-00\n{" -07\r\n3\n".repeat(1200)}")
+  expect readings.count == 2410 and readings.sum == 3645
+  expect readings.warning() == Warning {
+    file: "samples",
+    line_number: 13,
+    message: "negative readings count as 0; found 1200",
+  }
+}
 
 test "energy is counted up to the largest integer, and refused beyond it" {
   huge = "samples rate_hz=1 supply_mv=1000000000\n9223372\n"

@@ -186,6 +186,14 @@ test "a setting is at most 4294967295" {
     == "2: expected on_ua=N, with N from 0 to 4294967295"
 }
 
+test "a negative number is refused" {
+  number = each("-1", "-0")
+  expect refusal("{header}{number} sleep") == "2: expected a time in ticks, or a device"
+  expect refusal("{header}1 mark {number}") == "2: expected a marker's number after mark"
+  expect refusal("{header}device a on_ua=1 tail_ua={number} tail_ms=0")
+    == "2: expected tail_ua=N, with N from 0 to 4294967295"
+}
+
 test "a trace that contradicts itself is refused" {
   expect refusal("{header}5 sleep\n4 wake a") == "3: time goes back from 5 to 4"
   expect refusal("{header}1 enter a\n2 enter b\n3 exit a") == "4: a can't exit while b is running"

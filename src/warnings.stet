@@ -1,12 +1,13 @@
 // Gathers the warnings about a recording that has been read, in the order that they're shown.
 import ./lines { Warning }
 import ./meter { Meters }
+import ./samples { Samples }
 import ./trace { Trace }
 
 const shortfall_advice = "look for a lost off, a tail_ms that's too long, or too low a sample rate"
 
 // `devices` are in the order of the trace's declarations.
-pub fn gather(events: Trace, devices: [Meters]) -> List<Warning> {
+pub fn gather(readings: Samples, events: Trace, devices: [Meters]) -> List<Warning> {
   var found = copy events.warnings
   for index, meters in devices {
     declared = events.declarations[index]
@@ -21,5 +22,6 @@ pub fn gather(events: Trace, devices: [Meters]) -> List<Warning> {
   }
 
   found.sort_by(warning => warning.line_number)
+  if readings.warning() is some(first) { found.insert(0, first) }
   found
 }

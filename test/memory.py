@@ -134,6 +134,21 @@ def test_interrupts_that_never_end():
     assert peaks_kb[1] <= peaks_kb[0] + SLACK_KB, peaks_kb
 
 
+def test_negative_readings():
+    peaks_kb = []
+    for seconds in (SHORT, LONG):
+        with open("s", "w") as samples, open("t", "w") as trace:
+            samples.write(SAMPLES_HEADER)
+            trace.write(TRACE_HEADER)
+            for second in range(seconds):
+                samples.write(f"mark {second}\n" + "-2\n3\n" * 5)
+                trace.write(f"{second * 100} mark {second}\n")
+        report, peak_kb = profile()
+        assert (report["sample_count"], report["measured"]) == (seconds * 10, seconds * 15 * 300_000)
+        peaks_kb.append(peak_kb)
+    assert peaks_kb[1] <= peaks_kb[0] + SLACK_KB, peaks_kb
+
+
 def test_a_board_that_hangs_while_its_pulses_go_on():
     with open("s", "w") as samples:
         samples.write(SAMPLES_HEADER)
@@ -158,6 +173,7 @@ if not os.path.exists("/proc/self/status"):
 
 test_an_episode_in_every_second()
 test_interrupts_that_never_end()
+test_negative_readings()
 test_a_board_that_hangs_while_its_pulses_go_on()
 for clock in CLOCKS:
     for kind in KINDS:
