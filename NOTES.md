@@ -1,7 +1,7 @@
 # Notes
 
 ## Open questions about the spec
-- How should `--top` show the energy of the rows that it leaves out? Its ticket doesn't say, and the ticket's cases leave out only rows that were charged nothing. Dropping any other row would break rule 1. So a ranking whose left-out rows were charged something gets one row such as `(12 more)` for them all, and the JSON gets `other_routines` or `other_causes`.
+None.
 
 ## Rules that must always hold
 1. The energy that is charged, with what is unassigned and what is unexplained, adds up to exactly the measured total. That goes for the ranking of routines and for the ranking of wakeup causes, with or without `--top`.
@@ -13,7 +13,7 @@
 7. Each file is read once, front to back, and a longer recording needs no more memory, once its spans reach the limits, whatever either clock does and however many episodes, interrupts or negative readings it has. Only new names and call paths add to it.
 8. `--max-events` changes nothing in the report of a recording with no span over it. A warning changes neither the report nor the exit code.
 9. With `--max-excess`, nobody's own code is charged more than the processor's usual current, plus that percentage, would use in its time, apart from rounding, whatever the devices really draw.
-10. With `--top N`, each ranking names just its first N routines or causes, each in the same place and with the same numbers as in the full report. Nothing outside the two rankings changes.
+10. With `--top N`, each ranking names just its first N routines or causes, each in the same place and with the same numbers as in the full report. If the rest were charged anything, they get one row such as `(12 more)`, which is `other_routines` or `other_causes` in the JSON. Nothing outside the two rankings changes.
 11. Once an interrupt has ended, its cause pays only for devices that were switched on during it.
 
 ## Other rules

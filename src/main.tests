@@ -733,6 +733,36 @@ test "the rankings still add up when --top leaves out some energy" with scenario
   })
 }
 
+const two_more_report = """
+  Measured 43.2 mJ over 0.400 s, at 10 Hz and 3,000 mV.
+  Markers: 2 shared, 0 only in the samples, 0 only in the trace.
+
+  routine          energy (pJ)   share  own code  devices on  idle tails  with callees  calls
+  send          42,000,000,000   97.2%   1.20 mJ     28.8 mJ     12.0 mJ       42.0 mJ      1
+  (2 more)       1,206,000,000    2.8%
+  (unassigned)               0    0.0%
+  total         43,206,000,000  100.0%
+
+  wakeup cause     energy (pJ)   share  own code  devices on  idle tails  wakeups
+  report        42,000,000,000   97.2%   1.20 mJ     28.8 mJ     12.0 mJ        1
+  (2 more)       1,206,000,000    2.8%
+  (unassigned)               0    0.0%
+  total         43,206,000,000  100.0%
+
+  """
+
+test "the rows that --top leaves out are one row in each ranking" with scenarios {
+  with_tool(() => {
+    write_recording(
+      "mark 1,100000,24000,20010,10,mark 2",
+      "device radio on_ua=96000 tail_ua=20000 tail_ms=200,0 mark 1,0 wake report,0 enter send,"
+        + "0 on radio,100 off radio,100 exit send,100 sleep,100 wake button,100 enter blink,"
+        + "200 exit blink,200 sleep,400 mark 2",
+    )
+    expect run_command("profile samples trace --top 1") == CommandResult { stdout: two_more_report }
+  })
+}
+
 test "--top cuts each ranking by itself, and a caller keeps its unnamed callees" with scenarios {
   with_tool(() => {
     write_file("samples", busy_samples.replace(",", "\n"))
