@@ -78,7 +78,7 @@ It has two limits:
 - A stretch that's shorter than a sample can show its neighbor's current as an excess. So can a longer one that shares a sample with a much stronger neighbor. Small episodes remain even when the declarations are right.
 
 ## When the readings contradict the trace
-A lost `off`, a `tail_ms` that's too long, or a burst that's shorter than a sample moves energy to the wrong routine. Each leaves a device's users paying far less than its declaration says that it draws. With `tail_ms=80000` for the simulated modem, there's a warning on the line of its declaration:
+A lost `off`, a `tail_ms` that's too long, or a burst that's shorter than a sample moves energy to the wrong routine. Each can leave a device's users paying far less than its declaration says that it draws. With `tail_ms=80000` for the simulated modem, there's a warning on the line of its declaration:
 
     drain: tmp/long.txt:2: warning: modem drew 15% of its tail_ua; look for a lost off, a tail_ms that's too long, or too low a sample rate
 
@@ -141,7 +141,7 @@ With `--max-excess`, this comes before step 3:
 - Its excess is its energy above the allowance, unless that's 2 pJ or less. So a spike that the stretch's average absorbs is no excess. Nobody pays an excess, in "with callees" either, and only the rest is divided.
 - An episode is a longest run of stretches with an excess, each starting at the tick where the last ended, with no unassigned sample between. Of two with the same excess, the earlier is listed first.
 
-On one core it reads about 150 million samples or 9 million events a second. An hour at 100 kHz (1.3 GB) took 2 s and 13 MB. Memory grows with the samples and events between two markers, up to `--max-span` and `--max-events`, whatever either clock does. An event takes 32 bytes, so the default limit allows about 130 MB of them. Memory also grows with the number of distinct names and call paths, but not with the number of episodes, interrupts or negative readings. `--max-excess` adds about 30% to the time of a trace that's dense with events. On average, each switch of a device takes time in proportion to the number of users that share it.
+On one core it reads about 150 million samples or 9 million events a second. An hour at 100 kHz (1.3 GB) took 2 s and 13 MB, and one in which half the readings were negative took 8 s. Memory grows with the samples and events between two markers, up to `--max-span` and `--max-events`, whatever either clock does. An event takes 32 bytes, so the default limit allows about 130 MB of them. Memory also grows with the number of distinct names and call paths, but not with the number of episodes, interrupts or negative readings. `--max-excess` adds about 30% to the time of a trace that's dense with events. On average, each switch of a device takes time in proportion to the number of users that share it.
 
 ## What's proved
 These hold for every report that's made. A *span* runs from one marker that both files have to the next. A *stretch* is a part of a span in which nothing on the board changes.
