@@ -3,6 +3,7 @@ import json
 import random
 import server/scenarios { CommandResult, run_command, start_command, write_file }
 import ./model
+import ./recordings { samples_text, trace_text }
 
 // The example's figures are round enough to check by hand.
 const example_samples: Str = embed "../example/samples.txt"
@@ -16,6 +17,18 @@ fn with_tool(scene: fn()) {
     files: [("samples", example_samples), ("trace", example_trace)],
     scene,
   )
+}
+
+// Writes a recording whose lines are separated by commas. By default, a sample is 100 ticks, and a
+// reading of 1000 is 300 µJ.
+fn write_recording(
+  readings: Str,
+  events: Str,
+  instrument: Str = "rate_hz=10 supply_mv=3000",
+  board: Str = "clock_hz=1000 awake_ua=4000 asleep_ua=10",
+) {
+  write_file("samples", samples_text(instrument, readings))
+  write_file("trace", trace_text(board, events))
 }
 
 fn refused(exit_code: u8, message: Str) -> CommandResult {
@@ -62,8 +75,12 @@ test "by default, a span may last a minute, and the clocks may differ by 0.1%" w
       (5006, 49_999, "the clocks disagree"),
     )
 
-    write_file("samples", "samples rate_hz=100 supply_mv=1\nmark 1\n{"1\n".repeat(samples)}mark 2")
-    write_file("trace", "trace clock_hz=1000 awake_ua=1 asleep_ua=1\n0 mark 1\n{ticks} mark 2")
+    write_recording(
+      "mark 1,{"1,".repeat(samples)}mark 2",
+      "0 mark 1,{ticks} mark 2",
+      instrument: "rate_hz=100 supply_mv=1",
+      board: "clock_hz=1000 awake_ua=1 asleep_ua=1",
+    )
     result = run_command("profile samples trace")
     expect result.exit_code == 0 and result.stdout.contains(reason)
     expect result.stdout.contains("(no routine)") == reason.is_empty()
@@ -71,14 +88,18 @@ test "by default, a span may last a minute, and the clocks may differ by 0.1%" w
 }
 
 // A reading of 1 is 1 pJ and a sample is one tick, so the report can be checked by hand.
-const busy_samples = "samples rate_hz=1000 supply_mv=1,1,mark 1,100,11,200,60,30,12,5,"
-  + "mark 2,2,2,mark 3,3,3,3,3,3,3,mark 4,3,3,3,3,3,3,mark 7,4,4,4,4,4,mark 8,7,7,7"
-
-const busy_trace = "trace clock_hz=1000 awake_ua=10 asleep_ua=5,"
-  + "device radio on_ua=90 tail_ua=50 tail_ms=1,0 mark 1,0 wake timer,0 enter main,1 enter log,"
-  + "2 exit log,2 enter send,2 on radio,3 off radio,3 exit send,3 wake key,3 enter draw,4 exit draw,"
-  + "4 wake timer,4 enter log,5 exit log,5 enter beep,6 exit beep,6 sleep,7 mark 2,16 mark 3,"
-  + "20 mark 5,24 mark 6,28 mark 7,29 mark 8"
+fn write_busy_recording() {
+  write_recording(
+    "1,mark 1,100,11,200,60,30,12,5,mark 2,2,2,mark 3,3,3,3,3,3,3,mark 4,3,3,3,3,3,3,"
+      + "mark 7,4,4,4,4,4,mark 8,7,7,7",
+    "device radio on_ua=90 tail_ua=50 tail_ms=1,0 mark 1,0 wake timer,0 enter main,1 enter log,"
+      + "2 exit log,2 enter send,2 on radio,3 off radio,3 exit send,3 wake key,3 enter draw,"
+      + "4 exit draw,4 wake timer,4 enter log,5 exit log,5 enter beep,6 exit beep,6 sleep,"
+      + "7 mark 2,16 mark 3,20 mark 5,24 mark 6,28 mark 7,29 mark 8",
+    instrument: "rate_hz=1000 supply_mv=1",
+    board: "clock_hz=1000 awake_ua=10 asleep_ua=5",
+  )
+}
 
 const busy_report = """
   Measured 500 pJ over 0.030 s, at 1,000 Hz and 1 mV.
@@ -111,8 +132,7 @@ const busy_report = """
 
 test "a report with callees, repeated calls, missed markers and each kind of gap" with scenarios {
   with_tool(() => {
-    write_file("samples", busy_samples.replace(",", "\n"))
-    write_file("trace", busy_trace.replace(",", "\n"))
+    write_busy_recording()
     expect run_command("profile samples trace --max-span 10ms")
       == CommandResult { stdout: busy_report }
   })
@@ -120,15 +140,10 @@ test "a report with callees, repeated calls, missed markers and each kind of gap
 
 // The radio is sending when this recording begins, and blink never touches it.
 fn write_late_recording(start: Str) {
-  write_file(
-    "samples",
-    "samples rate_hz=10 supply_mv=3000\nmark 1\n100000\n24000\n20010\n10\nmark 2\n",
-  )
-  write_file(
-    "trace",
-    "trace clock_hz=1000 awake_ua=4000 asleep_ua=10\n"
-      + "device radio on_ua=96000 tail_ua=20000 tail_ms=200 {start}\n7000 mark 1\n7000 wake button\n"
-      + "7000 enter blink\n7100 off radio\n7200 exit blink\n7200 sleep\n7400 mark 2\n",
+  write_recording(
+    "mark 1,100000,24000,20010,10,mark 2",
+    "device radio on_ua=96000 tail_ua=20000 tail_ms=200 {start},7000 mark 1,7000 wake button,"
+      + "7000 enter blink,7100 off radio,7200 exit blink,7200 sleep,7400 mark 2",
   )
 }
 
@@ -236,30 +251,16 @@ const shared_start_report = """
 
 test "a routine that's running at a device's declaration pays only for its own use" with scenarios {
   with_tool(() => {
-    write_file(
-      "samples",
-      "samples rate_hz=10 supply_mv=3000\nmark 1\n100000\n100000\n20010\n20010\n10\nmark 2\n",
-    )
-    write_file(
-      "trace",
-      "trace clock_hz=1000 awake_ua=4000 asleep_ua=10\n"
-        + "device gps on_ua=25000 tail_ua=6000 tail_ms=500 start=off\n"
-        + "7000 mark 1\n7000 wake report_timer\n7000 enter send\n"
-        + "device radio on_ua=96000 tail_ua=20000 tail_ms=200 start=on\n"
-        + "7000 off gps\n7100 on radio\n7200 off radio\n7200 exit send\n7200 sleep\n7500 mark 2\n",
+    write_recording(
+      "mark 1,100000,100000,20010,20010,10,mark 2",
+      "device gps on_ua=25000 tail_ua=6000 tail_ms=500 start=off,"
+        + "7000 mark 1,7000 wake report_timer,7000 enter send,"
+        + "device radio on_ua=96000 tail_ua=20000 tail_ms=200 start=on,"
+        + "7000 off gps,7100 on radio,7200 off radio,7200 exit send,7200 sleep,7500 mark 2",
     )
     expect run_command("profile samples trace") == CommandResult { stdout: shared_start_report }
   })
 }
-
-// The first span has five events, and the second has four.
-const crowded_samples =
-  "samples rate_hz=10 supply_mv=3000,mark 1,4000,100000,mark 3,24000,20010,10,mark 4"
-
-const crowded_trace = "trace clock_hz=1000 awake_ua=4000 asleep_ua=10,"
-  + "device radio on_ua=96000 tail_ua=20000 tail_ms=200,7000 mark 1,7000 wake report_timer,"
-  + "7000 enter send,7100 on radio,7100 mark 2,7200 off radio,7200 exit send,7200 mark 3,"
-  + "7200 wake button,# not an event,7200 enter blink,,7300 exit blink,7300 sleep,7500 mark 4"
 
 const over_limit_report = """
   Measured 44.4 mJ over 0.500 s, at 10 Hz and 3,000 mV.
@@ -306,8 +307,14 @@ const at_limit_report = """
 
 test "a span over --max-events is unassigned, but its events take effect" with scenarios {
   with_tool(() => {
-    write_file("samples", crowded_samples.replace(",", "\n"))
-    write_file("trace", crowded_trace.replace(",", "\n"))
+    // The first span has five events, and the second has four.
+    write_recording(
+      "mark 1,4000,100000,mark 3,24000,20010,10,mark 4",
+      "device radio on_ua=96000 tail_ua=20000 tail_ms=200,7000 mark 1,7000 wake report_timer,"
+        + "7000 enter send,7100 on radio,7100 mark 2,7200 off radio,7200 exit send,7200 mark 3,"
+        + "7200 wake button,# not an event,7200 enter blink,,7300 exit blink,7300 sleep,"
+        + "7500 mark 4",
+    )
     expect run_command("profile samples trace --max-events 4")
       == CommandResult { stdout: over_limit_report }
     expect run_command("profile samples trace --max-events {each(5, 4_294_967_295)}")
@@ -317,15 +324,10 @@ test "a span over --max-events is unassigned, but its events take effect" with s
 
 test "a span that's unassigned for another reason too keeps that one" with scenarios {
   with_tool(() => {
-    write_file(
-      "samples",
-      "samples rate_hz=10 supply_mv=3000\n"
-        + "mark 1\n4000\n4000\n4000\nmark 2\n5000\nmark 3\n6000\nmark 4\n",
-    )
-    write_file(
-      "trace",
-      "trace clock_hz=1000 awake_ua=4000 asleep_ua=10\n0 mark 1\n50 enter f\n50 exit f\n"
-        + "50 mark 2\n50 enter f\n150 exit f\n150 mark 3\n150 enter f\n250 mark 4\n",
+    write_recording(
+      "mark 1,4000,4000,4000,mark 2,5000,mark 3,6000,mark 4",
+      "0 mark 1,50 enter f,50 exit f,50 mark 2,50 enter f,150 exit f,150 mark 3,150 enter f,"
+        + "250 mark 4",
     )
 
     output = run_command("profile samples trace --max-events 1 --json").stdout
@@ -339,15 +341,6 @@ test "a span that's unassigned for another reason too keeps that one" with scena
         `"unassigned":[{"reason":"clocks_disagree","first_sample":0,"sample_count":3,"energy":3600000000},`
           + `{"reason":"too_many_events","first_sample":3,"sample_count":1,"energy":1500000000}]`
       )
-  })
-}
-
-test "--max-events is a number from 1 to 4294967295" with scenarios {
-  with_tool(() => {
-    result = run_command(
-      "profile samples trace --max-events {each("0", "-1", "4294967296", "1.5", "many", "")}"
-    )
-    expect result.exit_code == 2 and result.stdout == "" and result.stderr.contains("max-events")
   })
 }
 
@@ -369,12 +362,6 @@ const absorbed_report = """
   total          4,500,000,000  100.0%
 
   """
-
-// Writes a recording at 10 Hz and 3 V, whose lines are separated by commas. A sample is 100 ticks.
-fn write_recording(readings: Str, events: Str) {
-  write_file("samples", "samples rate_hz=10 supply_mv=3000,{readings}".replace(",", "\n"))
-  write_file("trace", "trace clock_hz=1000 awake_ua=4000 asleep_ua=10,{events}".replace(",", "\n"))
-}
 
 test "a spike that its stretch's average absorbs is no excess" with scenarios {
   with_tool(() => {
@@ -488,7 +475,7 @@ test "the five worst episodes are listed, with ties to the earlier" with scenari
   })
 }
 
-const interrupted_report = """
+const split_episode_report = """
   Measured 22.2 mJ over 0.400 s, at 10 Hz and 3,000 mV.
   Markers: 5 shared, 0 only in the samples, 0 only in the trace.
 
@@ -520,7 +507,7 @@ test "an unassigned sample ends an episode, and is never unexplained" with scena
       "0 mark 1,0 enter f,100 mark 2,100 mark 3,200 mark 4,300 mark 5",
     )
     expect run_command("profile samples trace --max-excess 50")
-      == CommandResult { stdout: interrupted_report }
+      == CommandResult { stdout: split_episode_report }
   })
 }
 
@@ -560,20 +547,15 @@ test "an episode may end with a tail, while the device is on again" with scenari
 
 test "an excess may be more microamps than an Int holds" with scenarios {
   with_tool(() => {
-    write_file("samples", "samples rate_hz=1 supply_mv=1\nmark 1\n4294967295\nmark 2")
-    write_file("trace", "trace clock_hz=4294967295 awake_ua=1 asleep_ua=1\n0 mark 1\n1 mark 2")
+    write_recording(
+      "mark 1,4294967295,mark 2",
+      "0 mark 1,1 mark 2",
+      instrument: "rate_hz=1 supply_mv=1",
+      board: "clock_hz=4294967295 awake_ua=1 asleep_ua=1",
+    )
     command = "profile samples trace --max-excess 0"
     expect run_command(command).stdout.contains(" 18,446,744,060,824,649,730 ")
     expect run_command("{command} --json").stdout.contains(`"excess_ua": 18446744060824649730`)
-  })
-}
-
-test "--max-excess is a whole number from 0 to 1000000" with scenarios {
-  with_tool(() => {
-    result = run_command(
-      "profile samples trace --max-excess {each("-1", "1000001", "1.5", "20%", "some", "")}"
-    )
-    expect result.exit_code == 2 and result.stdout == "" and result.stderr.contains("max-excess")
   })
 }
 
@@ -765,8 +747,7 @@ test "the rows that --top leaves out are one row in each ranking" with scenarios
 
 test "--top cuts each ranking by itself, and a caller keeps its unnamed callees" with scenarios {
   with_tool(() => {
-    write_file("samples", busy_samples.replace(",", "\n"))
-    write_file("trace", busy_trace.replace(",", "\n"))
+    write_busy_recording()
     output = run_command("profile samples trace --max-span 10ms --top 2").stdout
     expect output.contains("413 pJ      1\n(4 more)               68   13.6%\n(unassigned)")
     expect output.contains("-        1\n(1 more)                5    1.0%\n(unassigned)")
@@ -848,15 +829,6 @@ test "--top keeps the warnings" with scenarios {
     write_late_recording("")
     result = run_command("profile samples trace --top 1")
     expect result.exit_code == 0 and result.stderr == warning_at("trace:6", "radio")
-  })
-}
-
-test "--top is a whole number from 1 to 4294967295" with scenarios {
-  with_tool(() => {
-    result =
-      run_command("profile samples trace --top {each("0", "-1", "4294967296", "1.5", "few", "")}")
-    expect result.exit_code == 2 and result.stdout == "" and result.stderr.contains("top")
-    expect run_command("profile --help").stdout.contains("--top N")
   })
 }
 
@@ -1018,12 +990,11 @@ const short_burst_report = """
 
 test "a burst that's shorter than a sample is warned of" with scenarios {
   with_tool(() => {
-    write_file("samples", "samples rate_hz=100 supply_mv=3000\nmark 1\n13600\nmark 2\n")
-    write_file(
-      "trace",
-      "trace clock_hz=1000 awake_ua=4000 asleep_ua=10\n"
-        + "device radio on_ua=96000 tail_ua=20000 tail_ms=0\n0 mark 1\n0 wake report\n0 enter send\n"
-        + "0 on radio\n1 off radio\n1 exit send\n1 enter blink\n10 exit blink\n10 mark 2\n",
+    write_recording(
+      "mark 1,13600,mark 2",
+      "device radio on_ua=96000 tail_ua=20000 tail_ms=0,0 mark 1,0 wake report,0 enter send,"
+        + "0 on radio,1 off radio,1 exit send,1 enter blink,10 exit blink,10 mark 2",
+      instrument: "rate_hz=100 supply_mv=3000",
     )
     stderr = shortfall_at("trace:2", "radio", 13, "on_ua")
     expect run_command("profile samples trace")
@@ -1208,6 +1179,23 @@ test "a wrong command line exits with 2" with scenarios {
     expect run_command("profile - -")
       == refused(2, "only one of the files can be standard input (see --help)")
     expect run_command("--help").stdout.contains("usage")
+  })
+}
+
+test "an option that takes a whole number refuses any that's outside its range" with scenarios {
+  with_tool(() => {
+    (option, operand, least, most) = each(
+      ("--max-events", "N", 1, 4_294_967_295),
+      ("--max-excess", "PERCENT", 0, 1_000_000),
+      ("--top", "N", 1, 4_294_967_295),
+    )
+
+    for wrong in ["{least - 1}", "{most + 1}", "-1", "1.5", "20%", "many", ""] {
+      result = run_command("profile samples trace {option} {wrong}")
+      expect result.exit_code == 2 and result.stdout == "" and result.stderr.contains(option)
+    }
+
+    expect run_command("profile --help").stdout.contains("{option} {operand}")
   })
 }
 

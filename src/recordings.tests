@@ -6,6 +6,15 @@ import ./profile { Profile }
 import ./samples { Samples }
 import ./trace { Trace }
 
+// These make a file from its header's settings and its other lines, which are separated by commas.
+pub fn samples_text(settings: Str, readings: Str) -> Text {
+  "samples {settings},{readings}".replace(",", "\n")
+}
+
+pub fn trace_text(settings: Str, events: Str) -> Text {
+  "trace {settings},{events}".replace(",", "\n")
+}
+
 pub fn profile_of(
   samples_file: [u8],
   trace_file: [u8],
@@ -22,9 +31,11 @@ pub fn profile_of(
 // ticks, and a span may have 20 samples.
 pub fn small_profile(readings: Str, events: Str, max_excess: Percent? = none) -> Profile {
   profile_of(
-    "samples rate_hz=1000 supply_mv=1\n{readings.replace(",", "\n")}",
-    "trace clock_hz=10000 awake_ua=10 asleep_ua=10\n"
-      + "device radio on_ua=90 tail_ua=40 tail_ms=2\n{events.replace(",", "\n")}",
+    samples_text("rate_hz=1000 supply_mv=1", readings),
+    trace_text(
+      "clock_hz=10000 awake_ua=10 asleep_ua=10",
+      "device radio on_ua=90 tail_ua=40 tail_ms=2,{events}",
+    ),
     Tolerance { max_span: 20ms, max_drift: 100_000, max_events: 1000 },
     max_excess,
   )
