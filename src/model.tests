@@ -3,17 +3,18 @@
 // point.
 import random { Rng }
 import system { FakeDisk }
+import server/scenarios { run_command, write_file }
 import ./clocks { Tolerance }
+import ./end_to_end/warnings { shortfall_at, warning_at }
 import ./excess { Percent }
+import ./main { with_tool }
 import ./ranking { Row }
 import ./recordings
 import ./report { Report }
 
-with Fs, Disk, FileInfo, FileControl = FakeDisk.new()
-
 // A tick is a millisecond.
 const tick_count = 300
-pub const max_span_ms = 60
+const max_span_ms = 60
 const max_drift = 0.05
 const supply_mv = 3300
 const awake_ua = 4000
@@ -103,18 +104,18 @@ fn State.step(edit self, edit rng: Rng, tick: Int) -> Text {
 
 data SharedMarker { tick: Int, sample: Int, trace_offset: Int }
 
-pub type Recording {
+type Recording {
   rate_hz: Int,
   first_tick: Int,
-  pub samples_file: Text,
-  pub trace_file: Text,
+  samples_file: Text,
+  trace_file: Text,
   readings: List<Int> = [],
   states: List<State> = [],
   event_ticks: Set<Int> = Set(),
   markers: List<SharedMarker> = [],
 }
 
-pub fn random_recording(edit rng: Rng) -> Recording {
+fn random_recording(edit rng: Rng) -> Recording {
   rate_hz = rng.between(100, 3000)
   offset = rng.below(1 << 40)
   var made = Recording {
@@ -376,7 +377,7 @@ fn add_rows(edit totals: Totals, kind: Str, rows: [Row]) {
 const rounding_pj = 8.0 * F64(tick_count)
 
 // What a trace may be warned of. Rounding can leave a device's percentage between two numbers.
-pub type Doubt =
+type Doubt =
   | on_already(line_number: Int, device: Text)
   | drew(line_number: Int, device: Text, setting: Text, least: Int, most: Int)
 
@@ -385,7 +386,7 @@ fn percent_of(energy: F64, usual: F64) -> Int {
 }
 
 // Returns them in order of line, with every device's percentages however high they are.
-pub fn doubts(made: Recording, max_events: Int, max_excess: Percent?) -> List<Doubt> {
+fn doubts(made: Recording, max_events: Int, max_excess: Percent?) -> List<Doubt> {
   drawn = model(made, max_events, max_excess).0.drawn
   var found = List<Doubt>(), unswitched = List<Part>()
   for at, line in made.trace_file.lines() {
@@ -409,7 +410,8 @@ pub fn doubts(made: Recording, max_events: Int, max_excess: Percent?) -> List<Do
   found
 }
 
-test "the profiler agrees with a plain model" (seed: u32) {
+test "the profiler agrees with a plain model" (seed: u32)
+    with Fs, Disk, FileInfo, FileControl = FakeDisk.new() {
   var rng = random.new(seed)
   made = random_recording(edit rng)
   max_events = each(1000, rng.between(1, 20))
@@ -449,6 +451,37 @@ test "the profiler agrees with a plain model" (seed: u32) {
   expect wrong == []
 }
 
+test "the warnings agree with a plain model" (seed: u32) with scenarios {
+  var rng = random.new(seed)
+  made = random_recording(edit rng)
+  max_events = rng.between(1, 40)
+  max_excess: Percent? = if rng.below(2) == 0 { none } else { rng.below(200) }
+  options = "--max-span {max_span_ms}ms --max-drift 50000 --max-events {max_events} "
+    + if max_excess is some(percent) { "--max-excess {percent}" } else { "" }
+
+  with_tool(() => {
+    write_file("samples", made.samples_file)
+    write_file("trace", made.trace_file)
+    result = run_command("profile samples trace {options}")
+
+    var expected = ""
+    for doubt in doubts(made, max_events, max_excess) {
+      match doubt {
+        :on_already(line, device) => expected.add(warning_at("trace:{line}", device))
+        :drew(line, device, setting, least, most) => {
+          lower = shortfall_at("trace:{line}", device, least, setting)
+          percent = if result.stderr.contains(lower) { least } else { most }
+          if percent < 50 {
+            expected.add(shortfall_at("trace:{line}", device, percent, setting))
+          }
+        }
+      }
+    }
+
+    expect result.exit_code == 0 and result.stderr == expected
+  })
+}
+
 // The cells of a printed table, which are at least two spaces apart.
 fn cells_of(printed: Str) -> List<List<Text>> {
   printed.lines().map(
@@ -475,7 +508,8 @@ fn shortened(full: [List<Text>], top: Int) -> List<List<Text>> {
   rows + full[end..]
 }
 
-test "a short report is the full one with its rankings cut, and still adds up" (seed: u32) {
+test "a short report is the full one with its rankings cut, and still adds up" (seed: u32)
+    with Fs, Disk, FileInfo, FileControl = FakeDisk.new() {
   var rng = random.new(seed)
   made = random_recording(edit rng)
   tolerance = Tolerance {
