@@ -13,6 +13,39 @@ test "the options decide what can be aligned" with scenarios {
   })
 }
 
+const loose_limits_report = """
+  Measured 8.70 mJ over 1.300 s, at 10 Hz and 3,000 mV.
+  Markers: 4 shared, 0 only in the samples, 1 only in the trace.
+
+  routine         energy (pJ)   share  own code  devices on  idle tails  with callees  calls
+  a             3,600,000,000   41.4%   3.60 mJ           -           -       3.60 mJ      1
+  b             1,800,000,000   20.7%   1.80 mJ           -           -       1.80 mJ      1
+  (unassigned)  3,300,000,000   37.9%
+  total         8,700,000,000  100.0%
+
+  wakeup cause    energy (pJ)   share  own code  devices on  idle tails  wakeups
+  (unknown)     5,400,000,000   62.1%   5.40 mJ           -           -        -
+  (unassigned)  3,300,000,000   37.9%
+  total         8,700,000,000  100.0%
+
+  unassigned                                energy (pJ)  share  samples  first at
+  markers too far apart (see --max-span)  2,100,000,000  24.1%        7   0.400 s
+  the clocks disagree (see --max-drift)   1,200,000,000  13.8%        2   1.100 s
+
+  """
+
+test "a span within both limits is charged, and one beyond either is not" with scenarios {
+  with_tool(() => {
+    write_recording(
+      "mark 1,4000,4000,4000,6000,mark 3,1000,1000,1000,1000,1000,1000,1000,mark 4,2000,2000,"
+        + "mark 5",
+      "0 mark 1,0 enter a,300 mark 2,450 exit a,450 enter b,600 mark 3,1300 mark 4,1900 mark 5",
+    )
+    expect run_command("profile samples trace --max-span 600ms --max-drift 200000")
+      == CommandResult { stdout: loose_limits_report }
+  })
+}
+
 test "by default, a span may last a minute, and the clocks may differ by 0.1%" with scenarios {
   with_tool(() => {
     (samples, ticks, reason) = each(

@@ -122,6 +122,101 @@ test "a routine that's running at a device's declaration pays only for its own u
   })
 }
 
+const earlier_tail_report = """
+  Measured 14.4 mJ over 0.400 s, at 10 Hz and 3,000 mV.
+  Markers: 2 shared, 0 only in the samples, 0 only in the trace.
+
+  routine          energy (pJ)   share  own code  devices on  idle tails  with callees  calls
+  (no routine)  12,000,000,000   83.3%         -           -     12.0 mJ       12.0 mJ      -
+  blink          2,400,000,000   16.7%   2.40 mJ           -           -       2.40 mJ      1
+  (asleep)           6,000,000    0.0%   6.00 µJ           -           -       6.00 µJ      -
+  (unassigned)               0    0.0%
+  total         14,406,000,000  100.0%
+
+  wakeup cause     energy (pJ)   share  own code  devices on  idle tails  wakeups
+  (unknown)     12,000,000,000   83.3%         -           -     12.0 mJ        -
+  button         2,400,000,000   16.7%   2.40 mJ           -           -        1
+  (asleep)           6,000,000    0.0%   6.00 µJ           -           -        -
+  (unassigned)               0    0.0%
+  total         14,406,000,000  100.0%
+
+  """
+
+test "a trace can start asleep and in a tail, which no bystander pays for" with scenarios {
+  with_tool(() => {
+    write_recording(
+      "mark 1,20010,24000,4000,10,mark 2",
+      "device radio on_ua=96000 tail_ua=20000 tail_ms=200 start=on,5000 off radio,5000 sleep,"
+        + "5000 mark 1,5100 wake button,5100 enter blink,5300 exit blink,5300 sleep,5400 mark 2",
+    )
+    expect run_command("profile samples trace") == CommandResult { stdout: earlier_tail_report }
+  })
+}
+
+const shared_radio_report = """
+  Measured 82.8 mJ over 0.600 s, at 10 Hz and 3,000 mV.
+  Markers: 2 shared, 0 only in the samples, 0 only in the trace.
+
+  routine          energy (pJ)   share  own code  devices on  idle tails  with callees  calls
+  ping          54,800,000,000   66.2%   2.40 mJ     38.4 mJ     14.0 mJ       54.8 mJ      2
+  driver        23,200,000,000   28.0%         -     19.2 mJ     4.00 mJ       23.2 mJ      2
+  draw           4,800,000,000    5.8%   4.80 mJ           -           -       4.80 mJ      2
+  poll                       0    0.0%         -           -           -       11.6 mJ      1
+  send                       0    0.0%         -           -           -       11.6 mJ      1
+  (unassigned)               0    0.0%
+  total         82,800,000,000  100.0%
+
+  wakeup cause     energy (pJ)   share  own code  devices on  idle tails  wakeups
+  report        82,800,000,000  100.0%   7.20 mJ     57.6 mJ     18.0 mJ        1
+  (unassigned)               0    0.0%
+  total         82,800,000,000  100.0%
+
+  """
+
+test "each call path has a share of a device, and a tail of its own" with scenarios {
+  with_tool(() => {
+    write_recording(
+      "mark 1,100000,24000,100000,24000,24000,4000,mark 2",
+      "device radio on_ua=96000 tail_ua=20000 tail_ms=200,0 mark 1,0 wake report,0 enter send,"
+        + "0 enter driver,0 on radio,0 exit driver,0 exit send,0 enter poll,0 enter driver,"
+        + "0 on radio,0 exit driver,0 exit poll,0 enter ping,0 on radio,100 off radio,"
+        + "100 exit ping,100 enter draw,200 exit draw,200 enter ping,200 on radio,300 off radio,"
+        + "300 exit ping,300 enter draw,600 exit draw,600 mark 2",
+    )
+    expect run_command("profile samples trace") == CommandResult { stdout: shared_radio_report }
+  })
+}
+
+const recursion_report = """
+  Measured 5.70 mJ over 0.500 s, at 10 Hz and 3,000 mV.
+  Markers: 2 shared, 0 only in the samples, 0 only in the trace.
+
+  routine         energy (pJ)   share  own code  devices on  idle tails  with callees  calls
+  walk          4,500,000,000   78.9%   4.50 mJ           -           -       5.70 mJ      2
+  visit         1,200,000,000   21.0%   1.20 mJ           -           -       3.30 mJ      1
+  (asleep)          3,000,000    0.1%   3.00 µJ           -           -       3.00 µJ      -
+  (unassigned)              0    0.0%
+  total         5,703,000,000  100.0%
+
+  wakeup cause    energy (pJ)   share  own code  devices on  idle tails  wakeups
+  timer         5,700,000,000   99.9%   5.70 mJ           -           -        2
+  (asleep)          3,000,000    0.1%   3.00 µJ           -           -        -
+  (unassigned)              0    0.0%
+  total         5,703,000,000  100.0%
+
+  """
+
+test "a recursion is counted once with its callees, and lasts through a sleep" with scenarios {
+  with_tool(() => {
+    write_recording(
+      "mark 1,4000,5000,7000,10,3000,mark 2",
+      "0 mark 1,0 wake timer,0 enter walk,120 enter visit,200 enter walk,300 sleep,"
+        + "400 wake timer,400 exit walk,400 exit visit,500 exit walk,500 mark 2",
+    )
+    expect run_command("profile samples trace") == CommandResult { stdout: recursion_report }
+  })
+}
+
 const brief_interrupt_report = """
   Measured 214 mJ over 1.000 s, at 10 Hz and 3,000 mV.
   Markers: 2 shared, 0 only in the samples, 0 only in the trace.

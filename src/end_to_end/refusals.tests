@@ -1,8 +1,41 @@
-// A file with a mistake is refused with its line, and with no report or warning.
-import server/scenarios { run_command, write_file }
+// Which files are refused. A mistake is given with its line, and with no report or warning.
+import server/scenarios { CommandResult, run_command, write_file }
 import ../main { example_samples, example_trace, refused, with_tool, write_recording }
 import ./charges { write_late_recording }
 import ./warnings { warning_at }
+
+const untidy_report = """
+  Measured 2.70 mJ over 0.200 s, at 10 Hz and 3,000 mV.
+  Markers: 2 shared, 0 only in the samples, 0 only in the trace.
+
+  routine         energy (pJ)   share  own code  devices on  idle tails  with callees  calls
+  total         1,500,000,000   55.6%   1.50 mJ           -           -       1.50 mJ      1
+  operator new  1,200,000,000   44.4%   1.20 mJ           -           -       1.20 mJ      1
+  (unassigned)              0    0.0%
+  total         2,700,000,000  100.0%
+
+  wakeup cause    energy (pJ)   share  own code  devices on  idle tails  wakeups
+  low battery   2,700,000,000  100.0%   2.70 mJ           -           -        1
+  (unassigned)              0    0.0%
+  total         2,700,000,000  100.0%
+
+  """
+
+test "an untidy file is no mistake, and nor is a name such as total" with scenarios {
+  with_tool(() => {
+    write_file(
+      "samples",
+      "\u{feff}samples rate_hz=10 supply_mv=3000\r\nmark 1\r\n004000\r\n 5000 \r\n\r\n# end\r\nmark\t2",
+    )
+    write_file(
+      "trace",
+      "trace clock_hz=1000 awake_ua=4000 asleep_ua=10\r\n0 exit boot\r\n0\tmark 1\r\n"
+        + "0 wake low battery\r\n0 enter operator new\r\n100 exit operator new\r\n"
+        + "100 enter total\r\n200 mark 2\r\n",
+    )
+    expect run_command("profile samples trace") == CommandResult { stdout: untidy_report }
+  })
+}
 
 test "a mistake is refused with no report, even after the last marker" with scenarios {
   with_tool(() => {
@@ -55,5 +88,16 @@ test "a reading that's too low is refused, with no warning" with scenarios {
       1,
       "samples:5: expected mark N, or a current from -4294967295 to 4294967295 microamps",
     )
+  })
+}
+
+test "an exit of the wrong routine is refused, with no warning" with scenarios {
+  with_tool(() => {
+    write_recording(
+      "mark 1,-2,4000,mark 2",
+      "0 mark 1,0 enter main,100 enter send,200 mark 2,200 exit main",
+    )
+    expect run_command("profile samples trace")
+      == refused(1, "trace:6: main can't exit while send is running")
   })
 }

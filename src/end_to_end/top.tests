@@ -1,8 +1,9 @@
 // What --top names, and how it shows the rest.
 import json
-import server/scenarios { CommandResult, run_command }
+import server/scenarios { CommandResult, read_file, run_command }
 import ../main { with_tool, write_recording }
 import ./charges { write_busy_recording }
+import ./warnings { warning_at }
 
 // Two of its five routines, and two of its five causes, are charged nothing.
 fn write_wrapped_recording() {
@@ -236,6 +237,36 @@ test "(unexplained) doesn't count towards --top, and an episode keeps its routin
     expect output.contains("\n(2 more)       1,500,000,000   29.4%\n(unexplained)")
     expect output.count(" more)") == 1  // The cause that's left out was charged nothing.
     expect output.lines().last_items(2) == top_with_excess_report.lines().last_items(2)
+  })
+}
+
+const top_with_excess_json =
+  `{"instrument":{"rate_hz":10,"supply_mv":3000},"sample_count":4,"measured":3906000000,`
+    + `"markers":{"shared":2,"only_in_samples":0,"only_in_trace":0},"routines":[{"name":"read",`
+    + `"count":1,"cost":{"code":1500000000,"device_on":0,"idle_tail":0},"with_callees":1500000000}],`
+    + `"other_routines":{"row_count":3,"energy":1203000000},"causes":[{"name":"tick","count":1,`
+    + `"cost":{"code":1500000000,"device_on":0,"idle_tail":0}}],"other_causes":{"row_count":2,`
+    + `"energy":1203000000},"unassigned":[{"reason":"before_first_marker","first_sample":0,`
+    + `"sample_count":1,"energy":3000000}],"unexplained":{"energy":1200000000,"episode_count":1,`
+    + `"worst":[{"routine":"read","energy":1200000000,"from_tick":0,"to_tick":100,"first_sample":1,`
+    + `"excess_ua":4000}]}}`
+
+test "--top, --max-excess and --json work together, on standard input" with scenarios {
+  with_tool(() => {
+    write_recording(
+      "10,mark 1,9000,4000,10,mark 2",
+      "device radio on_ua=96000 tail_ua=20000 tail_ms=200,0 mark 1,0 wake tick,0 enter read,"
+        + "0 off radio,100 exit read,100 sleep,100 wake button,100 enter blink,150 exit blink,"
+        + "200 sleep,300 mark 2",
+    )
+    expect run_command(
+      "profile samples - --top 1 --max-excess 25 --json",
+      input: read_file("trace") else panic("it was just written"),
+    )
+      == CommandResult {
+        stdout: json.pretty(top_with_excess_json) + "\n",
+        stderr: warning_at("standard input:6", "radio"),
+      }
   })
 }
 
