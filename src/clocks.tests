@@ -1,7 +1,8 @@
+import ./recordings { tolerance }
+
 // A sample is a millisecond, and a tick is a microsecond.
 fn refusal(sample_count: Int, ticks: Ticks) -> Reason? {
-  Clocks(1000, 1_000_000, Tolerance { max_span: 1m, max_drift: 1000, max_events: 1000 })
-    .refusal(sample_count, ticks, 0)
+  Clocks(1000, 1_000_000, tolerance(1m, max_drift: 1000)).refusal(sample_count, ticks, 0)
 }
 
 test "the clocks may differ by the drift, one sample and one tick" {
@@ -23,11 +24,7 @@ test "samples in a span of no ticks belong to nobody" {
 }
 
 test "the largest numbers don't overflow" {
-  fastest = Clocks(0xffff_ffff, 0xffff_ffff, Tolerance {
-    max_span: 1_000_000h,
-    max_drift: 1_000_000,
-    max_events: 1000,
-  })
+  fastest = Clocks(0xffff_ffff, 0xffff_ffff, tolerance(1_000_000h, max_drift: 1_000_000))
 
   expect fastest.refusal(Int.max_value(), Int.max_value(), 0) is none
   expect fastest.refusal(Int.max_value(), 1, 0) == :clocks_disagree

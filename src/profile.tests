@@ -1,7 +1,7 @@
 import system { FakeDisk }
 import ./ledger { Cost }
 import ./ranking
-import ./recordings { small_profile }
+import ./recordings { profile_of, refusal, samples_text, small_profile, tolerance, trace_text }
 
 with Fs, Disk, FileInfo, FileControl = FakeDisk.new()
 
@@ -182,13 +182,14 @@ test "the largest and smallest numbers that the files allow are charged in full"
   (supply_mv, reading) = each((1, most), (most, 1))
   ticks = 2 * clock_hz / rate_hz + 1
   start = each(0, Int.max_value() - ticks)
-  found = recordings.profile_of(
-    "samples rate_hz={rate_hz} supply_mv={supply_mv}\nmark 0\n{reading}\n{reading}\nmark 1",
-    "trace clock_hz={clock_hz} awake_ua={usual} asleep_ua={usual}\n"
-      + "device radio on_ua={most} tail_ua={most} tail_ms={most}\n"
-      + "{start} mark 0\n{start} enter a\n{start} on radio\n{start + ticks / 3} off radio\n"
-      + "{start + ticks} mark 1",
-    Tolerance { max_span: 1_000_000h, max_drift: 1_000_000, max_events: 1000 },
+  found = profile_of(
+    samples_text("rate_hz={rate_hz} supply_mv={supply_mv}", "mark 0,{reading},{reading},mark 1"),
+    trace_text(
+      "clock_hz={clock_hz} awake_ua={usual} asleep_ua={usual}",
+      "device radio on_ua={most} tail_ua={most} tail_ms={most},{start} mark 0,{start} enter a,"
+        + "{start} on radio,{start + ticks / 3} off radio,{start + ticks} mark 1",
+    ),
+    tolerance(1_000_000h, max_drift: 1_000_000),
   )
 
   expect found.charges() == "a={2000 * most / rate_hz}" and found.unassigned.is_empty()
@@ -226,12 +227,14 @@ test "a shortfall counts only aligned time, and that by the instrument's clock" 
 
 test "a shortfall is found even if the usual energy is more than an Int holds" {
   most = 4_294_967_295
-  found = recordings.profile_of(
-    "samples rate_hz=1 supply_mv={most}\nmark 0\n{"1\n".repeat(2000)}mark 1",
-    "trace clock_hz={most} awake_ua=1 asleep_ua=1\n"
-      + "device radio on_ua={most} tail_ua={most} tail_ms={most} start=on\n"
-      + "0 mark 0\n{1000 * most} off radio\n{2000 * most} mark 1",
-    Tolerance { max_span: 1h, max_drift: 0, max_events: 1000 },
+  found = profile_of(
+    samples_text("rate_hz=1 supply_mv={most}", "mark 0,{"1,".repeat(2000)}mark 1"),
+    trace_text(
+      "clock_hz={most} awake_ua=1 asleep_ua=1",
+      "device radio on_ua={most} tail_ua={most} tail_ms={most} start=on,"
+        + "0 mark 0,{1000 * most} off radio,{2000 * most} mark 1",
+    ),
+    tolerance(1h, max_drift: 0),
   )
 
   expect found.shortfalls() == (0, 0)
@@ -239,7 +242,7 @@ test "a shortfall is found even if the usual energy is more than an Int holds" {
 
 test "events don't pile up once the markers have stopped" {
   header = trace.Header { clock_hz: 1000, awake_ua: 1, asleep_ua: 1 }
-  timing = Clocks(1000, 1000, Tolerance { max_span: 10ms, max_drift: 0, max_events: 1000 })
+  timing = Clocks(1000, 1000, tolerance(10ms, max_drift: 0))
   var pass = Pass { clocks: timing, board: Board(header), span_start: 0 }
   for time in 0..100 {
     pass.add(Event { time, change: :runs(processor.unknown) })
@@ -254,16 +257,6 @@ const whole_samples =
 const whole_trace = "# A\ntrace clock_hz=1000 awake_ua=1 asleep_ua=1\n"
   + "device radio on_ua=9 tail_ua=4 tail_ms=1\n0 exit boot\n0 mark 1\n0 wake timer\n0 enter send\n"
   + "# B\n\n1 on radio\r\n2 off radio\n2 exit send\n2 sleep\n3 mark 2\n3 wake key"
-
-// Returns the file and the line at which a recording is refused.
-fn refusal(samples_file: [u8], trace_file: [u8]) -> Text {
-  tolerance = Tolerance { max_span: 1m, max_drift: 0, max_events: 1000 }
-  _ = recordings.profile_of(samples_file, trace_file, tolerance) catch lines.Invalid(bad) {
-    return "{bad.file}:{bad.line_number}"
-  }
-
-  "accepted"
-}
 
 test "a file that's wiped anywhere is refused, at the line where the damage begins" {
   expect refusal(whole_samples, whole_trace) == "accepted"
@@ -281,7 +274,7 @@ test "a file that's wiped anywhere is refused, at the line where the damage begi
         refusal(wiped, whole_trace)
       }
 
-      expect found == "{name}:{line_number}"
+      expect found == "{name}:{line_number}: the line has a 0x00 or 0xFF byte, so it's damaged"
     }
   }
 }

@@ -1,22 +1,12 @@
 import system { FakeDisk }
+import ./recordings { open_samples, refusal }
 
 with Fs, Disk, FileInfo, FileControl = FakeDisk.new()
 
-fn open(text: Str) -> Samples {
-  io.save("samples", text)
-  Samples.open(io.reader("samples"))
-}
-
 fn read_all(text: Str) -> Samples {
-  var readings = open(text)
+  var readings = open_samples(text)
   while readings.next_marker() is not none {}
   readings
-}
-
-// Returns the line and the message with which a file is refused.
-fn refusal(text: Str) -> Text {
-  _ = read_all(text) catch lines.Invalid(bad) { return "{bad.line_number}: {bad.message}" }
-  "accepted"
 }
 
 const header = "samples rate_hz=1000 supply_mv=3000\n"
@@ -30,14 +20,14 @@ test "the total is rounded once, and not for each sample" {
 }
 
 test "reading stops at each marker" {
-  var readings = open("{header}1\n2\nmark 4\nmark 9\n3\n")
+  var readings = open_samples("{header}1\n2\nmark 4\nmark 9\n3\n")
   expect readings.next_marker() == 4 and readings.count == 2 and readings.sum == 3
   expect readings.next_marker() == 9 and readings.count == 2
   expect readings.next_marker() is none and readings.count == 3 and readings.sum == 6
 }
 
 test "a window keeps no more samples than it has room for" {
-  var readings = open("{header}1\nmark 1\n2\nmark 2\n3\n4\n")
+  var readings = open_samples("{header}1\nmark 1\n2\nmark 2\n3\n4\n")
   expect readings.next_marker() == 1 and readings.window.is_empty()
   readings.start_window(2)
   expect readings.next_marker() == 2 and readings.next_marker() is none
@@ -56,22 +46,23 @@ test "a line may be longer than the reader's buffer" {
 test "a line may have 1 MiB, with its ending" {
   (ending, next) = each(("\n", "5\n"), ("", ""))
   longest = "#{"x".repeat((1 << 20) - 1 - ending.size)}"
-  expect refusal("{header}{longest}{ending}{next}") == "accepted"
-  expect refusal("{header}{longest}x{ending}{next}") == "2: the line is longer than 1 MiB"
+  expect refusal(samples: "{header}{longest}{ending}{next}") == "accepted"
+  expect refusal(samples: "{header}{longest}x{ending}{next}")
+    == "samples:2: the line is longer than 1 MiB"
 }
 
 test "a mistake is refused with its line" {
   bad_reading = "expected mark N, or a current from -4294967295 to 4294967295 microamps"
-  expect refusal("") == "1: the file is empty"
-  expect refusal("12\n") == "1: expected the header: samples rate_hz=N supply_mv=N"
-  expect refusal("samples rate_hz=0 supply_mv=1")
-    == "1: expected rate_hz=N, with N from 1 to 4294967295"
+  expect refusal(samples: "") == "samples:1: the file is empty"
+  expect refusal(samples: "12\n") == "samples:1: expected the header: samples rate_hz=N supply_mv=N"
+  expect refusal(samples: "samples rate_hz=0 supply_mv=1")
+    == "samples:1: expected rate_hz=N, with N from 1 to 4294967295"
   bad = each("-4294967296", "-", "--1", "- 1", "-+1", "1-", "1.5", "4294967296", "1 2", "marker 1")
-  expect refusal("{header}1\n\n{bad}\n") == "4: {bad_reading}"
-  expect refusal("{header}mark{each("", " -1", " -0")}\n")
-    == "2: expected a marker's number after mark"
-  expect refusal("{header}mark 2\nmark 2\n")
-    == "3: marker 2 comes after marker 2, but the numbers have to rise"
+  expect refusal(samples: "{header}1\n\n{bad}\n") == "samples:4: {bad_reading}"
+  expect refusal(samples: "{header}mark{each("", " -1", " -0")}\n")
+    == "samples:2: expected a marker's number after mark"
+  expect refusal(samples: "{header}mark 2\nmark 2\n")
+    == "samples:3: marker 2 comes after marker 2, but the numbers have to rise"
 }
 
 test "a reading may be 4294967295" { expect read_all("{header}4294967295").sum == 4_294_967_295 }
@@ -89,7 +80,8 @@ test "negative readings are counted without commas, from the first one's line" {
 test "energy is counted up to the largest integer, and refused beyond it" {
   huge = "samples rate_hz=1 supply_mv=1000000000\n9223372\n"
   expect read_all(huge).energy() == 9_223_372_000_000_000_000
-  expect refusal("{huge}0\n1\n0\n0\n0\n0\n") == "4: the readings add up to more than can be counted"
+  expect refusal(samples: "{huge}0\n1\n0\n0\n0\n0\n")
+    == "samples:4: the readings add up to more than can be counted"
 }
 
 // Checks the fast parser against the plain one, on the line at the start of 8 bytes.
@@ -116,7 +108,7 @@ test "the fast parser agrees with a plain one, with any byte in any place" (numb
 test "lines of every size are counted, across the reader's chunks" {
   numbers = List.filled_by(20_000, at => at * 214_013 % 4_294_967_296 % 10.pow(at % 11))
   body = numbers.map(number => "{number}").join(each("\n", "\r\n"))
-  var readings = open("{header}{body}")
+  var readings = open_samples("{header}{body}")
   readings.start_window(15_000)
   expect readings.next_marker() is none
   expect readings.count == numbers.size and readings.sum == numbers.sum()
@@ -125,5 +117,5 @@ test "lines of every size are counted, across the reader's chunks" {
     expect readings.window[at + 1] - readings.window[at] == numbers[at]
   }
 
-  expect refusal("{header}{body}\nx").starts_with("20002: ")
+  expect refusal(samples: "{header}{body}\nx").starts_with("samples:20002: ")
 }

@@ -1,14 +1,10 @@
 import system { FakeDisk }
+import ./recordings { open_trace, refusal }
 
 with Fs, Disk, FileInfo, FileControl = FakeDisk.new()
 
 const header = "trace clock_hz=32768 awake_ua=4000 asleep_ua=8\n"
 const radio = "device radio on_ua=900 tail_ua=70 tail_ms=500\n"
-
-fn open(text: [u8]) -> Trace {
-  io.save("trace", text)
-  Trace.open(io.reader("trace"))
-}
 
 // Passes on the events up to the next marker and returns that, or none at the end of the file.
 fn Trace.next_marker(edit self, handle: fn(Event)) -> Marker? {
@@ -20,21 +16,9 @@ fn Trace.next_marker(edit self, handle: fn(Event)) -> Marker? {
   }
 }
 
-// Returns the line and the message with which a file is refused.
-fn refusal(text: [u8]) -> Text {
-  {
-    var file = open(text)
-    while file.next_marker(_ => {}) is not none {}
-  } catch lines.Invalid(bad) {
-    return "{bad.line_number}: {bad.message}"
-  }
-
-  "accepted"
-}
-
 // Returns who is running after each event, as in "outer/inner for timer".
 fn owners(events: Str) -> List<Text> {
-  var file = open("{header}{events}"), found = List<Owner>()
+  var file = open_trace("{header}{events}"), found = List<Owner>()
   _ = file.next_marker(event => if event.change is :runs(owner) { found.push(owner) })
   cpu = file.processor()
   found.map(owner => "{path_name(cpu, owner.path)} for {cpu.causes.items[owner.cause].name}")
@@ -47,7 +31,8 @@ fn path_name(cpu: Processor, index: Size) -> Text {
 }
 
 test "events are passed on up to each marker" {
-  var file = open("{header}{radio}5 on radio\n6 mark 3\n7 off radio\n"), events = List<Event>()
+  var file = open_trace("{header}{radio}5 on radio\n6 mark 3\n7 off radio\n")
+  var events = List<Event>()
   expect file.next_marker(event => events.push(event)) == Marker { time: 6, number: 3 }
   expect events == [
     Event { time: 0, change: :declares(Device { on_ua: 900, tail_ua: 70, tail: 16384 }) },
@@ -111,31 +96,32 @@ test "a trace may begin inside a call, and a name may have spaces" {
 }
 
 test "a call path is recorded once, however often it's taken" {
-  var file = open("{header}{"1 enter a\n1 enter a\n1 exit a\n1 exit a\n".repeat(3)}")
+  var file = open_trace("{header}{"1 enter a\n1 enter a\n1 exit a\n1 exit a\n".repeat(3)}")
   _ = file.next_marker(_ => {})
   expect file.processor().paths[2..].map(path => path.is_recursive) == [false, true]
   expect file.processor().routines.items[2].count == 6
 }
 
 test "a malformed line is refused" {
-  expect refusal("samples rate_hz=1 supply_mv=1")
-    == "1: expected the header: trace clock_hz=N awake_ua=N asleep_ua=N"
-  expect refusal("{header}enter a") == "2: expected a time in ticks, or a device"
-  expect refusal("{header}1 {each("", "enter", "sleep now", "on", "jump a")}")
-    == "2: expected enter, exit, wake, on or off with a name, mark N, or sleep"
-  expect refusal("{header}device radio") == "2: expected: device NAME on_ua=N tail_ua=N tail_ms=N"
-  expect refusal(concat([header, "1 enter ", [0xb5]])) == "2: the name isn't UTF-8"
-  expect refusal("{header}1 enter (asleep)") == "2: the name (asleep) is reserved"
+  expect refusal(trace: "samples rate_hz=1 supply_mv=1")
+    == "trace:1: expected the header: trace clock_hz=N awake_ua=N asleep_ua=N"
+  expect refusal(trace: "{header}enter a") == "trace:2: expected a time in ticks, or a device"
+  expect refusal(trace: "{header}1 {each("", "enter", "sleep now", "on", "jump a")}")
+    == "trace:2: expected enter, exit, wake, on or off with a name, mark N, or sleep"
+  expect refusal(trace: "{header}device radio")
+    == "trace:2: expected: device NAME on_ua=N tail_ua=N tail_ms=N"
+  expect refusal(trace: concat([header, "1 enter ", [0xb5]])) == "trace:2: the name isn't UTF-8"
+  expect refusal(trace: "{header}1 enter (asleep)") == "trace:2: the name (asleep) is reserved"
 }
 
 test "a declaration may end with its start, and with nothing else" {
   declaration = "{header}{radio.trim()}"
-  expect refusal("{declaration} {each("start=on", "start=off")}") == "accepted"
+  expect refusal(trace: "{declaration} {each("start=on", "start=off")}") == "accepted"
   extra = each("start=idle", "start=", "start=ON", "on", "start=on start=on", "start=off # why")
-  expect refusal("{declaration} {extra}")
-    == "2: expected start=on, start=off or nothing after tail_ms=N"
-  expect refusal("{header}device radio on_ua=1 tail_ua=1 start=on tail_ms=1")
-    == "2: expected tail_ms=N, with N from 0 to 4294967295"
+  expect refusal(trace: "{declaration} {extra}")
+    == "trace:2: expected start=on, start=off or nothing after tail_ms=N"
+  expect refusal(trace: "{header}device radio on_ua=1 tail_ua=1 start=on tail_ms=1")
+    == "trace:2: expected tail_ms=N, with N from 0 to 4294967295"
 }
 
 type SmallIndex = Int where 0 <= it < 5
@@ -162,45 +148,48 @@ test "each device with no start is warned of once, if its first switch is off" (
     }
   }
 
-  var file = open(text)
+  var file = open_trace(text)
   _ = file.next_marker(_ => {})
   expect file.warnings == expected
 }
 
 test "a comment needn't be UTF-8" {
-  expect refusal(concat([header, "# in ", [0xb5], "A"])) == "accepted"
+  expect refusal(trace: concat([header, "# in ", [0xb5], "A"])) == "accepted"
 }
 
 test "a built-in name is refused only in the ranking that has it" {
   name = each("(asleep)", "(unassigned)", "(unexplained)", "(no routine)", "(unknown)")
-  reserved = "2: the name {name} is reserved"
-  expect refusal("{header}1 enter {name}")
+  reserved = "trace:2: the name {name} is reserved"
+  expect refusal(trace: "{header}1 enter {name}")
     == if name == "(unknown)" { "accepted" } else { reserved }
-  expect refusal("{header}1 wake {name}")
+  expect refusal(trace: "{header}1 wake {name}")
     == if name == "(no routine)" { "accepted" } else { reserved }
 }
 
 test "a setting is at most 4294967295" {
-  expect refusal("{header}device a on_ua=4294967295 tail_ua=0 tail_ms=0") == "accepted"
-  expect refusal("{header}device a on_ua=4294967296 tail_ua=0 tail_ms=0")
-    == "2: expected on_ua=N, with N from 0 to 4294967295"
+  expect refusal(trace: "{header}device a on_ua=4294967295 tail_ua=0 tail_ms=0") == "accepted"
+  expect refusal(trace: "{header}device a on_ua=4294967296 tail_ua=0 tail_ms=0")
+    == "trace:2: expected on_ua=N, with N from 0 to 4294967295"
 }
 
 test "a negative number is refused" {
   number = each("-1", "-0")
-  expect refusal("{header}{number} sleep") == "2: expected a time in ticks, or a device"
-  expect refusal("{header}1 mark {number}") == "2: expected a marker's number after mark"
-  expect refusal("{header}device a on_ua=1 tail_ua={number} tail_ms=0")
-    == "2: expected tail_ua=N, with N from 0 to 4294967295"
+  expect refusal(trace: "{header}{number} sleep")
+    == "trace:2: expected a time in ticks, or a device"
+  expect refusal(trace: "{header}1 mark {number}")
+    == "trace:2: expected a marker's number after mark"
+  expect refusal(trace: "{header}device a on_ua=1 tail_ua={number} tail_ms=0")
+    == "trace:2: expected tail_ua=N, with N from 0 to 4294967295"
 }
 
 test "a trace that contradicts itself is refused" {
-  expect refusal("{header}5 sleep\n4 wake a") == "3: time goes back from 5 to 4"
-  expect refusal("{header}1 enter a\n2 enter b\n3 exit a") == "4: a can't exit while b is running"
-  expect refusal("{header}1 sleep\n2 {each("enter a", "exit a", "sleep")}")
-    == "3: the board is asleep, so a wake has to come first"
-  expect refusal("{header}1 on radio") == "2: the device radio hasn't been declared"
-  expect refusal("{header}{radio}{radio}") == "3: the device radio is declared twice"
-  expect refusal("{header}1 mark 2\n1 mark 1")
-    == "3: marker 1 comes after marker 2, but the numbers have to rise"
+  expect refusal(trace: "{header}5 sleep\n4 wake a") == "trace:3: time goes back from 5 to 4"
+  expect refusal(trace: "{header}1 enter a\n2 enter b\n3 exit a")
+    == "trace:4: a can't exit while b is running"
+  expect refusal(trace: "{header}1 sleep\n2 {each("enter a", "exit a", "sleep")}")
+    == "trace:3: the board is asleep, so a wake has to come first"
+  expect refusal(trace: "{header}1 on radio") == "trace:2: the device radio hasn't been declared"
+  expect refusal(trace: "{header}{radio}{radio}") == "trace:3: the device radio is declared twice"
+  expect refusal(trace: "{header}1 mark 2\n1 mark 1")
+    == "trace:3: marker 1 comes after marker 2, but the numbers have to rise"
 }

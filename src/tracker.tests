@@ -1,10 +1,9 @@
 // The bench knows nothing of how energy is charged, so these compare the profile with physics.
 import system { FakeDisk }
-import ./clocks { Tolerance }
 import ./excess { Percent }
 import ./profile { Profile }
 import ./ranking { Row }
-import ./recordings
+import ./recordings { profile_of, tolerance }
 
 with Fs, Disk, FileInfo, FileControl = FakeDisk.new()
 
@@ -22,8 +21,7 @@ fn profile_tracker(
   })
 
   declared = trace_file.replace("tail_ms=8000", "tail_ms={modem_tail_ms}")
-  tolerance = Tolerance { max_span: 1m, max_drift: 1000, max_events: 1000 }
-  recordings.profile_of(samples_file, declared, tolerance, max_excess)
+  profile_of(samples_file, declared, tolerance(1m, max_drift: 1000), max_excess)
 }
 
 fn row(rows: [Row], name: Str) -> Row {
