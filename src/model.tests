@@ -7,15 +7,16 @@ import server/scenarios { run_command, write_file }
 import ./clocks { Tolerance }
 import ./end_to_end/warnings { shortfall_at, warning_at }
 import ./excess { Percent }
+import ./lines { Positive }
 import ./main { with_tool }
 import ./ranking { Row }
-import ./recordings
+import ./recordings { profile_of }
 import ./report { Report }
 
 // A tick is a millisecond.
 const tick_count = 300
 const max_span_ms = 60
-const max_drift = 0.05
+const max_drift_ppm = 50_000
 const supply_mv = 3300
 const awake_ua = 4000
 const asleep_ua = 50
@@ -228,7 +229,7 @@ fn is_aligned(ticks: Int, sample_count: Int, rate_hz: Int) -> Bool {
   difference_ms = (F64(sample_count) * sample_ms - F64(ticks)).abs()
   ticks <= max_span_ms
     and sample_count * 1000 <= max_span_ms * rate_hz
-    and difference_ms <= F64(ticks) * max_drift + sample_ms + 1.0 + 1e-9
+    and difference_ms <= F64(ticks * max_drift_ppm) / 1e6 + sample_ms + 1.0 + 1e-9
 }
 
 // Whether some user's tail runs out at this tick, and wasn't restarted.
@@ -316,13 +317,14 @@ fn episodes_of(stretches: [Excess]) -> List<Excess> {
   runs.sorted_by(run => (-run.energy, run.from))
 }
 
-// Returns the charges, the number of samples that were aligned, the number that would have been
-// with fewer events, and the episodes.
-fn model(
-  made: Recording,
-  max_events: Int,
-  max_excess: Percent?,
-) -> (Charges, Int, Int, List<Excess>) {
+data Expected {
+  charges: Charges,
+  aligned_samples: Int,
+  too_busy_samples: Int,   // those that would have been aligned with fewer events
+  episodes: List<Excess>,  // worst first
+}
+
+fn model(made: Recording, max_events: Int, max_excess: Percent?) -> Expected {
   var charges = Charges {}, aligned = 0, too_busy = 0, excesses = List<Excess>()
   for at in 1..made.markers.size {
     (from, to) = (made.markers[at - 1], made.markers[at])
@@ -361,7 +363,12 @@ fn model(
     charges.add_tick(made.states[each.from], each.from, -F64(each.energy), ms: 0.0)
   }
 
-  (charges, aligned, too_busy, episodes_of(excesses))
+  Expected {
+    charges,
+    aligned_samples: aligned,
+    too_busy_samples: too_busy,
+    episodes: episodes_of(excesses),
+  }
 }
 
 fn add_rows(edit totals: Totals, kind: Str, rows: [Row]) {
@@ -387,7 +394,7 @@ fn percent_of(energy: F64, usual: F64) -> Int {
 
 // Returns them in order of line, with every device's percentages however high they are.
 fn doubts(made: Recording, max_events: Int, max_excess: Percent?) -> List<Doubt> {
-  drawn = model(made, max_events, max_excess).0.drawn
+  drawn = model(made, max_events, max_excess).charges.drawn
   var found = List<Doubt>(), unswitched = List<Part>()
   for at, line in made.trace_file.lines() {
     for part in Part.all {
@@ -410,26 +417,36 @@ fn doubts(made: Recording, max_events: Int, max_excess: Percent?) -> List<Doubt>
   found
 }
 
+// What the profiler has to be told, to align the spans that `is_aligned` does.
+fn tolerance(max_events: Positive) -> Tolerance {
+  Tolerance { max_span: Duration.from_ms(max_span_ms), max_drift: max_drift_ppm, max_events }
+}
+
+fn options_for(limits: Tolerance, max_excess: Percent?) -> Text {
+  "--max-span {limits.max_span} --max-drift {limits.max_drift} --max-events {limits.max_events} "
+    + if max_excess is some(percent) { "--max-excess {percent}" } else { "" }
+}
+
 test "the profiler agrees with a plain model" (seed: u32)
     with Fs, Disk, FileInfo, FileControl = FakeDisk.new() {
   var rng = random.new(seed)
   made = random_recording(edit rng)
   max_events = each(1000, rng.between(1, 20))
-  tolerance = Tolerance { max_span: Duration.from_ms(max_span_ms), max_drift: 50_000, max_events }
   max_excess: Percent? = each(none, some(rng.below(200)))
 
-  found = recordings.profile_of(made.samples_file, made.trace_file, tolerance, max_excess)
-  (charges, aligned, too_busy, runs) = model(made, max_events, max_excess)
-  expected = charges.totals
+  found = profile_of(made.samples_file, made.trace_file, tolerance(max_events), max_excess)
+  expected = model(made, max_events, max_excess)
 
   expect found.measured == made.readings.sum() * supply_mv * 1000 / made.rate_hz
-  expect found.unassigned.sum(each => each.sample_count) == made.readings.size - aligned
+  expect found.unassigned.sum(each => each.sample_count)
+    == made.readings.size - expected.aligned_samples
   expect found.unassigned
       .filter(each => each.reason == :too_many_events)
       .sum(each => each.sample_count)
-    == too_busy
+    == expected.too_busy_samples
 
   cpu = found.processor
+  runs = expected.episodes
   expect found.unexplained.energy == runs.sum(run => run.energy)
     and found.unexplained.count == runs.size
   expect found.unexplained.worst.map(
@@ -445,8 +462,9 @@ test "the profiler agrees with a plain model" (seed: u32)
   var actual = Totals()
   add_rows(edit actual, "routine", ranking.routines(found.processor, found.accounts))
   add_rows(edit actual, "cause", ranking.causes(found.processor, found.accounts))
-  wrong = (expected.keys() + actual.keys()).filter(
-    key => ((actual.get(key) else 0.0) - (expected.get(key) else 0.0)).abs() > rounding_pj
+  totals = expected.charges.totals
+  wrong = (totals.keys() + actual.keys()).filter(
+    key => ((actual.get(key) else 0.0) - (totals.get(key) else 0.0)).abs() > rounding_pj
   )
   expect wrong == []
 }
@@ -456,8 +474,7 @@ test "the warnings agree with a plain model" (seed: u32) with scenarios {
   made = random_recording(edit rng)
   max_events = rng.between(1, 40)
   max_excess: Percent? = if rng.below(2) == 0 { none } else { rng.below(200) }
-  options = "--max-span {max_span_ms}ms --max-drift 50000 --max-events {max_events} "
-    + if max_excess is some(percent) { "--max-excess {percent}" } else { "" }
+  options = options_for(tolerance(max_events), max_excess)
 
   with_tool(() => {
     write_file("samples", made.samples_file)
@@ -512,13 +529,8 @@ test "a short report is the full one with its rankings cut, and still adds up" (
     with Fs, Disk, FileInfo, FileControl = FakeDisk.new() {
   var rng = random.new(seed)
   made = random_recording(edit rng)
-  tolerance = Tolerance {
-    max_span: Duration.from_ms(max_span_ms),
-    max_drift: 50_000,
-    max_events: rng.between(1, 20),
-  }
-
-  found = recordings.profile_of(made.samples_file, made.trace_file, tolerance, each(none, some(20)))
+  limits = tolerance(max_events: rng.between(1, 20))
+  found = profile_of(made.samples_file, made.trace_file, limits, each(none, some(20)))
   full_text = Report(found, none).text()
   full = full_text.split_text("\n\n").list()
   for top in 1..=7 {
