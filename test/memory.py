@@ -1,5 +1,6 @@
 #!/usr/bin/env python3
 # Checks that a longer recording needs no more memory, in the built program.
+import contextlib
 import json
 import os
 import socket
@@ -55,12 +56,19 @@ CLOCKS = {
 }
 
 
-def record(seconds, in_samples, in_trace, sample_count, clock):
-    # The reading with a space before it takes the slow parser.
-    readings = "4000\n" * (sample_count - 1) + " 4000\n" if sample_count else ""
+@contextlib.contextmanager
+def new_recording():
+    """Opens the two files that `profile` reads, with their headers written."""
     with open("s", "w") as samples, open("t", "w") as trace:
         samples.write(SAMPLES_HEADER)
         trace.write(TRACE_HEADER)
+        yield samples, trace
+
+
+def record(seconds, in_samples, in_trace, sample_count, clock):
+    # The reading with a space before it takes the slow parser.
+    readings = "4000\n" * (sample_count - 1) + " 4000\n" if sample_count else ""
+    with new_recording() as (samples, trace):
         for second in range(seconds):
             t, off, done = (clock(second * 100 + ticks) for ticks in (0, 10, 20))
             routine = f"task{second % 7}"
@@ -89,81 +97,62 @@ def profile(*options):
     return report, peak_kb
 
 
-def test_a_longer_recording(kind, clock, *options):
+def expect_no_growth(measure, *arguments, lengths=(SHORT, LONG)):
+    """`measure` profiles a recording of some length, checks its report, and returns the peak."""
+    short_kb, long_kb = (measure(length, *arguments) for length in lengths)
+    assert long_kb <= short_kb + SLACK_KB, (measure.__name__, arguments, short_kb, long_kb)
+
+
+def a_kind_of_recording(seconds, kind, clock, *options):
     in_samples, in_trace, sample_count, reason = (KINDS | OPEN_KINDS)[kind]
-    peaks_kb = []
-    for seconds in (SHORT, LONG):
-        record(seconds, in_samples, in_trace, sample_count, CLOCKS[clock])
-        report, peak_kb = profile(*options)
-        assert report["sample_count"] == seconds * sample_count, kind
-        reasons = [each["reason"] for each in report["unassigned"]]
-        assert (reason in reasons) if reason else (reasons == []), kind
-        peaks_kb.append(peak_kb)
-    assert peaks_kb[1] <= peaks_kb[0] + SLACK_KB, (kind, clock, peaks_kb)
+    record(seconds, in_samples, in_trace, sample_count, CLOCKS[clock])
+    report, peak_kb = profile(*options)
+    assert report["sample_count"] == seconds * sample_count, kind
+    reasons = [each["reason"] for each in report["unassigned"]]
+    assert (reason in reasons) if reason else (reasons == []), kind
+    return peak_kb
 
 
-def test_an_episode_in_every_second():
-    peaks_kb = []
-    for seconds in (SHORT, LONG):
-        with open("s", "w") as samples, open("t", "w") as trace:
-            samples.write(SAMPLES_HEADER)
-            trace.write(TRACE_HEADER)
-            for second in range(seconds):  # Each episode is worse than the last.
-                samples.write(f"mark {second}\n{5000 + second}\n" + "4000\n" * 9)
-                trace.write(f"{second * 100} mark {second}\n{second * 100 + 10} wake tick\n")
-        report, peak_kb = profile("--max-excess=0")
-        assert report["unexplained"]["episode_count"] == seconds - 1
-        assert report["unexplained"]["worst"][0]["from_tick"] == (seconds - 2) * 100
-        peaks_kb.append(peak_kb)
-    assert peaks_kb[1] <= peaks_kb[0] + SLACK_KB, peaks_kb
+def an_episode_in_every_second(seconds):
+    with new_recording() as (samples, trace):
+        for second in range(seconds):  # Each episode is worse than the last.
+            samples.write(f"mark {second}\n{5000 + second}\n" + "4000\n" * 9)
+            trace.write(f"{second * 100} mark {second}\n{second * 100 + 10} wake tick\n")
+    report, peak_kb = profile("--max-excess=0")
+    assert report["unexplained"]["episode_count"] == seconds - 1
+    assert report["unexplained"]["worst"][0]["from_tick"] == (seconds - 2) * 100
+    return peak_kb
 
 
-def test_interrupts_that_never_end():
-    with open("s", "w") as samples:
-        samples.write(SAMPLES_HEADER)
-
-    peaks_kb = []
-    for count in (SHORT, LONG):
-        with open("t", "w") as trace:
-            trace.write(TRACE_HEADER + "0 enter main\n")
-            trace.write("0 wake tick\n0 wake uart\n" * count + "0 enter isr\n")
-            trace.write("0 wake dma\n0 enter copy\n0 wake tick\n0 exit copy\n" * count)
-        report, peak_kb = profile()
-        assert {row["name"]: row["count"] for row in report["causes"]}["tick"] == 2 * count
-        peaks_kb.append(peak_kb)
-    assert peaks_kb[1] <= peaks_kb[0] + SLACK_KB, peaks_kb
+def interrupts_that_never_end(count):
+    with new_recording() as (_, trace):
+        trace.write("0 enter main\n")
+        trace.write("0 wake tick\n0 wake uart\n" * count + "0 enter isr\n")
+        trace.write("0 wake dma\n0 enter copy\n0 wake tick\n0 exit copy\n" * count)
+    report, peak_kb = profile()
+    assert {row["name"]: row["count"] for row in report["causes"]}["tick"] == 2 * count
+    return peak_kb
 
 
-def test_negative_readings():
-    peaks_kb = []
-    for seconds in (SHORT, LONG):
-        with open("s", "w") as samples, open("t", "w") as trace:
-            samples.write(SAMPLES_HEADER)
-            trace.write(TRACE_HEADER)
-            for second in range(seconds):
-                samples.write(f"mark {second}\n" + "-2\n3\n" * 5)
-                trace.write(f"{second * 100} mark {second}\n")
-        report, peak_kb = profile()
-        assert (report["sample_count"], report["measured"]) == (seconds * 10, seconds * 15 * 300_000)
-        peaks_kb.append(peak_kb)
-    assert peaks_kb[1] <= peaks_kb[0] + SLACK_KB, peaks_kb
+def negative_readings(seconds):
+    with new_recording() as (samples, trace):
+        for second in range(seconds):
+            samples.write(f"mark {second}\n" + "-2\n3\n" * 5)
+            trace.write(f"{second * 100} mark {second}\n")
+    report, peak_kb = profile()
+    assert (report["sample_count"], report["measured"]) == (seconds * 10, seconds * 15 * 300_000)
+    return peak_kb
 
 
-def test_a_board_that_hangs_while_its_pulses_go_on():
-    with open("s", "w") as samples:
-        samples.write(SAMPLES_HEADER)
+def a_board_that_hangs_while_its_pulses_go_on(calls):
+    with new_recording() as (samples, trace):
         samples.writelines(f"mark {second}\n" + "4000\n" * 10 for second in range(1, 100))
-
-    peaks_kb = []
-    for calls in (2_100_000, 6_000_000):  # Both have more events than the default limit.
-        with open("t", "w") as trace:
-            trace.write(TRACE_HEADER + "0 mark 1\n")
-            trace.writelines(["500 enter f\n500 exit f\n" * 1000] * (calls // 1000))
-        report, peak_kb = profile()
-        assert [(row["name"], row["count"]) for row in report["routines"]] == [("f", calls)]
-        assert [each["reason"] for each in report["unassigned"]] == ["after_last_marker"]
-        peaks_kb.append(peak_kb)
-    assert peaks_kb[1] <= peaks_kb[0] + SLACK_KB, peaks_kb
+        trace.write("0 mark 1\n")
+        trace.writelines(["500 enter f\n500 exit f\n" * 1000] * (calls // 1000))
+    report, peak_kb = profile()
+    assert [(row["name"], row["count"]) for row in report["routines"]] == [("f", calls)]
+    assert [each["reason"] for each in report["unassigned"]] == ["after_last_marker"]
+    return peak_kb
 
 
 if not os.path.exists("/proc/self/status"):
@@ -171,14 +160,17 @@ if not os.path.exists("/proc/self/status"):
         skip.write("measuring memory needs /proc")
     sys.exit()
 
-test_an_episode_in_every_second()
-test_interrupts_that_never_end()
-test_negative_readings()
-test_a_board_that_hangs_while_its_pulses_go_on()
+expect_no_growth(an_episode_in_every_second)
+expect_no_growth(interrupts_that_never_end)
+expect_no_growth(negative_readings)
+
+# Both lengths have more events than the default limit.
+expect_no_growth(a_board_that_hangs_while_its_pulses_go_on, lengths=(2_100_000, 6_000_000))
+
 for clock in CLOCKS:
     for kind in KINDS:
-        test_a_longer_recording(kind, clock)
+        expect_no_growth(a_kind_of_recording, kind, clock)
 
     options = [] if clock == "steady" else ["--max-events=1000"]
     for kind in OPEN_KINDS:
-        test_a_longer_recording(kind, clock, *options)
+        expect_no_growth(a_kind_of_recording, kind, clock, *options)
