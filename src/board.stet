@@ -114,17 +114,11 @@ fn Board.processor_ua(self) -> Int {
   if @running == processor.asleep { @header.asleep_ua } else { @header.awake_ua }
 }
 
-spec fn Board.usual_ua(self) -> Int { @processor_ua() + @devices.sum(state => state.usual_ua()) }
-
 // The usual current of the processor and the devices together.
 pub inline fn Board.total_ua(self) -> Int {
   claim result == @load().usual_ua()
 
   @processor_ua() + @devices.sum(state => Int(state.usual_ua()))
-}
-
-spec fn Board.running_cost(self) -> Int {
-  @accounts.paid(Account { payer: :path(@running.path), purpose: :code })
 }
 
 // Charges the energy that was used in the `ticks` from now until `time`, while nothing on the board
@@ -153,8 +147,6 @@ pub fn Board.charge(
   }
 
   // The running code pays at most its own share, and a picojoule of rounding for each device.
-  claim (@running_cost() - (old self).running_cost() - @devices.size) * (old self).usual_ua()
-    <= energy * @processor_ua()
   claim (load.rest(energy) - load.draws.size) * load.usual_ua() <= energy * load.processor_ua
 
   proof load_is_true(self, time, energy + excess, excess)
