@@ -109,8 +109,8 @@ pub fn Clocks.refusal(self, sample_count: Int, ticks: Ticks, event_count: Int) -
   // the lengths may differ by one sample and one tick even if the clocks are perfect.
   by_instrument = i128(sample_count) * @clock_hz
   by_board = i128(ticks) * @rate_hz
-  excess = (by_instrument - by_board).abs() - @clock_hz - @rate_hz
-  if excess * 1_000_000 > by_board * @max_drift { return :clocks_disagree }
+  difference = (by_instrument - by_board).abs() - @clock_hz - @rate_hz
+  if difference * 1_000_000 > by_board * @max_drift { return :clocks_disagree }
   if event_count > @max_events { :too_many_events } else { none }
 }
 

@@ -11,6 +11,10 @@ pub data Owner { path: Size, cause: Size }
 pub const unknown = Owner { path: 0, cause: 0 }
 pub const asleep = Owner { path: 1, cause: 1 }
 
+// Every ranking may have rows with these names, so no routine or cause can use them.
+pub const unassigned_name = "(unassigned)"
+pub const unexplained_name = "(unexplained)"
+
 // A routine, as called through one chain of callers. A parent comes before its children.
 pub data CallPath {
   parent: Size?,
@@ -69,7 +73,10 @@ fn Names.add(edit self, name: [u8]) -> Size {
   proved require not @indexes.has(name)
 
   text = name.utf8() else fail problem("the name isn't UTF-8")
-  if text == @items[0].name or text == @items[1].name or text is "(unassigned)" | "(unexplained)" {
+  if text == @items[0].name
+      or text == @items[1].name
+      or text == unassigned_name
+      or text == unexplained_name {
     fail problem("the name {text} is reserved")
   }
 

@@ -391,16 +391,16 @@ inline fn Pass.settle_stretch(
     span_samples: readings.window.size - 1,
   }
 
-  unpaid = if @max_excess is some(percent) {
+  excess = if @max_excess is some(percent) {
     over_allowance(used, @board.total_ua(), percent, length, readings.instrument)
   } else {
     0
   }
 
-  if unpaid > 0 {
+  if excess > 0 {
     @unexplained.add(Episode {
       path: @board.running.path,
-      energy: unpaid,
+      energy: excess,
       from_tick: from,
       to_tick: to,
       first_sample: @settled_samples
@@ -408,7 +408,7 @@ inline fn Pass.settle_stretch(
     })
   }
 
-  @board.charge(used - unpaid, length.ticks, proof_only(unpaid), proof_only(to))
+  @board.charge(used - excess, length.ticks, proof_only(excess), proof_only(to))
   spec stretch = @board.stretches[@board.stretches.size - 1]
   proof difference_is_measured(span, readings, stretch)
   proof code_is_spared(span, stretch, readings.instrument, @max_excess)

@@ -4,6 +4,7 @@ import unicode
 import ./episodes { Episode }
 import ./fairness
 import ./lines { Positive }
+import ./processor { unassigned_name, unexplained_name }
 import ./profile { MarkerCounts, Profile, Unassigned, unassigned_sum }
 import ./ranking { Others, Row, is_biggest_first, others_energy, rows_sum }
 import ./samples { Energy, Instrument }
@@ -176,8 +177,8 @@ fn Report.ranking_table(
   }
 
   if others is some(rest) { lines.push(@more_cells(rest.row_count, rest.energy)) }
-  if @unexplained is some(found) { lines.push(@first_cells("(unexplained)", found.energy)) }
-  lines.push(@first_cells("(unassigned)", @unassigned.sum(each => each.energy)))
+  if @unexplained is some(found) { lines.push(@first_cells(unexplained_name, found.energy)) }
+  lines.push(@first_cells(unassigned_name, @unassigned.sum(each => each.energy)))
   lines.push(@first_cells("total", @measured))
   format_table(lines)
 }

@@ -15,8 +15,8 @@ import ./processor { Owner, Processor }
 
 pub type Ticks = Int where it >= 0
 
-// The currents here and in a Device are the usual ones, in microamps. They only say how to divide
-// what was measured.
+// The currents here and in a Device are the usual ones, in microamps. They say how to divide what
+// was measured, how much --max-excess allows, and how little a device may draw without a warning.
 pub data Header { clock_hz: Positive, awake_ua: Positive, asleep_ua: Positive }
 
 pub data Device { on_ua: u32, tail_ua: u32, tail: Ticks, starts_on: Bool = false }
