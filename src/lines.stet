@@ -8,9 +8,6 @@ pub data Problem { message: Text }
 // A Problem and its place.
 pub data Invalid { file: Text, line_number: Int, message: Text }
 
-// A doubt about a line, which doesn't keep its file from being used.
-pub data Warning { file: Text, line_number: Int, message: Text }
-
 pub type Positive = Int where 1 <= it <= 0xffff_ffff
 
 const byte_order_mark: [u8; 3] = [0xef, 0xbb, 0xbf]
@@ -55,7 +52,8 @@ pub spec fn Lines.numbers_left(self, contents: [u8]) -> [Int] {
 }
 
 // Parses the next line that isn't blank or a comment, or returns none at the end of the file.
-pub inline fn Lines.parse_next<T: Owned>(edit self, parse: fn([u8]) -> T fails Problem) -> T? {
+// `parse` gets the line and its number.
+pub inline fn Lines.parse_next<T: Owned>(edit self, parse: fn([u8], Int) -> T fails Problem) -> T? {
   loop {
     invariant @reader.name == old @reader.name and @lines_read >= old @lines_read
     invariant every contents: List<u8> {
@@ -82,7 +80,7 @@ pub inline fn Lines.parse_next<T: Owned>(edit self, parse: fn([u8]) -> T fails P
       continue
     }
 
-    parsed = parse(line) catch Problem(problem) { fail @invalid(problem.message) }
+    parsed = parse(line, @lines_read) catch Problem(problem) { fail @invalid(problem.message) }
     @reader.skip(size)
     return parsed
   }
@@ -94,7 +92,7 @@ fn is_wiped(line: [u8]) -> Bool { line.any(byte => byte is 0x00 | 0xff) }
 
 // Parses the first line, which every file has to have.
 pub fn Lines.parse_header<T: Owned>(edit self, parse: fn([u8]) -> T fails Problem) -> T {
-  @parse_next(parse) else fail Invalid {
+  @parse_next((line, _) => parse(line)) else fail Invalid {
     file: @reader.name,
     line_number: @lines_read + 1,
     message: "the file is empty",

@@ -4,14 +4,14 @@ import io
 import system
 import ./clocks { Clocks, Ppm, Tolerance }
 import ./excess { Percent }
-import ./lines { Positive, Warning, numbers_in }
+import ./lines { Positive, numbers_in }
 import ./profile
 import ./ranking
 import ./report { Report }
 import ./samples { Samples }
 import ./trace { Trace }
 import ./tracker
-import ./warnings
+import ./warnings { Warning }
 
 // Finds out which code drains a battery.
 type Command =

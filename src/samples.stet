@@ -8,7 +8,7 @@ part proofs/samples
 
 import io
 import system
-import ./lines { Lines, Positive, Warning, line_end, number_in, numbers_in, problem }
+import ./lines { Lines, Positive, line_end, number_in, numbers_in, problem }
 
 // An amount of energy, in picojoules.
 pub type Energy = Int where it >= 0
@@ -138,8 +138,8 @@ pub unique type Samples {
   last_marker: Int? = none,
   pub readonly count: Int = 0,
   pub readonly sum: Sum = 0,
-  negative_count: Int = 0,
-  first_negative_line: Int? = none,
+  pub readonly negative_count: Int = 0,
+  pub readonly first_negative_line: Int? = none,
 
   // The running sum at each boundary between samples since `start_window`, while there's room.
   pub readonly window: List<Sum> = [],
@@ -161,7 +161,7 @@ pub unique type Samples {
 // The most sums that the window will ever hold, however many samples follow.
 pub spec fn Samples.window_limit(self) -> Int { @window.size + @window_room }
 
-pub spec fn Samples.file_name(self) -> Str { @input.reader.name }
+pub fn Samples.file_name(self) -> Str { @input.reader.name }
 
 // Whether the readings so far, and then those that are left, are those of a file with these
 // contents.
@@ -202,15 +202,6 @@ pub fn Samples.open(take reader: io.Reader) -> Samples {
 // The energy of all the samples that have been read. It's rounded once, so no error builds up.
 pub fn Samples.energy(self) -> Energy { @instrument.energy(@sum) }
 
-// The one warning about all the negative readings so far, if there were any.
-pub fn Samples.warning(self) -> Warning? {
-  Warning {
-    file: @input.reader.name,
-    line_number: try @first_negative_line,
-    message: "negative readings count as 0; found {@negative_count}",
-  }
-}
-
 // Forgets the samples so far, and keeps at most `max_samples` of those that follow.
 pub fn Samples.start_window(edit self, max_samples: Int) {
   require max_samples >= 0
@@ -250,7 +241,7 @@ pub fn Samples.next_marker(edit self) -> Int? {
     @read_short_lines()
     last_marker = @last_marker
     room = @max_sum - @sum
-    match try @input.parse_next(line => parse_entry(line, last_marker, room)) {
+    match try @input.parse_next((line, _) => parse_entry(line, last_marker, room)) {
       :reading(microamps, was_negative) => {
         if was_negative {
           @negative_count += 1

@@ -67,16 +67,6 @@ test "a mistake is refused with its line" {
 
 test "a reading may be 4294967295" { expect read_all("{header}4294967295").sum == 4_294_967_295 }
 
-test "negative readings are counted without commas, from the first one's line" {
-  readings = read_all("{header}{"5\n".repeat(9)}# noise\n-00\n{" -07\r\n3\n".repeat(1200)}")
-  expect readings.count == 2410 and readings.sum == 3645
-  expect readings.warning() == Warning {
-    file: "samples",
-    line_number: 13,
-    message: "negative readings count as 0; found 1200",
-  }
-}
-
 test "energy is counted up to the largest integer, and refused beyond it" {
   huge = "samples rate_hz=1 supply_mv=1000000000\n9223372\n"
   expect read_all(huge).energy() == 9_223_372_000_000_000_000

@@ -10,7 +10,7 @@
 //   905 exit send
 //   910 sleep
 import io
-import ./lines { Lines, Positive, Warning, problem }
+import ./lines { Lines, Positive, problem }
 import ./processor { Owner, Processor }
 
 pub type Ticks = Int where it >= 0
@@ -28,7 +28,14 @@ pub data Event { time: Ticks, change: Change }
 pub data Marker { time: Ticks, number: Int }
 pub type Entry = event(Event) | marker(Marker)
 
-pub data Declaration { name: Text, line_number: Int }
+// What the trace has shown of how a device started.
+pub type Start =
+  | known                        // Its declaration says, or its first switch was on.
+  | unknown                      // Its declaration doesn't say, and it hasn't been switched yet.
+  | first_off(line_number: Int)  // Its declaration doesn't say, and its first switch was off.
+
+// What the file says of a device, beyond what charging it needs.
+pub data Declaration { name: Text, line_number: Int, start: Start }
 
 fn parse_header(line: [u8]) -> Header {
   ["trace", clock, awake, asleep] = line.words().list()
@@ -55,17 +62,16 @@ fn parse_start(words: [[u8]]) -> Bool? {
 type Parser {
   clock_hz: Positive,
   processor: Processor = Processor(),
-  devices: Map<List<u8>, Size> = Map(),
+  devices: Map<List<u8>, Declaration> = Map(),  // by name, in order of line
   time: Ticks = 0,
   last_marker: Int? = none,
-
-  // For each device, whether neither its declaration nor a switch has shown how it started.
-  unknown_starts: List<Bool> = [],
 }
 
-fn Parser.parse(edit self, line: [u8]) -> Entry {
+fn Parser.parse(edit self, line: [u8], line_number: Int) -> Entry {
   (first, rest) = lines.first_word(line)
-  if first == "device" { return :event(Event { time: @time, change: @declare(rest) }) }
+  if first == "device" {
+    return :event(Event { time: @time, change: @declare(rest, line_number) })
+  }
 
   time = first.parse_digits(10) else fail problem("expected a time in ticks, or a device")
   if time < @time { fail problem("time goes back from {@time} to {time}") }
@@ -78,24 +84,24 @@ fn Parser.parse(edit self, line: [u8]) -> Entry {
     return :marker(Marker { time, number })
   }
 
-  :event(Event { time, change: @parse_change(verb, operand) })
+  :event(Event { time, change: @parse_change(verb, operand, line_number) })
 }
 
-fn Parser.parse_change(edit self, verb: [u8], name: [u8]) -> Change {
+fn Parser.parse_change(edit self, verb: [u8], name: [u8], line_number: Int) -> Change {
   match (verb, name.is_empty()) {
     ("enter", false) => @processor.enter(name)
     ("exit", false) => @processor.exit(name)
     ("wake", false) => @processor.wake(name)
     ("sleep", true) => @processor.sleep()
-    ("on", false) => return :on(@find_device(name))
-    ("off", false) => return :off(@find_device(name))
+    ("on", false) => return @switch_on(name)
+    ("off", false) => return @switch_off(name, line_number)
     else => fail problem("expected enter, exit, wake, on or off with a name, mark N, or sleep")
   }
 
   :runs(@processor.owner())
 }
 
-fn Parser.declare(edit self, declaration: [u8]) -> Change {
+fn Parser.declare(edit self, declaration: [u8], line_number: Int) -> Change {
   words = declaration.words().list()
   [name, on, tail, tail_time, ..] =
     words else fail problem("expected: device NAME on_ua=N tail_ua=N tail_ms=N")
@@ -111,13 +117,27 @@ fn Parser.declare(edit self, declaration: [u8]) -> Change {
   }
 
   starts_on = parse_start(words[4..])
-  @devices[copy name] = @devices.size
-  @unknown_starts.push(starts_on is none)
+  start: Start = if starts_on is none { :unknown } else { :known }
+  @devices[copy name] = Declaration { name: name.utf8_lossy(), line_number, start }
   :declares(Device { ..device, starts_on: starts_on == true })
 }
 
+fn Parser.switch_on(edit self, name: [u8]) -> Change {
+  index = @find_device(name)
+  edit declared = @devices.value_at(index)
+  if declared.start is :unknown { declared.start = :known }
+  :on(index)
+}
+
+fn Parser.switch_off(edit self, name: [u8], line_number: Int) -> Change {
+  index = @find_device(name)
+  edit declared = @devices.value_at(index)
+  if declared.start is :unknown { declared.start = :first_off(line_number) }
+  :off(index)
+}
+
 fn Parser.find_device(self, name: [u8]) -> Size {
-  @devices.get(name) else fail problem("the device {name.utf8_lossy()} hasn't been declared")
+  @devices.position(name) else fail problem("the device {name.utf8_lossy()} hasn't been declared")
 }
 
 // A marker in the file, with the number of events that came before it.
@@ -131,8 +151,6 @@ pub unique type Trace {
   input: Lines,
   pub readonly header: Header,
   parser: Parser,
-  pub readonly declarations: List<Declaration> = [],
-  pub readonly warnings: List<Warning> = [],  // in order of line
 
   // All that has been read, and whether that's the whole file.
   pub readonly events: ProofOnly<List<Event>> = proof_only([]),
@@ -151,6 +169,9 @@ pub fn Trace.open(take reader: io.Reader) -> Trace {
 }
 
 pub fn Trace.file_name(self) -> Str { @input.reader.name }
+
+// The devices so far, in order of line.
+pub fn Trace.declarations(self) -> List<Declaration> { @parser.devices.values() }
 
 // The routines, call paths and causes that the events so far refer to.
 pub fn Trace.processor(self) -> read Processor { @parser.processor }
@@ -179,28 +200,11 @@ pub inline fn Trace.next(edit self) -> Entry? {
     }
   }
 
-  parsed = @input.parse_next(line => @parser.parse(line))
+  parsed = @input.parse_next((line, line_number) => @parser.parse(line, line_number))
   @is_at_end = proof_only(parsed is none)
   entry = try parsed
-  if entry is :event(event) { @follow_device(event.change) }
   @events = proof_only(@events + if entry is :event(event) { [event] } else { [] })
   @markers =
     proof_only(@markers + if entry is :marker(marker) { [marker.after(@events)] } else { [] })
   entry
-}
-
-// Keeps where a device is declared, and warns if it has no declared start and is first switched
-// off.
-fn Trace.follow_device(edit self, change: Change) {
-  line_number = @input.lines_read
-  if change is :declares(_) {
-    name = @parser.devices.key_at(@declarations.size).utf8_lossy()
-    @declarations.push(Declaration { name, line_number })
-  } else if change is :on(index) | :off(index)
-      and replace(edit @parser.unknown_starts[index], false)
-      and change is :off(_) {
-    message = "{@declarations[index].name} may have been on already; "
-      + "declare it with start=on or start=off"
-    @warnings.push(Warning { file: @file_name(), line_number, message })
-  }
 }

@@ -124,35 +124,6 @@ test "a declaration may end with its start, and with nothing else" {
     == "trace:2: expected tail_ms=N, with N from 0 to 4294967295"
 }
 
-type SmallIndex = Int where 0 <= it < 5
-data Switch { device: SmallIndex, is_on: Bool }
-
-test "each device with no start is warned of once, if its first switch is off" (
-  switches: List<Switch>,
-) {
-  starts = ["", "", "", "start=on", "start=off"]
-  var text = "{header}# Skipped lines have numbers too.\n\n", expected = List<Warning>()
-  for device, start in starts {
-    text.add("device d{device} on_ua=1 tail_ua=1 tail_ms=1 {start}\n")
-  }
-
-  for at, switch in switches {
-    text.add("{at} {if switch.is_on { "on" } else { "off" }} d{switch.device}\n")
-    is_first = switches[..at].all(earlier => earlier.device != switch.device)
-    if is_first and not switch.is_on and starts[switch.device] == "" {
-      expected.push(Warning {
-        file: "trace",
-        line_number: text.count("\n"),
-        message: "d{switch.device} may have been on already; declare it with start=on or start=off",
-      })
-    }
-  }
-
-  var file = open_trace(text)
-  _ = file.next_marker(_ => {})
-  expect file.warnings == expected
-}
-
 test "a comment needn't be UTF-8" {
   expect refusal(trace: concat([header, "# in ", [0xb5], "A"])) == "accepted"
 }
