@@ -1,6 +1,7 @@
 // Replays a trace, and divides energy between the running code and the devices that are awake.
 part proofs/board
 
+import ./clocks { SpanLength }
 import ./device { DeviceState }
 import ./history { Stretch }
 import ./ledger { Account, Ledger }
@@ -184,11 +185,11 @@ pub fn Board.charge(
   @now = time
 }
 
-// Ends a span that has been charged, given its length on each clock.
-pub fn Board.end_span(edit self, ticks: Ticks, sample_count: Size, instrument: Instrument) {
+// Brings the devices' meters up to date, once a whole span has been charged.
+pub fn Board.update_meters(edit self, span: SpanLength, instrument: Instrument) {
   claim @charged() == (old self).charged()
 
-  for edit state in @devices { state.end_span(ticks, sample_count, instrument) }
+  for edit state in @devices { state.update_meters(span, instrument) }
 }
 
 pub fn Board.meters(self) -> List<Meters> { @devices.map(state => state.meters) }

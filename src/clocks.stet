@@ -12,6 +12,10 @@ pub type Ppm = Int where 0 <= it <= 1_000_000
 
 pub data Tolerance { max_span: Duration, max_drift: Ppm, max_events: Positive } where max_span >= 0s
 
+// A span's length on each clock. A part of the span is given in ticks, and lasts for that share of
+// the samples.
+pub data SpanLength { ticks: Ticks, samples: Size }
+
 // Why some samples can't be aligned.
 pub table Reason      | description: Str {
   no_shared_marker    | "the files share no marker"
@@ -139,6 +143,10 @@ pub spec fn is_energy_until(
   exact = sum_until(sums, elapsed, ticks) * instrument.supply_mv * 1000
   energy * ticks * instrument.rate_hz <= exact < (energy + 2) * ticks * instrument.rate_hz
 }
+
+// A stretch's energy is the difference of two answers of `energy_until`, so it's only known to
+// within this many picojoules.
+pub const stretch_rounding = 2
 
 // Returns the energy measured from the start of the recording until `elapsed` ticks into a span
 // that lasts `ticks`. `sums` has the running sum at each boundary of the span's samples. A sample

@@ -4,6 +4,7 @@
 // of them, and its energy is then shared by those whose tails haven't ended.
 part proofs/device
 
+import ./clocks { SpanLength }
 import ./history { has_no_repeats }
 import ./ledger { Account, Ledger }
 import ./meter { Meters }
@@ -96,9 +97,9 @@ pub fn DeviceState.collect(edit self, energy: Energy, ticks: Ticks) {
   if @holders.is_empty() { @meters.tail.add(energy, ticks) } else { @meters.on.add(energy, ticks) }
 }
 
-pub fn DeviceState.end_span(edit self, ticks: Ticks, sample_count: Size, instrument: Instrument) {
-  @meters.on.end_span(@device.on_ua, ticks, sample_count, instrument)
-  @meters.tail.end_span(@device.tail_ua, ticks, sample_count, instrument)
+pub fn DeviceState.update_meters(edit self, span: SpanLength, instrument: Instrument) {
+  @meters.on.add_usual(@device.on_ua, span, instrument)
+  @meters.tail.add_usual(@device.tail_ua, span, instrument)
 }
 
 pub fn DeviceState.bill(edit self, edit accounts: Ledger) {

@@ -1,10 +1,11 @@
 // Compares what a device's users are charged with what one of its usual currents would use. If it's
 // far less, then the readings contradict the trace.
+import ./clocks { SpanLength, stretch_rounding }
 import ./samples { Energy, Instrument }
 import ./trace { Ticks }
 
-// A stretch's energy is only known to within 2 pJ, and a device's part of it is rounded down.
-const rounding = 3
+// A device's part of a stretch's energy is rounded down, which may take one more picojoule.
+const rounding = stretch_rounding + 1
 
 pub type Meter {
   pub readonly charged: Energy = 0,
@@ -23,20 +24,15 @@ pub fn Meter.add(edit self, energy: Energy, ticks: Ticks) {
   if ticks > 0 { @stretch_count += 1 }
 }
 
-// Only a whole span shows how long its ticks are by the instrument's clock.
-pub fn Meter.end_span(
-  edit self,
-  usual_ua: u32,
-  span_ticks: Ticks,
-  span_samples: Size,
-  instrument: Instrument,
-) {
+// Adds what the usual current would have used in a span that has ended. Only a whole span shows how
+// long its ticks are by the instrument's clock.
+pub fn Meter.add_usual(edit self, usual_ua: u32, span: SpanLength, instrument: Instrument) {
   if @open_ticks == 0 { return }
 
   per_second = i128(usual_ua) * (instrument.supply_mv * 1000)
   @usual += per_second.mul_div(
-    i128(@open_ticks) * span_samples,
-    i128(span_ticks) * instrument.rate_hz,
+    i128(@open_ticks) * span.samples,
+    i128(span.ticks) * instrument.rate_hz,
     :floor,
   ) else panic("a span's samples fit in memory")
   @open_ticks = 0

@@ -4,9 +4,9 @@ part proofs/profile
 
 import io
 import ./board { Board }
-import ./clocks { Clocks, Reason, Tolerance }
+import ./clocks { Clocks, Reason, SpanLength, Tolerance }
 import ./episodes { Episode, Episodes }
-import ./excess { Length, Percent, over_allowance }
+import ./excess { Percent, over_allowance }
 import ./history { Stretch }
 import ./ledger { Account, Ledger }
 import ./lines { Positive, numbers_in }
@@ -125,7 +125,7 @@ pub fn run(
 
     if pulse is some(number) and mark is some(marker) and number == marker.number {
       markers.shared += 1
-      pass.end_span(readings, marker.time)
+      pass.settle_span(readings, marker.time)
       readings.start_window(timing.max_samples)
       pulse = pass.read_to_pulse(edit readings)
       mark = pass.read_to_marker(edit events)
@@ -252,7 +252,7 @@ fn Pass.apply_waiting(edit self) {
 }
 
 // Settles the samples that have been read, which end at a shared marker at the time `end`.
-fn Pass.end_span(edit self, readings: Samples, end: Ticks) {
+fn Pass.settle_span(edit self, readings: Samples, end: Ticks) {
   proved require @has_read(@board.events + @waiting, end)
   proved require @is_settled(readings.instrument), @is_ready_for(readings)
   proved require if @is_span_lost { @has_too_many(readings) }
@@ -332,7 +332,10 @@ fn Pass.charge_span(edit self, readings: Samples, start: Ticks, end: Ticks) {
   }
 
   @charge_between(now, end, readings, start, end)
-  @board.end_span(end - start, readings.window.size - 1, readings.instrument)
+  @board.update_meters(
+    SpanLength { ticks: end - start, samples: readings.window.size - 1 },
+    readings.instrument,
+  )
   @waiting.clear()
   @settled_samples = readings.count
 }
@@ -385,14 +388,9 @@ inline fn Pass.settle_stretch(
 
   energy = clocks.energy_until(readings.instrument, readings.window, to - start, end - start)
   used = Energy(energy - @settled_energy)
-  length = Length {
-    ticks: to - from,
-    span_ticks: end - start,
-    span_samples: readings.window.size - 1,
-  }
-
+  length = SpanLength { ticks: end - start, samples: readings.window.size - 1 }
   excess = if @max_excess is some(percent) {
-    over_allowance(used, @board.total_ua(), percent, length, readings.instrument)
+    over_allowance(used, @board.total_ua(), percent, to - from, length, readings.instrument)
   } else {
     0
   }
@@ -403,12 +401,11 @@ inline fn Pass.settle_stretch(
       energy: excess,
       from_tick: from,
       to_tick: to,
-      first_sample: @settled_samples
-        + Int(i128(from - start) * length.span_samples / length.span_ticks),
+      first_sample: @settled_samples + Int(i128(from - start) * length.samples / length.ticks),
     })
   }
 
-  @board.charge(used - excess, length.ticks, proof_only(excess), proof_only(to))
+  @board.charge(used - excess, to - from, proof_only(excess), proof_only(to))
   spec stretch = @board.stretches[@board.stretches.size - 1]
   proof difference_is_measured(span, readings, stretch)
   proof code_is_spared(span, stretch, readings.instrument, @max_excess)
