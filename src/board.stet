@@ -14,12 +14,12 @@ import ./trace { Event, Header, Ticks }
 pub type Board {
   pub readonly header: Header,
   pub readonly running: Owner = processor.unknown,
+  pub readonly now: Ticks = 0,  // the time that the board has reached
   devices: List<DeviceState> = [],
   accounts: Ledger = Ledger(),
 
-  // The events that have been applied, the time that the board has reached, and what was charged.
+  // The events that have been applied, and what was charged.
   pub readonly events: ProofOnly<List<Event>> = proof_only([]),
-  pub readonly now: ProofOnly<Ticks> = proof_only(0),
   pub readonly stretches: ProofOnly<List<Stretch>> = proof_only([]),
 }
   claim every account: Account { history.is_fair(@owed(account), @stretches, account) }
@@ -108,7 +108,7 @@ pub fn Board.end_tails(edit self, now: Ticks) {
   claim every account: Account { @owed(account) == (old self).owed(account) }
 
   for edit state in @devices { state.end_tails(now, edit @accounts) }
-  @now = proof_only(now)
+  @now = now
 }
 
 fn Board.processor_ua(self) -> Int {
@@ -122,19 +122,13 @@ pub inline fn Board.total_ua(self) -> Int {
   @processor_ua() + @devices.sum(state => Int(state.usual_ua()))
 }
 
-// Charges the energy that was used in the `ticks` from now until `time`, while nothing on the board
-// changed. That leaves out the `excess`, which nobody pays.
+// Charges the energy that was used from now until `time`, while nothing on the board changed. That
+// leaves out the `excess`, which nobody pays.
 //
 // The parts share it in proportion to their usual currents. Subtracting the devices' usual currents
 // instead would leave the code with the whole error of a radio that draws 30 times as much.
-pub fn Board.charge(
-  edit self,
-  energy: Energy,
-  ticks: Ticks,
-  excess: ProofOnly<Energy>,
-  time: ProofOnly<Ticks>,
-) {
-  proved require time == @now + ticks and @is_steady_until(time)
+pub fn Board.charge(edit self, time: Ticks, energy: Energy, excess: ProofOnly<Energy>) {
+  proved require time >= @now and @is_steady_until(time)
   spec load = (old self).load()
   claim @now == time
     and @stretches
@@ -157,6 +151,7 @@ pub fn Board.charge(
     bystander_owes_nothing(self, energy, account)
   }
 
+  ticks = Ticks(time - @now)
   usual_total = @total_ua()
   var left = energy
   for at, edit state in @devices {

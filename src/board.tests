@@ -17,7 +17,7 @@ fn Board.at(edit self, time: Ticks, changes: [Change]) {
 }
 
 // No time passes, since only the meters and the proofs use it.
-fn Board.spend(edit self, energy: Energy) { @charge(energy, 0, proof_only(0), proof_only(@now)) }
+fn Board.spend(edit self, energy: Energy) { @charge(@now, energy, proof_only(0)) }
 
 test "a tail goes to the radio's user, while other code runs or the board sleeps" {
   var board = board_with_radio()

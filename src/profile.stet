@@ -274,7 +274,7 @@ fn Pass.settle_span(edit self, readings: Samples, end: Ticks) {
     proof window_is_whole(self, readings, end)
     match @clocks.refusal(readings.count - @settled_samples, end - start, @event_count) {
       some(reason) => @leave_unassigned(readings, reason)
-      none => @charge_span(readings, start, end)
+      none => @charge_span(AlignedSpan { readings, start, end })
     }
   } else {
     @leave_unassigned(readings, :before_first_marker)
@@ -311,86 +311,75 @@ fn Pass.leave_unassigned(edit self, readings: Samples, reason: Reason) {
   @settled_energy += energy
 }
 
-fn Pass.charge_span(edit self, readings: Samples, start: Ticks, end: Ticks) {
-  spec span = (old self).open_span(readings, end)
-  proved require @is_in_order_until(end),
-    @board.now == start,
-    @is_inside(span, readings, start, end)
+// A span that can be aligned. Its ticks `start..end` are stretched over the readings' window.
+data AlignedSpan { readings: read Samples, start: Ticks, end: Ticks }
+
+inline fn AlignedSpan.length(self) -> SpanLength {
+  SpanLength { ticks: @end - @start, samples: @readings.window.size - 1 }
+}
+
+// The energy that was measured from the start of the recording until a time in the span.
+inline fn AlignedSpan.energy_until(self, time: Ticks) -> Energy {
+  clocks.energy_until(@readings.instrument, @readings.window, time - @start, @end - @start)
+}
+
+// How many of the span's samples have ended by a time in it.
+inline fn AlignedSpan.samples_until(self, time: Ticks) -> Int {
+  length = @length()
+  Int(i128(time - @start) * length.samples / length.ticks)
+}
+
+fn Pass.charge_span(edit self, aligned: AlignedSpan) {
+  proved require @is_in_order_until(aligned.end), @board.now == aligned.start, @is_inside(aligned)
   claim @board.events == old @board.events + old @waiting
     and @waiting.is_empty()
-    and @board.now == end
-  claim @settled_energy == readings.instrument.energy_of(readings.sum)
-    and @settled_samples == readings.count
-  claim @adds_stretches(old self, span, readings.instrument)
+    and @board.now == aligned.end
+  claim @settled_energy == aligned.readings.instrument.energy_of(aligned.readings.sum)
+    and @settled_samples == aligned.readings.count
+  claim @adds_stretches(old self, aligned)
 
-  var now = start
   for at in 0..@waiting.size {
     event = @waiting[at]
-    @charge_between(now, event.time, readings, start, end)
+    @charge_until(event.time, aligned)
     @board.apply(event)
-    now = event.time
   }
 
-  @charge_between(now, end, readings, start, end)
-  @board.update_meters(
-    SpanLength { ticks: end - start, samples: readings.window.size - 1 },
-    readings.instrument,
-  )
+  @charge_until(aligned.end, aligned)
+  @board.update_meters(aligned.length(), aligned.readings.instrument)
   @waiting.clear()
-  @settled_samples = readings.count
+  @settled_samples = aligned.readings.count
 }
 
-// Charges the energy from `now` to `time`, stopping wherever a tail ends, since the trace doesn't
-// say that.
-fn Pass.charge_between(
-  edit self,
-  now: Ticks,
-  time: Ticks,
-  readings: Samples,
-  start: Ticks,
-  end: Ticks,
-) {
-  spec span = (old self).open_span(readings, end)
-  proved require @board.now == now <= time <= end, @is_inside(span, readings, start, end)
+// Charges the energy from the board's time to `time`, stopping wherever a tail ends, since the
+// trace doesn't say that.
+fn Pass.charge_until(edit self, time: Ticks, aligned: AlignedSpan) {
+  proved require @board.now <= time <= aligned.end, @is_inside(aligned)
   claim @board.now == time and @board.events == old @board.events
-  claim @is_inside(span, readings, start, end)
-    and @adds_stretches(old self, span, readings.instrument)
+  claim @is_inside(aligned) and @adds_stretches(old self, aligned)
 
-  var from = now
   loop {
-    invariant @is_inside(span, readings, start, end)
-      and @adds_stretches(old self, span, readings.instrument)
+    invariant @is_inside(aligned) and @adds_stretches(old self, aligned)
 
     stop = @board.next_tail_end(time)
-    @settle_stretch(from, stop, readings, start, end)
+    @settle_stretch(stop, aligned)
     if stop == time { return }
     @board.end_tails(stop)
-    from = stop
   }
 }
 
-// Charges the ticks `from..to`, in which nothing changes, and sets any excess apart.
-inline fn Pass.settle_stretch(
-  edit self,
-  from: Ticks,
-  to: Ticks,
-  readings: Samples,
-  start: Ticks,
-  end: Ticks,
-) {
-  spec span = (old self).open_span(readings, end)
-  proved require @board.now == from <= to <= end,
-    @board.is_steady_until(to),
-    @is_inside(span, readings, start, end)
+// Charges the ticks from the board's time until `to`, in which nothing changes, and sets any excess
+// apart.
+inline fn Pass.settle_stretch(edit self, to: Ticks, aligned: AlignedSpan) {
+  proved require @board.now <= to <= aligned.end, @board.is_steady_until(to), @is_inside(aligned)
   claim @board.now == to and @board.events == old @board.events
-  claim @is_inside(span, readings, start, end)
-    and @adds_stretches(old self, span, readings.instrument)
+  claim @is_inside(aligned) and @adds_stretches(old self, aligned)
 
-  energy = clocks.energy_until(readings.instrument, readings.window, to - start, end - start)
+  from = @board.now
+  instrument = aligned.readings.instrument
+  energy = aligned.energy_until(to)
   used = Energy(energy - @settled_energy)
-  length = SpanLength { ticks: end - start, samples: readings.window.size - 1 }
   excess = if @max_excess is some(percent) {
-    over_allowance(used, @board.total_ua(), percent, to - from, length, readings.instrument)
+    over_allowance(used, @board.total_ua(), percent, to - from, aligned.length(), instrument)
   } else {
     0
   }
@@ -401,13 +390,14 @@ inline fn Pass.settle_stretch(
       energy: excess,
       from_tick: from,
       to_tick: to,
-      first_sample: @settled_samples + Int(i128(from - start) * length.samples / length.ticks),
+      first_sample: @settled_samples + aligned.samples_until(from),
     })
   }
 
-  @board.charge(used - excess, to - from, proof_only(excess), proof_only(to))
+  @board.charge(to, used - excess, proof_only(excess))
+  spec span = (old self).open_span(aligned.readings, aligned.end)
   spec stretch = @board.stretches[@board.stretches.size - 1]
-  proof difference_is_measured(span, readings, stretch)
-  proof code_is_spared(span, stretch, readings.instrument, @max_excess)
+  proof difference_is_measured(span, aligned.readings, stretch)
+  proof code_is_spared(span, stretch, instrument, @max_excess)
   @settled_energy = energy
 }

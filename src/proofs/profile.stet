@@ -49,7 +49,10 @@ spec fn Pass.open_span(self, readings: Samples, end: Int) -> Span {
 }
 
 // Whether the span has been charged up to the board's time.
-spec fn Pass.is_inside(self, span: Span, readings: Samples, start: Ticks, end: Ticks) -> Bool {
+spec fn Pass.is_inside(self, aligned: AlignedSpan) -> Bool {
+  readings = aligned.readings
+  (start, end) = (aligned.start, aligned.end)
+  span = @open_span(readings, end)
   span.start.time == start <= @board.now <= end
     and span.end.time == end
     and span.sample_count() == readings.window.size - 1
@@ -60,7 +63,9 @@ spec fn Pass.is_inside(self, span: Span, readings: Samples, start: Ticks, end: T
 }
 
 // Whether all that has been charged since `earlier` was measured in this span.
-spec fn Pass.adds_stretches(self, earlier: Pass, span: Span, instrument: Instrument) -> Bool {
+spec fn Pass.adds_stretches(self, earlier: Pass, aligned: AlignedSpan) -> Bool {
+  span = earlier.open_span(aligned.readings, aligned.end)
+  instrument = aligned.readings.instrument
   every stretch in @board.stretches {
     earlier.board.stretches.has(stretch) or span.accounts_for(stretch, instrument, @max_excess)
   }
