@@ -1,6 +1,6 @@
-// Compares the profiler with a slow model of README.md's rules, on random recordings. The model
-// holds everything in memory, looks at each tick by itself, and calculates charges in floating
-// point.
+// Compares the profiler with a slow model of the rules in README.md and NOTES.md, on random
+// recordings. The model holds everything in memory, looks at each tick by itself, and calculates
+// charges in floating point.
 import random { Rng }
 import system { FakeDisk }
 import server/scenarios { run_command, write_file }
