@@ -280,8 +280,10 @@ fn Samples.read_short_lines(edit self) {
     invariant @readings.size == @count + count and sum == @readings.sum() and count >= 0
     invariant @window.size == old @window.size + min(count, room)
     invariant @window.is_sorted() and every each in @window { each <= sum }
+
+    // Each sum in the window is that of all the readings before its boundary.
     invariant every index, each in @window { each == @readings[..@window_start + index].sum() }
-    invariant 0 <= at <= bytes.size
+    invariant 0 <= at <= bytes.size  // A line that's taken lies inside the buffer.
     invariant every contents: List<u8> {
       if (old self).is_reading(contents) {
         @readings + numbers_in(contents, @input.reader.position() + at) == numbers_in(contents, 0)
